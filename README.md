@@ -1,0 +1,2 @@
+# axislabels
+Decides whether an axis's category names should be wrapped, staggered, tilted or thinned.
