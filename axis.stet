@@ -42,3 +42,5 @@ pub fn Axis.is_horizontal(self) -> Bool { @side is :bottom | :top }
 pub fn Axis.outward(self) -> F64 {
   if @side is :bottom | :right { 1.0 } else { -1.0 }
 }
+
+pub fn Axis.height_of(self, line_count: Int) -> F64 { F64(line_count) * @line_height }

@@ -1,0 +1,51 @@
+// What the caller passes in, and how it's checked and put in order.
+
+import ./axis { Axis }
+import ./wrapping { Block }
+
+// `position` is the middle of the category's band, along the axis.
+pub data Category { name: Text, position: F64 }
+
+// A category, with its index in the caller's list and its measurements before any wrapping.
+pub data Name { index: Size, text: Str, position: F64, unwrapped: Block }
+
+pub type Problem = bad_axis | position_outside(Size) | bad_width(Text) | no_room
+
+pub Problem is Shown {
+  fn text(self) -> Text {
+    match self {
+      :bad_axis => "the axis has a measurement that's out of range"
+      :position_outside(index) => "category {index} isn't between the chart's edges"
+      :bad_width(line) => "the measured width of \"{line}\" is negative or isn't finite"
+      :no_room => "no remedy makes room for every name"
+    }
+  }
+}
+
+// Measures the names, and sorts them by position. Those at the same position keep their order.
+pub fn in_axis_order<E>(
+  categories: [Category],
+  axis: Axis,
+  measure: fn(Str) -> F64 fails E,
+) -> List<Name> fails Problem | E {
+  var names = List<Name>()
+  for index, category in categories {
+    // It could never be shown, and skipping it would thin out the names that can be.
+    if not axis.start <= category.position <= axis.end { fail Problem.position_outside(index) }
+
+    names.push(Name {
+      index,
+      text: category.name,
+      position: category.position,
+      unwrapped: wrapping.unwrapped(category.name, measure),
+    })
+  }
+
+  names.sort_by(name => name.position)
+  names
+}
+
+pub fn checked_width(line: Str, width: F64) -> F64 fails Problem {
+  if not (width.is_finite() and width >= 0.0) { fail :bad_width(line) }
+  width
+}

@@ -1,0 +1,24 @@
+import axislabels { Axis, Category, Problem, arrange }
+import ./charts { bands, below, ten_each }
+
+test "an axis that makes no sense is refused" {
+  expect arrange(bands(["Ash"]), Axis { ..below, depth: -1.0 }, [], ten_each) fails Problem.bad_axis
+}
+
+test "a band outside the chart is refused" {
+  stray = Category { name: "Elm", position: each(-0.5, 500.5, F64.nan()) }
+  expect arrange(bands(["Ash"]) + [stray], below, [], ten_each) fails Problem.position_outside(1)
+}
+
+test "a width that makes no sense is refused" {
+  width = each(-1.0, F64.nan(), F64.infinity())
+  expect arrange(bands(["Ash"]), below, [], _ => width) fails Problem.bad_width("Ash")
+}
+
+data NoFont {}
+
+fn without_font(_line: Str) -> F64 { fail NoFont {} }
+
+test "the measuring function's own failure reaches the caller" {
+  expect arrange(bands(["Ash"]), below, [], without_font) fails NoFont {}
+}
