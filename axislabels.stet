@@ -5,6 +5,7 @@ pub module
 
 import ./axis
 import ./draft { Draft }
+import ./finishing
 import ./frame
 import ./layout
 import ./names
@@ -16,6 +17,7 @@ pub type Category = names.Category
 pub type Problem = names.Problem
 pub type Remedy = remedy.Remedy
 pub type Angle = remedy.Angle
+pub type Count = remedy.Count
 pub type Layout = layout.Layout
 pub type Label = layout.Label
 pub type Point = frame.Point
@@ -31,10 +33,19 @@ pub fn arrange<E>(
 ) -> Layout fails Problem | E {
   if not axis.is_valid() { fail Problem.bad_axis }
 
-  ordered = names.in_axis_order(categories, axis, line => names.checked_width(line, measure(line)))
+  arrange_checked(categories, axis, remedies, line => names.checked_width(line, measure(line)))
+}
+
+fn arrange_checked<E>(
+  categories: [Category],
+  axis: Axis,
+  remedies: [Remedy],
+  measure: fn(Str) -> F64 fails E,
+) -> Layout fails Problem | E {
+  ordered = names.in_axis_order(categories, axis, measure)
   for remedy in [Remedy.plain()] + remedies {
-    draft = Draft.new(ordered, axis, remedy)
-    if draft.place_all() is some(placements) { return draft.layout(placements) }
+    draft = Draft.new(ordered, axis, remedy, measure)
+    if draft.place_all() is some(placements) { return finishing.finish(draft, placements, measure) }
   }
 
   fail Problem.no_room

@@ -5,7 +5,8 @@ import ./frame { Frame, Outline }
 import ./occupied { Occupied }
 
 // A name's rank is its place in order along the axis. Row 0 is nearest to the plot.
-pub data Placement { rank: Size, row: Size, outline: Outline }
+pub data Seat { rank: Size, row: Size }
+pub data Placement { seat: Seat, outline: Outline }
 
 pub type Board {
   pub readonly frame: Frame,

@@ -3,7 +3,10 @@ import ./axis { Axis }
 const level = Frame(Axis { start: 0.0, end: 300.0, depth: 30.0, line_height: 10.0 }, 0.0)
 
 fn label_at(position: F64, offset: F64, width: F64) -> Placement {
-  Placement { rank: 0, row: 0, outline: level.outline_at(position, offset, width, 10.0) }
+  Placement {
+    seat: Seat { rank: 0, row: 0 },
+    outline: level.outline_at(position, offset, width, 10.0),
+  }
 }
 
 test "a board takes only labels that have room" {

@@ -1,7 +1,7 @@
 // One remedy applied to the names, before it's known which of them there's room for.
 
 import ./axis { Axis }
-import ./board { Board, Placement }
+import ./board { Board, Placement, Seat }
 import ./frame { Frame }
 import ./layout { Label, Layout }
 import ./names { Name }
@@ -9,32 +9,69 @@ import ./remedy { Remedy }
 import ./wrapping { Block }
 
 // A name, in the lines that the remedy gives it.
-pub data Shape { index: Size, position: F64, block: Block }
+pub data Shape { index: Size, text: Str, position: F64, block: Block }
 
 // The shapes are in order along the axis, so a rank is an index into them.
 pub data Draft { remedy: Remedy, frame: Frame, shapes: List<Shape> }
 
-pub fn Draft.new(names: [Name], axis: Axis, remedy: Remedy) -> Draft {
-  shapes =
-    names.map(name => Shape { index: name.index, position: name.position, block: name.unwrapped })
-  Draft { remedy, frame: Frame(axis, remedy.angle), shapes }
+pub fn Draft.new<E>(
+  names: [Name],
+  axis: Axis,
+  remedy: Remedy,
+  measure: fn(Str) -> F64 fails E,
+) -> Draft fails E {
+  var draft = Draft { remedy, frame: Frame(axis, remedy.angle), shapes: [] }
+  for name in names {
+    block = draft.tightest(name, measure)
+    draft.shapes.push(Shape { index: name.index, text: name.text, position: name.position, block })
+  }
+
+  draft
+}
+
+// Wraps a name to take up as little of the axis as it can, whatever its neighbors are. So if these
+// blocks collide, it isn't for want of wrapping. A name that can't fit at all is returned anyway,
+// for the board to refuse.
+fn Draft.tightest<E>(self, name: Name, measure: fn(Str) -> F64 fails E) -> Block fails E {
+  Name { text, position, unwrapped, .. } = name
+  if @remedy.max_lines <= unwrapped.lines.size { return unwrapped }
+
+  if @frame.is_parallel() {
+    return wrapping.narrowest(text, unwrapped, count => @allows(position, 0.0, count), measure)
+  }
+
+  // Text that points away from the axis takes up more of it with each line.
+  if @allows(position, unwrapped.width, unwrapped.lines.size) { return unwrapped }
+  wrapping.shortest(text, (width, count) => @allows(position, width, count), measure) else unwrapped
+}
+
+// Whether a block of this size may stand at this position, if there's nothing near it.
+pub fn Draft.allows(self, position: F64, width: F64, line_count: Int) -> Bool {
+  height = @frame.axis.height_of(line_count)
+  line_count <= @remedy.max_lines
+    and @frame.contains(@frame.outline_at(position, 0.0, width, height))
 }
 
 // Places every name, or returns none if there's no room for one of them.
 pub fn Draft.place_all(self) -> List<Placement>? {
+  @place(List.filled_by(@shapes.size, rank => Seat { rank, row: 0 }))
+}
+
+// Places some of the names, or returns none if there's no room for one of them.
+pub fn Draft.place(self, seats: [Seat]) -> List<Placement>? {
   var board = Board.new(@frame)
-  for rank in 0..@shapes.size {
-    if not board.add(@placement(rank, 0, 0.0)) { return none }
+  for seat in seats {
+    if not board.add(@placement(seat, 0.0)) { return none }
   }
 
   board.placements
 }
 
 // Where a name would go in a row that begins `offset` outward from the axis's origin.
-pub fn Draft.placement(self, rank: Size, row: Size, offset: F64) -> Placement {
-  Shape { position, block, .. } = @shapes[rank]
+pub fn Draft.placement(self, seat: Seat, offset: F64) -> Placement {
+  Shape { position, block, .. } = @shapes[seat.rank]
   height = @frame.axis.height_of(block.lines.size)
-  Placement { rank, row, outline: @frame.outline_at(position, offset, block.width, height) }
+  Placement { seat, outline: @frame.outline_at(position, offset, block.width, height) }
 }
 
 pub fn Draft.layout(self, placements: [Placement]) -> Layout {
@@ -49,7 +86,7 @@ pub fn Draft.layout(self, placements: [Placement]) -> Layout {
 }
 
 fn Draft.label(self, placement: Placement) -> Label {
-  shape = @shapes[placement.rank]
+  shape = @shapes[placement.seat.rank]
   Label {
     index: shape.index,
     lines: shape.block.lines,

@@ -13,3 +13,6 @@ pub fn copies(count: Size, name: Str) -> List<Category> {
 }
 
 pub fn indexes(layout: Layout) -> List<Size> { layout.labels.map(label => label.index) }
+
+// Each label's lines, with a | between them.
+pub fn texts(layout: Layout) -> List<Text> { layout.labels.map(label => label.lines.join("|")) }

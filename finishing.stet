@@ -1,0 +1,56 @@
+// A draft wraps each name as tightly as it can. Once it's known which names are shown, this undoes
+// the wrapping that they turn out not to need.
+
+import ./board { Placement }
+import ./draft { Draft }
+import ./layout { Layout }
+import ./wrapping
+
+// The placements are the draft's, in order along the axis.
+pub fn finish<E>(draft: Draft, placements: [Placement], measure: fn(Str) -> F64 fails E) -> Layout
+    fails E {
+  loose = loosened(draft, placements, measure)
+
+  // Loosening only proposes, so the tight placements stand if the board refuses it.
+  seats = placements.map(placement => placement.seat)
+  if loose.place(seats) is some(roomy) { loose.layout(roomy) } else { draft.layout(placements) }
+}
+
+// Gives each name the fewest lines that fit between its neighbors.
+fn loosened<E>(draft: Draft, placements: [Placement], measure: fn(Str) -> F64 fails E) -> Draft
+    fails E {
+  if draft.remedy.max_lines == 1 or not draft.frame.is_parallel() { return draft }
+
+  var loose = copy draft
+  for i, room in widths_available(draft, placements) {
+    edit shape = loose.shapes[placements[i].seat.rank]
+    shorter = wrapping.shortest(
+      shape.text,
+      (width, count) => width <= room
+        and count <= shape.block.lines.size
+        and draft.allows(shape.position, width, count),
+      measure,
+    )
+    if shorter is some(block) { shape.block = block }
+  }
+
+  loose
+}
+
+fn widths_available(draft: Draft, placements: [Placement]) -> List<F64> {
+  var widths = List.filled(placements.size, F64.infinity())
+  for i in 1..placements.size {
+    widths[i] = width_beside(draft, placements[i], placements[i - 1])
+    widths[i - 1] = min(widths[i - 1], width_beside(draft, placements[i - 1], placements[i]))
+  }
+
+  widths
+}
+
+// A label may reach halfway to its neighbor, or less if the neighbor already reaches past that.
+fn width_beside(draft: Draft, own: Placement, neighbor: Placement) -> F64 {
+  axis = draft.frame.axis
+  distance = draft.shapes[own.seat.rank].position - draft.shapes[neighbor.seat.rank].position
+  between = distance.abs() - axis.gap + axis.tolerance() / 4.0
+  min(between, 2.0 * between - neighbor.outline.width)
+}
