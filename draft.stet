@@ -5,14 +5,14 @@ import ./board { Board, Placement, Seat }
 import ./frame { Frame }
 import ./layout { Label, Layout }
 import ./names { Name }
-import ./remedy { Remedy }
+import ./remedy { Count, Remedy }
 import ./wrapping { Block }
 
 // A name, in the lines that the remedy gives it.
 pub data Shape { index: Size, text: Str, position: F64, block: Block }
 
 // The shapes are in order along the axis, so a rank is an index into them.
-pub data Draft { remedy: Remedy, frame: Frame, shapes: List<Shape> }
+pub data Draft { remedy: Remedy, frame: Frame, rows: Count, shapes: List<Shape> }
 
 pub fn Draft.new<E>(
   names: [Name],
@@ -20,7 +20,9 @@ pub fn Draft.new<E>(
   remedy: Remedy,
   measure: fn(Str) -> F64 fails E,
 ) -> Draft fails E {
-  var draft = Draft { remedy, frame: Frame(axis, remedy.angle), shapes: [] }
+  // A row that no name could reach shouldn't take a share of the depth.
+  rows = min(remedy.rows, max(names.size, 1))
+  var draft = Draft { remedy, frame: Frame(axis, remedy.angle), rows, shapes: [] }
   for name in names {
     block = draft.tightest(name, measure)
     draft.shapes.push(Shape { index: name.index, text: name.text, position: name.position, block })
@@ -45,26 +47,50 @@ fn Draft.tightest<E>(self, name: Name, measure: fn(Str) -> F64 fails E) -> Block
   wrapping.shortest(text, (width, count) => @allows(position, width, count), measure) else unwrapped
 }
 
-// Whether a block of this size may stand at this position, if there's nothing near it.
+// Whether a block of this size may stand at this position in any row, if there's nothing near it.
 pub fn Draft.allows(self, position: F64, width: F64, line_count: Int) -> Bool {
   height = @frame.axis.height_of(line_count)
-  line_count <= @remedy.max_lines
-    and @frame.contains(@frame.outline_at(position, 0.0, width, height))
+  outline = @frame.outline_at(position, @even_offset(@rows - 1), width, height)
+  line_count <= @remedy.max_lines and @frame.contains(outline)
+}
+
+// Where a row begins if the rows share the depth equally.
+pub fn Draft.even_offset(self, row: Int) -> F64 {
+  F64(row) * (@frame.axis.depth + @frame.row_gap()) / F64(@rows)
 }
 
 // Places every name, or returns none if there's no room for one of them.
 pub fn Draft.place_all(self) -> List<Placement>? {
-  @place(List.filled_by(@shapes.size, rank => Seat { rank, row: 0 }))
+  @place(List.filled_by(@shapes.size, rank => Seat { rank, row: rank % @rows }))
 }
 
 // Places some of the names, or returns none if there's no room for one of them.
 pub fn Draft.place(self, seats: [Seat]) -> List<Placement>? {
+  offsets = @close_offsets(seats)
   var board = Board.new(@frame)
   for seat in seats {
-    if not board.add(@placement(seat, 0.0)) { return none }
+    if not board.add(@placement(seat, offsets[seat.row])) { return none }
   }
 
   board.placements
+}
+
+// Where each row begins if it's one gap beyond the deepest name in the row before.
+fn Draft.close_offsets(self, seats: [Seat]) -> List<F64> {
+  var pitches = List.filled(@rows, 0.0)
+  for seat in seats {
+    block = @shapes[seat.rank].block
+    depth = @frame.depth_of(block.width, @frame.axis.height_of(block.lines.size))
+    pitches[seat.row] = max(pitches[seat.row], depth + @frame.row_gap())
+  }
+
+  var offsets = List<F64>(), offset = 0.0
+  for pitch in pitches {
+    offsets.push(offset)
+    offset += pitch
+  }
+
+  offsets
 }
 
 // Where a name would go in a row that begins `offset` outward from the axis's origin.

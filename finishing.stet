@@ -1,5 +1,5 @@
 // A draft wraps each name as tightly as it can. Once it's known which names are shown, this undoes
-// the wrapping that they turn out not to need.
+// the wrapping that they turn out not to need, and closes up their rows.
 
 import ./board { Placement }
 import ./draft { Draft }
@@ -37,11 +37,16 @@ fn loosened<E>(draft: Draft, placements: [Placement], measure: fn(Str) -> F64 fa
   loose
 }
 
+// How wide each label may be, given its neighbors in the same row.
 fn widths_available(draft: Draft, placements: [Placement]) -> List<F64> {
-  var widths = List.filled(placements.size, F64.infinity())
-  for i in 1..placements.size {
-    widths[i] = width_beside(draft, placements[i], placements[i - 1])
-    widths[i - 1] = min(widths[i - 1], width_beside(draft, placements[i - 1], placements[i]))
+  var widths = List.filled(placements.size, F64.infinity()), last_in_row = Map<Size, Size>()
+  for i, placement in placements {
+    if last_in_row.get(placement.seat.row) is some(last) {
+      widths[i] = width_beside(draft, placement, placements[last])
+      widths[last] = min(widths[last], width_beside(draft, placements[last], placement))
+    }
+
+    last_in_row[placement.seat.row] = i
   }
 
   widths

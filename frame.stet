@@ -73,6 +73,10 @@ pub fn Frame.depth_of(self, width: F64, height: F64) -> F64 {
   width * @reading.outward.abs() + height * @downward.outward.abs()
 }
 
+// The depth to leave between rows. It's more than the gap for tilted text, which keeps its gap
+// along its own sides.
+pub fn Frame.row_gap(self) -> F64 { @depth_of(@axis.gap, @axis.gap) }
+
 // Anchors a label at a band's position, with its nearest corner `offset` outward from the origin.
 pub fn Frame.outline_at(self, position: F64, offset: F64, width: F64, height: F64) -> Outline {
   across = @axis.origin + @axis.outward() * (offset + @depth_of(0.0, height) / 2.0)
