@@ -10,6 +10,7 @@ import ./frame
 import ./layout
 import ./names
 import ./remedy
+import ./thinning { Thinned }
 
 pub type Axis = axis.Axis
 pub type Side = axis.Side
@@ -20,10 +21,13 @@ pub type Angle = remedy.Angle
 pub type Count = remedy.Count
 pub type Layout = layout.Layout
 pub type Label = layout.Label
+pub type Stride = layout.Stride
 pub type Point = frame.Point
 pub type Align = frame.Align
 
 // Lays out the names plainly if they fit, and otherwise by the first remedy that shows them all.
+// If none does, it skips names, under whichever remedy shows the most.
+//
 // `measure` returns the width of one line of text, and may fail, which ends the call.
 pub fn arrange<E>(
   categories: [Category],
@@ -43,12 +47,24 @@ fn arrange_checked<E>(
   measure: fn(Str) -> F64 fails E,
 ) -> Layout fails Problem | E {
   ordered = names.in_axis_order(categories, axis, measure)
-  for remedy in [Remedy.plain()] + remedies {
+  permitted = [Remedy.plain()] + remedies
+  for remedy in permitted {
     draft = Draft.new(ordered, axis, remedy, measure)
-    if draft.place_all() is some(placements) { return finishing.finish(draft, placements, measure) }
+    if draft.place_all() is some(placements) {
+      return finishing.finish(draft, placements, Stride { first: 0, step: 1 }, measure)
+    }
   }
 
-  fail Problem.no_room
+  // The drafts are made again, so that a long list of remedies doesn't keep them all in memory.
+  var best: Thinned? = none
+  for remedy in permitted {
+    thinned = thinning.thin(Draft.new(ordered, axis, remedy, measure))
+    if best is some(rival) and rival.placements.size >= thinned.placements.size { continue }
+    best = thinned
+  }
+
+  winner = best else panic("plain text is always permitted")
+  finishing.finish(winner.draft, winner.placements, winner.stride, measure)
 }
 
 // Makes a category of each name, in equal bands that run from `start` to `end`.

@@ -54,6 +54,15 @@ pub fn Board.add(edit self, placement: Placement) -> Bool {
   true
 }
 
+// Takes back all but the first `count` labels that were added.
+pub fn Board.truncate(edit self, count: Size) {
+  require count <= @placements.size
+  claim identical(@frame, old @frame) and identical(@placements, (old @placements)[..count])
+
+  @occupied.truncate(count)
+  @placements.truncate(count)
+}
+
 // Whether an outline is a gap away from each of the first `count` labels that were added.
 pub fn Board.is_clear(self, outline: Outline, count: Size) -> Bool {
   require count <= @placements.size

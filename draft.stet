@@ -3,7 +3,7 @@
 import ./axis { Axis }
 import ./board { Board, Placement, Seat }
 import ./frame { Frame }
-import ./layout { Label, Layout }
+import ./layout { Label, Layout, Stride }
 import ./names { Name }
 import ./remedy { Count, Remedy }
 import ./wrapping { Block }
@@ -100,7 +100,7 @@ pub fn Draft.placement(self, seat: Seat, offset: F64) -> Placement {
   Placement { seat, outline: @frame.outline_at(position, offset, block.width, height) }
 }
 
-pub fn Draft.layout(self, placements: [Placement]) -> Layout {
+pub fn Draft.layout(self, placements: [Placement], stride: Stride?) -> Layout {
   var deepest = 0.0
   for placement in placements {
     deepest = max(deepest, @frame.extent_outward(placement.outline).1)
@@ -108,7 +108,7 @@ pub fn Draft.layout(self, placements: [Placement]) -> Layout {
 
   // A label that fits exactly can seem too deep by a rounding error, which callers shouldn't see.
   depth = min(deepest, @frame.axis.depth)
-  Layout { labels: placements.map(placement => @label(placement)), remedy: @remedy, depth }
+  Layout { labels: placements.map(placement => @label(placement)), remedy: @remedy, depth, stride }
 }
 
 fn Draft.label(self, placement: Placement) -> Label {

@@ -3,17 +3,25 @@
 
 import ./board { Placement }
 import ./draft { Draft }
-import ./layout { Layout }
+import ./layout { Layout, Stride }
 import ./wrapping
 
 // The placements are the draft's, in order along the axis.
-pub fn finish<E>(draft: Draft, placements: [Placement], measure: fn(Str) -> F64 fails E) -> Layout
-    fails E {
+pub fn finish<E>(
+  draft: Draft,
+  placements: [Placement],
+  stride: Stride?,
+  measure: fn(Str) -> F64 fails E,
+) -> Layout fails E {
   loose = loosened(draft, placements, measure)
 
   // Loosening only proposes, so the tight placements stand if the board refuses it.
   seats = placements.map(placement => placement.seat)
-  if loose.place(seats) is some(roomy) { loose.layout(roomy) } else { draft.layout(placements) }
+  if loose.place(seats) is some(roomy) {
+    loose.layout(roomy, stride)
+  } else {
+    draft.layout(placements, stride)
+  }
 }
 
 // Gives each name the fewest lines that fit between its neighbors.

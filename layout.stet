@@ -1,7 +1,7 @@
 // What the caller gets back.
 
 import ./frame { Align, Point }
-import ./remedy { Remedy }
+import ./remedy { Count, Remedy }
 
 pub data Layout {
   // In order along the axis.
@@ -9,7 +9,14 @@ pub data Layout {
   remedy: Remedy,
   // How far the labels reach outward from the axis's origin.
   depth: F64,
+  // This is none if no name has room even by itself.
+  stride: Stride?,
 }
+
+// Picks every `step`th name along the axis, after skipping `first` of them.
+pub data Stride { first: Size, step: Count } where first < step
+
+pub fn Stride.has(self, rank: Size) -> Bool { rank % @step == @first }
 
 // To draw one, move to the anchor, turn by the angle, and write each line at its `line_offset`.
 pub data Label {

@@ -9,7 +9,7 @@ pub data Category { name: Text, position: F64 }
 // A category, with its index in the caller's list and its measurements before any wrapping.
 pub data Name { index: Size, text: Str, position: F64, unwrapped: Block }
 
-pub type Problem = bad_axis | position_outside(Size) | bad_width(Text) | no_room
+pub type Problem = bad_axis | position_outside(Size) | bad_width(Text)
 
 pub Problem is Shown {
   fn text(self) -> Text {
@@ -17,7 +17,6 @@ pub Problem is Shown {
       :bad_axis => "the axis has a measurement that's out of range"
       :position_outside(index) => "category {index} isn't between the chart's edges"
       :bad_width(line) => "the measured width of \"{line}\" is negative or isn't finite"
-      :no_room => "no remedy makes room for every name"
     }
   }
 }

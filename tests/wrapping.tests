@@ -1,4 +1,4 @@
-import axislabels { Axis, Category, Problem, Remedy, arrange }
+import axislabels { Axis, Category, Remedy, arrange }
 import ./charts { bands, below, copies, ten_each, texts }
 
 const islands = bands(["Isle of Man", "St Kilda", "Isle of Wight"])
@@ -41,12 +41,8 @@ test "wrapping gives way if it needs more lines than the remedy or the depth all
   expect arrange(more_crowded, below, [Remedy.wrap(2), tilt], ten_each).remedy == tilt
   expect arrange(more_crowded, Axis { ..below, depth: 30.0 }, [Remedy.wrap()], ten_each).depth
     == 30.0
-  expect arrange(
-    more_crowded,
-    Axis { ..below, depth: 29.0 },
-    [Remedy.wrap(), Remedy.tilt(-90.0)],
-    ten_each,
-  ) fails Problem.no_room
+  expect arrange(more_crowded, Axis { ..below, depth: 29.0 }, [Remedy.wrap()], ten_each).labels.size
+    == 5
 }
 
 test "names beside a left axis are wrapped to its depth" {
