@@ -58,12 +58,12 @@ fn arrange_checked<E>(
   // The drafts are made again, so that a long list of remedies doesn't keep them all in memory.
   var best: Thinned? = none
   for remedy in permitted {
-    thinned = thinning.thin(Draft.new(ordered, axis, remedy, measure))
+    thinned = thinning.thin(Draft.new(ordered, axis, remedy, measure)) else continue
     if best is some(rival) and rival.placements.size >= thinned.placements.size { continue }
     best = thinned
   }
 
-  winner = best else panic("plain text is always permitted")
+  winner = best else fail Problem.no_room_for_required
   finishing.finish(winner.draft, winner.placements, winner.stride, measure)
 }
 

@@ -9,7 +9,7 @@ import ./remedy { Count, Remedy }
 import ./wrapping { Block }
 
 // A name, in the lines that the remedy gives it.
-pub data Shape { index: Size, text: Str, position: F64, block: Block }
+pub data Shape { index: Size, text: Str, position: F64, is_required: Bool, block: Block }
 
 // The shapes are in order along the axis, so a rank is an index into them.
 pub data Draft { remedy: Remedy, frame: Frame, rows: Count, shapes: List<Shape> }
@@ -24,8 +24,9 @@ pub fn Draft.new<E>(
   rows = min(remedy.rows, max(names.size, 1))
   var draft = Draft { remedy, frame: Frame(axis, remedy.angle), rows, shapes: [] }
   for name in names {
+    Name { index, text, position, is_required, .. } = name
     block = draft.tightest(name, measure)
-    draft.shapes.push(Shape { index: name.index, text: name.text, position: name.position, block })
+    draft.shapes.push(Shape { index, text, position, is_required, block })
   }
 
   draft

@@ -9,7 +9,8 @@ pub data Layout {
   remedy: Remedy,
   // How far the labels reach outward from the axis's origin.
   depth: F64,
-  // This is none if no name has room even by itself.
+  // The names that are shown are the required ones, and those of this stride that aren't in their
+  // way. It's none if there was no room for any other name.
   stride: Stride?,
 }
 

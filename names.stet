@@ -3,13 +3,18 @@
 import ./axis { Axis }
 import ./wrapping { Block }
 
-// `position` is the middle of the category's band, along the axis.
-pub data Category { name: Text, position: F64 }
+pub data Category {
+  name: Text,
+  // The middle of the category's band, along the axis.
+  position: F64,
+  // A required name is never skipped.
+  is_required: Bool = false,
+}
 
 // A category, with its index in the caller's list and its measurements before any wrapping.
-pub data Name { index: Size, text: Str, position: F64, unwrapped: Block }
+pub data Name { index: Size, text: Str, position: F64, is_required: Bool, unwrapped: Block }
 
-pub type Problem = bad_axis | position_outside(Size) | bad_width(Text)
+pub type Problem = bad_axis | position_outside(Size) | bad_width(Text) | no_room_for_required
 
 pub Problem is Shown {
   fn text(self) -> Text {
@@ -17,6 +22,7 @@ pub Problem is Shown {
       :bad_axis => "the axis has a measurement that's out of range"
       :position_outside(index) => "category {index} isn't between the chart's edges"
       :bad_width(line) => "the measured width of \"{line}\" is negative or isn't finite"
+      :no_room_for_required => "no remedy makes room for all of the required names"
     }
   }
 }
@@ -36,6 +42,7 @@ pub fn in_axis_order<E>(
       index,
       text: category.name,
       position: category.position,
+      is_required: category.is_required,
       unwrapped: wrapping.unwrapped(category.name, measure),
     })
   }

@@ -1,4 +1,4 @@
-// Skips names by the stride that shows the most of them.
+// Skips names by the stride that shows the most of them, around those that are required.
 
 import ./board { Board, Placement, Seat }
 import ./draft { Draft }
@@ -11,26 +11,46 @@ const starts_to_try = 16
 // The placements are in order along the axis.
 pub data Thinned { draft: Draft, placements: List<Placement>, stride: Stride? }
 
-// Ties go to the earliest start, and then to the shortest step. There's a stride if any name fits,
-// since the longest holds just the name that it starts at.
-pub fn thin(take draft: Draft) -> Thinned {
-  var board = Board.new(draft.frame), placements = List<Placement>(), best: Stride? = none
+// Returns none if the required names don't fit. Ties go to the earliest start, and then to the
+// shortest step.
+pub fn thin(take draft: Draft) -> Thinned? {
+  var board = try with_required(draft)
+  required = board.placements.size
+  var placements = board.placements, best: Stride? = none
   for first in first_that_fit(draft) {
     for step in first + 1..draft.shapes.size + 1 {
       // No longer step could show more names than the best stride so far.
-      if (draft.shapes.size - first).ceil_div(step) <= placements.size { break }
+      if required + (draft.shapes.size - first).ceil_div(step) <= placements.size { break }
 
       stride = Stride { first, step }
-      if add_stride(edit board, draft, stride) {
+      if add_stride(edit board, draft, stride) and board.placements.size > placements.size {
         placements = board.placements
         best = stride
       }
 
-      board.truncate(0)
+      board.truncate(required)
     }
   }
 
+  placements.sort_by(placement => placement.seat.rank)
   Thinned { draft, placements, stride: best }
+}
+
+fn with_required(draft: Draft) -> Board? {
+  var board = Board.new(draft.frame)
+  for rank, shape in draft.shapes {
+    if shape.is_required and not add_in_nearest_row(edit board, draft, rank) { return none }
+  }
+
+  board
+}
+
+fn add_in_nearest_row(edit board: Board, draft: Draft, rank: Size) -> Bool {
+  for row in 0..draft.rows {
+    if board.add(in_even_row(draft, rank, row)) { return true }
+  }
+
+  false
 }
 
 fn first_that_fit(draft: Draft) -> List<Size> {
@@ -43,11 +63,15 @@ fn first_that_fit(draft: Draft) -> List<Size> {
   ranks
 }
 
-// Adds the stride's names, or stops and returns false at one that there's no room for.
+// Adds a stride to a board that holds just the required names, and leaves out what's in their way.
+// It stops and returns false at any other name that there's no room for.
 fn add_stride(edit board: Board, draft: Draft, stride: Stride) -> Bool {
+  required = board.placements.size
   var rank = stride.first, row = 0
   while rank < draft.shapes.size {
-    if not board.add(in_even_row(draft, rank, row)) { return false }
+    placement = in_even_row(draft, rank, row)
+    is_wanted = not draft.shapes[rank].is_required and board.is_clear(placement.outline, required)
+    if is_wanted and not board.add(placement) { return false }
     rank += stride.step
     row = (row + 1) % draft.rows
   }

@@ -16,3 +16,8 @@ pub fn indexes(layout: Layout) -> List<Size> { layout.labels.map(label => label.
 
 // Each label's lines, with a | between them.
 pub fn texts(layout: Layout) -> List<Text> { layout.labels.map(label => label.lines.join("|")) }
+
+pub fn requiring(take categories: List<Category>, required: [Int]) -> List<Category> {
+  for index in required { categories[index].is_required = true }
+  categories
+}

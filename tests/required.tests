@@ -1,0 +1,42 @@
+import axislabels { Axis, Problem, Remedy, Stride, arrange }
+import ./charts { bands, below, copies, indexes, requiring, ten_each }
+
+const upright = Remedy.tilt(-90.0)
+
+test "a required name displaces its neighbors, and the rest keep their stride" {
+  layout = arrange(requiring(copies(15, "Elm"), [7]), below, [], ten_each)
+  expect indexes(layout) == [0, 2, 4, 7, 10, 12, 14]
+}
+
+test "the first and last names can both be required" {
+  layout = arrange(requiring(copies(12, "Elm"), [0, 11]), below, [], ten_each)
+  expect indexes(layout) == [0, 2, 4, 6, 8, 11] and layout.stride == Stride { first: 0, step: 2 }
+}
+
+test "a long required name displaces every neighbor that it reaches" {
+  var categories = requiring(copies(10, "Ok"), [4])
+  categories[4].name = "Horse chestnut"
+  layout = arrange(categories, below, [], ten_each)
+  expect indexes(layout) == [0, 1, 4, 7, 8, 9] and layout.stride == Stride { first: 0, step: 1 }
+}
+
+test "required names that are side by side get a remedy that has room for both" {
+  categories = requiring(copies(20, "Hornbeam"), [8, 9])
+  layout = arrange(categories, below, [Remedy.tilt(-30.0), Remedy.stagger()], ten_each)
+  expect layout.remedy == Remedy.stagger() and indexes(layout).has(8) and indexes(layout).has(9)
+}
+
+test "requiring names changes nothing if they all fit" {
+  expect arrange(requiring(copies(6, "Hornbeam"), [1, 2]), below, [Remedy.stagger()], ten_each)
+    == arrange(copies(6, "Hornbeam"), below, [Remedy.stagger()], ten_each)
+}
+
+test "the call fails if required names collide under every remedy" {
+  categories = requiring(copies(30, "Elm"), [8, 9])
+  expect arrange(categories, below, [upright], ten_each) fails Problem.no_room_for_required
+}
+
+test "the call fails if a required name fits nowhere" {
+  categories = requiring(bands(["Elm", "x".repeat(60)]), [1])
+  expect arrange(categories, below, [upright], ten_each) fails Problem.no_room_for_required
+}
