@@ -1,0 +1,62 @@
+// Random charts, which range from roomy to hopeless.
+import axislabels { Axis, Category, Layout, Remedy, Side }
+import random { Rng }
+
+pub data Chart { categories: List<Category>, axis: Axis, remedies: List<Remedy> }
+
+// Letters differ in width, and a space is wider between two w's, so a line isn't the sum of its
+// words.
+pub fn proportional(line: Str) -> F64 {
+  7.3 * F64(line.size) - 4.1 * F64(line.count("i")) + 2.0 * F64(line.count("w w"))
+}
+
+pub fn Chart.arranged(self) -> Layout {
+  axislabels.arrange(@categories, @axis, @remedies, proportional)
+}
+
+// The categories are in order along the axis, and none is required.
+pub fn random_chart(edit rng: Rng, max_names: Int) -> Chart {
+  start = F64(rng.below(200) - 100)
+  length = F64(60 + rng.below(500))
+  margin = pick(edit rng, [0.0, 0.1, 0.2]) * length
+  axis = Axis {
+    side: pick(edit rng, [Side.bottom, :bottom, :top, :left, :right]),
+    origin: rng.float() * 300.0,
+    start,
+    end: start + length,
+    depth: F64(rng.below(150)),
+    line_height: pick(edit rng, [10.0, 14.4]),
+    gap: pick(edit rng, [0.0, 0.3, 4.0]),
+  }
+
+  names = List.filled_by(rng.below(max_names + 1), _ => random_name(edit rng))
+  var categories = axislabels.even_bands(names, start + margin, start + length - margin)
+  if rng.below(3) == 0 {
+    // Uneven bands, some of which share a position or lie on an edge.
+    for edit category in categories {
+      category.position = start + (length * F64(rng.below(41)) / 40.0).floor()
+    }
+
+    categories.sort_by(category => category.position)
+  }
+
+  Chart { categories, axis, remedies: List.filled_by(rng.below(5), _ => random_remedy(edit rng)) }
+}
+
+fn random_name(edit rng: Rng) -> Text {
+  words = List.filled_by(
+    pick(edit rng, [0, 1, 1, 1, 2, 2, 3, 4]),
+    _ => pick(edit rng, ["w", "i", "wi"]).repeat(1 + rng.below(4)),
+  )
+  words.join(" ")
+}
+
+fn random_remedy(edit rng: Rng) -> Remedy {
+  Remedy {
+    max_lines: pick(edit rng, [1, 1, 2, 9]),
+    rows: pick(edit rng, [1, 1, 1, 2, 3]),
+    angle: pick(edit rng, [0.0, 0.0, 0.0, -90.0, 90.0, -45.0, 30.0, -5.0, 80.0]),
+  }
+}
+
+fn pick<T: Copy>(edit rng: Rng, choices: [T]) -> T { choices[rng.below(choices.size)] }
