@@ -17,7 +17,7 @@ pub fn thin(take draft: Draft) -> Thinned? {
   var board = try with_required(draft)
   required = board.placements.size
   var placements = board.placements, best: Stride? = none
-  for first in first_that_fit(draft) {
+  for first in possible_starts(draft, board) {
     for step in first + 1..draft.shapes.size + 1 {
       // No longer step could show more names than the best stride so far.
       if required + (draft.shapes.size - first).ceil_div(step) <= placements.size { break }
@@ -53,11 +53,16 @@ fn add_in_nearest_row(edit board: Board, draft: Draft, rank: Size) -> Bool {
   false
 }
 
-fn first_that_fit(draft: Draft) -> List<Size> {
+// The first few names that wouldn't stop a stride at once. One that doesn't fit is harmless if it's
+// in the way of a required name, since it's then left out.
+fn possible_starts(draft: Draft, required: Board) -> List<Size> {
   var ranks = List<Size>()
   for rank in 0..draft.shapes.size {
     if ranks.size == starts_to_try { break }
-    if draft.frame.contains(in_even_row(draft, rank, 0).outline) { ranks.push(rank) }
+
+    outline = in_even_row(draft, rank, 0).outline
+    is_left_out = not required.is_clear(outline, required.placements.size)
+    if is_left_out or draft.frame.contains(outline) { ranks.push(rank) }
   }
 
   ranks

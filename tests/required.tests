@@ -40,3 +40,8 @@ test "the call fails if a required name fits nowhere" {
   categories = requiring(bands(["Elm", "x".repeat(60)]), [1])
   expect arrange(categories, below, [upright], ten_each) fails Problem.no_room_for_required
 }
+
+test "a stride may start at a name that doesn't fit, if a required name displaces it anyway" {
+  categories = requiring(bands(["x".repeat(30), "Ash", "Elm", "Oak", "Fir", "Yew"]), [1])
+  expect indexes(arrange(categories, below, [], ten_each)) == [1, 2, 3, 4, 5]
+}
