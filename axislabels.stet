@@ -25,6 +25,17 @@ pub type Stride = layout.Stride
 pub type Point = frame.Point
 pub type Align = frame.Align
 
+// An order that suits most charts, from the easiest to read to the most compact.
+pub const usual_remedies: List<Remedy> = [
+  Remedy.wrap(),
+  Remedy.stagger(),
+  Remedy.tilt(-30.0),
+  Remedy.tilt(-45.0),
+  Remedy.tilt(-60.0),
+  Remedy.tilt(-90.0),
+  Remedy { angle: -90.0, max_lines: Int.max_value() },
+]
+
 // Lays out the names plainly if they fit, and otherwise by the first remedy that shows them all.
 // If none does, it skips names, under whichever remedy shows the most.
 //

@@ -16,6 +16,9 @@ pub data Thinned { draft: Draft, placements: List<Placement>, stride: Stride? }
 pub fn thin(take draft: Draft) -> Thinned? {
   var board = try with_required(draft)
   required = board.placements.size
+
+  // This is worked out once, since each name comes up in many strides.
+  is_ruled_out = List.filled_by(draft.shapes.size, rank => is_ruled_out_by(board, draft, rank))
   var placements = board.placements, best: Stride? = none
   for first in possible_starts(draft, board) {
     for step in first + 1..draft.shapes.size + 1 {
@@ -23,7 +26,8 @@ pub fn thin(take draft: Draft) -> Thinned? {
       if required + (draft.shapes.size - first).ceil_div(step) <= placements.size { break }
 
       stride = Stride { first, step }
-      if add_stride(edit board, draft, stride) and board.placements.size > placements.size {
+      if add_stride(edit board, draft, stride, is_ruled_out)
+          and board.placements.size > placements.size {
         placements = board.placements
         best = stride
       }
@@ -53,6 +57,18 @@ fn add_in_nearest_row(edit board: Board, draft: Draft, rank: Size) -> Bool {
   false
 }
 
+// Whether no stride could add this name, as it's either required or in their way in every row.
+fn is_ruled_out_by(required: Board, draft: Draft, rank: Size) -> Bool {
+  if draft.shapes[rank].is_required { return true }
+  for row in 0..draft.rows {
+    if required.is_clear(in_even_row(draft, rank, row).outline, required.placements.size) {
+      return false
+    }
+  }
+
+  true
+}
+
 // The first few names that wouldn't stop a stride at once. One that doesn't fit is harmless if it's
 // in the way of a required name, since it's then left out.
 fn possible_starts(draft: Draft, required: Board) -> List<Size> {
@@ -70,13 +86,15 @@ fn possible_starts(draft: Draft, required: Board) -> List<Size> {
 
 // Adds a stride to a board that holds just the required names, and leaves out what's in their way.
 // It stops and returns false at any other name that there's no room for.
-fn add_stride(edit board: Board, draft: Draft, stride: Stride) -> Bool {
+fn add_stride(edit board: Board, draft: Draft, stride: Stride, is_ruled_out: [Bool]) -> Bool {
   required = board.placements.size
   var rank = stride.first, row = 0
   while rank < draft.shapes.size {
-    placement = in_even_row(draft, rank, row)
-    is_wanted = not draft.shapes[rank].is_required and board.is_clear(placement.outline, required)
-    if is_wanted and not board.add(placement) { return false }
+    if not is_ruled_out[rank] {
+      placement = in_even_row(draft, rank, row)
+      if board.is_clear(placement.outline, required) and not board.add(placement) { return false }
+    }
+
     rank += stride.step
     row = (row + 1) % draft.rows
   }
