@@ -1,3 +1,5 @@
+import unicode
+
 fn letters(line: Str) -> F64 { F64(line.char_count()) }
 
 fn own_lines(name: Str) -> Text { unwrapped(name, letters).lines.join("|") }
@@ -91,4 +93,4 @@ test "wrapping any text loses nothing but spaces" (text: Text) {
   expect block.lines.map(letters).max() == block.width
 }
 
-fn visible(text: Str) -> Text { unicode.words(text).join("") }
+fn visible(text: Str) -> Text { unicode.words(text.replace("\u{200b}", " ")).join("") }

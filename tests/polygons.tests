@@ -1,20 +1,19 @@
 // Plain geometry on the chart itself, which shares nothing with the package's turned coordinates.
-import arrays
 import axislabels { Axis, Point }
 
-pub type Corners = [Point; 4]
+pub type Corners = List<Point>
 
 // A rectangle that's centered on the origin, and turned clockwise.
 pub fn rectangle(width: F64, height: F64, degrees: F64) -> Corners {
   radius = width.hypot(height) / 2.0
-  arrays.map([(-1.0, -1.0), (1.0, -1.0), (1.0, 1.0), (-1.0, 1.0)], ((x, y)) => {
+  [(-1.0, -1.0), (1.0, -1.0), (1.0, 1.0), (-1.0, 1.0)].map(((x, y)) => {
     direction = (y * height).atan2(x * width) + degrees.to_radians()
     Point { x: radius * direction.cos(), y: radius * direction.sin() }
   })
 }
 
 pub fn moved(corners: Corners, x: F64, y: F64) -> Corners {
-  arrays.map(corners, corner => Point { x: corner.x + x, y: corner.y + y })
+  corners.map(corner => Point { x: corner.x + x, y: corner.y + y })
 }
 
 // The widest strip that passes between two rectangles, along a side of the first. It's negative if

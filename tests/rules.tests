@@ -26,7 +26,7 @@ test "every layout keeps the rules" (seed: u64) {
 }
 
 fn check_outlines(chart: Chart, layout: Layout) {
-  outlines = layout.labels.map(label => label.corners())
+  outlines = layout.labels.map(label => copy label.corners()[..])
   expect is_legible(chart.axis, outlines)
   expect layout.labels.all(label => label.angle == layout.remedy.angle)
 

@@ -1,0 +1,87 @@
+// Finds the places where a name may be broken into lines.
+
+import unicode
+
+const soft_hyphen: Char = '\u{ad}'
+
+// A stretch of a paragraph that can't be broken, in bytes, without the spaces around it.
+data Piece { start: Size, end: Size, ends_in_soft_hyphen: Bool = false }
+
+// A part of a name between the line breaks that it came with.
+pub type Paragraph { text: Str, pieces: List<Piece> } where pieces.size > 0
+
+// There's always at least one, since a blank name is one empty line.
+pub fn split(name: Str) -> List<Paragraph> {
+  var paragraphs = List<Paragraph>()
+  for line in unicode.trim(name).split('\n') {
+    for text in unicode.split_where(line.trim_suffix("\r"), is_line_break) {
+      paragraphs.push(Paragraph { text, pieces: pieces_of(text) })
+    }
+  }
+
+  paragraphs
+}
+
+pub fn Paragraph.piece_count(self) -> Size { @pieces.size }
+
+// The pieces in `start..end` as they're drawn, where a soft hyphen only shows at the end.
+pub fn Paragraph.line(self, start: Int, end: Int) -> Text {
+  require 0 <= start < end <= @pieces.size
+
+  last = @pieces[end - 1]
+  var line = @text[@pieces[start].start..last.end].replace("\u{ad}", "")
+  if last.ends_in_soft_hyphen { line.push('-') }
+  line
+}
+
+fn pieces_of(text: Str) -> List<Piece> {
+  var pieces = List<Piece>(), start = 0, end = 0, earlier: Char = ' ', previous: Char = ' '
+  for (at, next) in unicode.char_indices(text) {
+    if is_breaking_space(next) {
+      previous = ' '
+      continue
+    }
+
+    if end == 0 {
+      start = at
+    } else if end < at or may_break(earlier, previous, next) {
+      pieces.push(Piece { start, end, ends_in_soft_hyphen: previous == soft_hyphen })
+      start = at
+    }
+
+    end = at + next.utf8_size()
+
+    // An accent counts as part of the letter that it's on.
+    if unicode.category(next) != :nonspacing_mark {
+      earlier = previous
+      previous = next
+    }
+  }
+
+  pieces.push(Piece { start, end })
+  pieces
+}
+
+// Whether a line may end between `previous` and `next`, which have no space between them.
+fn may_break(earlier: Char, previous: Char, next: Char) -> Bool {
+  // With a letter on each side, this is neither a minus sign nor part of a date or a fraction.
+  if previous == soft_hyphen or previous is '-' | '‐' | '–' | '—' | '/' {
+    return unicode.is_letter(earlier) and unicode.is_letter(next)
+  }
+
+  // Chinese and Japanese have no spaces, but Korean does. Punctuation stays with its text.
+  unicode.char_width(previous) == 2
+    and unicode.category(previous) != :open_punctuation
+    and unicode.char_width(next) == 2
+    and unicode.category(next) is :other_letter | :open_punctuation
+    and unicode.script(next) != :hangul
+}
+
+fn is_line_break(c: Char) -> Bool {
+  c is '\r' | '\u{b}' | '\u{c}' | '\u{85}' | '\u{2028}' | '\u{2029}'
+}
+
+// This includes the zero-width space, and leaves out the no-break spaces.
+fn is_breaking_space(c: Char) -> Bool {
+  c == '\u{200b}' or (c.is_space() and c is not '\u{a0}' | '\u{2007}' | '\u{202f}')
+}

@@ -1,0 +1,20 @@
+fn pieces(name: Str) -> Text {
+  split(name)
+    .map(paragraph => {
+      List.filled_by(paragraph.piece_count(), i => paragraph.line(i, i + 1)).join("|")
+    })
+    .join("//")
+}
+
+test pieces {
+  "a\rb\u{2028}c\r\nd"     => "a//b//c//d"
+  "a\n \n\tb c"            => "a////b|c"
+  "one\u{200b}two"         => "one|two"
+  "Import/Export"          => "Import/|Export"
+  "Cafe\u{301}-Bar"        => "Cafe\u{301}-|Bar"
+  "loss -€17 -x"           => "loss|-€17|-x"
+  "2027-01-06 1/2"         => "2027-01-06|1/2"
+  "Rad\u{ad} weg"          => "Rad|weg"
+  "東京（本社）、ユーザー" => "東|京|（本|社）、|ユー|ザー"
+  "서울 특별시"            => "서울|특별시"
+}
