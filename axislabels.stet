@@ -4,12 +4,14 @@
 pub module
 
 import ./axis
+import ./board
 import ./draft { Draft }
 import ./finishing
 import ./frame
 import ./layout
 import ./names
 import ./remedy
+import ./rules
 import ./thinning { Thinned }
 
 pub type Axis = axis.Axis
@@ -46,6 +48,10 @@ pub fn arrange<E>(
   remedies: [Remedy],
   measure: fn(Str) -> F64 fails E,
 ) -> Layout fails Problem | E {
+  claim if succeeds {
+    rules.is_legible(result, frame.Frame.new(axis, result.remedy.angle))
+  }
+
   if not axis.is_valid() { fail Problem.bad_axis }
 
   arrange_checked(categories, axis, remedies, line => names.checked_width(line, measure(line)))
@@ -57,6 +63,10 @@ fn arrange_checked<E>(
   remedies: [Remedy],
   measure: fn(Str) -> F64 fails E,
 ) -> Layout fails Problem | E {
+  claim if succeeds {
+    rules.is_legible(result, frame.Frame.new(axis, result.remedy.angle))
+  }
+
   ordered = names.in_axis_order(categories, axis, measure)
   permitted = [Remedy.plain()] + remedies
   for remedy in permitted {
@@ -69,6 +79,11 @@ fn arrange_checked<E>(
   // The drafts are made again, so that a long list of remedies doesn't keep them all in memory.
   var best: Thinned? = none
   for remedy in permitted {
+    invariant if best is some(found) {
+      identical(found.draft.frame, frame.Frame.new(axis, found.draft.remedy.angle))
+        and board.is_legible(found.draft.frame, found.placements)
+    }
+
     thinned = thinning.thin(Draft.new(ordered, axis, remedy, measure)) else continue
     if best is some(rival) and rival.placements.size >= thinned.placements.size { continue }
     best = thinned

@@ -1,11 +1,12 @@
 // One remedy applied to the names, before it's known which of them there's room for.
 
 import ./axis { Axis }
-import ./board { Board, Placement, Seat }
+import ./board { Board, Placement, Seat, is_legible }
 import ./frame { Frame }
 import ./layout { Label, Layout, Stride }
 import ./names { Name }
 import ./remedy { Count, Remedy }
+import ./rules
 import ./wrapping { Block }
 
 // A name, in the lines that the remedy gives it.
@@ -20,6 +21,10 @@ pub fn Draft.new<E>(
   remedy: Remedy,
   measure: fn(Str) -> F64 fails E,
 ) -> Draft fails E {
+  claim if succeeds {
+    identical(result.remedy, remedy) and identical(result.frame, Frame(axis, remedy.angle))
+  }
+
   // A row that no name could reach shouldn't take a share of the depth.
   rows = min(remedy.rows, max(names.size, 1))
   var draft = Draft { remedy, frame: Frame(axis, remedy.angle), rows, shapes: [] }
@@ -67,6 +72,8 @@ pub fn Draft.place_all(self) -> List<Placement>? {
 
 // Places some of the names, or returns none if there's no room for one of them.
 pub fn Draft.place(self, seats: [Seat]) -> List<Placement>? {
+  claim if result is some(placements) { is_legible(@frame, placements) }
+
   offsets = @close_offsets(seats)
   var board = Board.new(@frame)
   for seat in seats {
@@ -102,6 +109,9 @@ pub fn Draft.placement(self, seat: Seat, offset: F64) -> Placement {
 }
 
 pub fn Draft.layout(self, placements: [Placement], stride: Stride?) -> Layout {
+  claim if is_legible(@frame, placements) { rules.is_legible(result, @frame) }
+  claim identical(result.remedy, @remedy)
+
   var deepest = 0.0
   for placement in placements {
     deepest = max(deepest, @frame.extent_outward(placement.outline).1)

@@ -1,9 +1,10 @@
 // A draft wraps each name as tightly as it can. Once it's known which names are shown, this undoes
 // the wrapping that they turn out not to need, and closes up their rows.
 
-import ./board { Placement }
+import ./board { Placement, is_legible }
 import ./draft { Draft }
 import ./layout { Layout, Stride }
+import ./rules
 import ./wrapping
 
 // The placements are the draft's, in order along the axis.
@@ -13,6 +14,12 @@ pub fn finish<E>(
   stride: Stride?,
   measure: fn(Str) -> F64 fails E,
 ) -> Layout fails E {
+  claim if succeeds and is_legible(draft.frame, placements) {
+    rules.is_legible(result, draft.frame)
+  }
+
+  claim if succeeds { identical(result.remedy, draft.remedy) }
+
   loose = loosened(draft, placements, measure)
 
   // Loosening only proposes, so the tight placements stand if the board refuses it.

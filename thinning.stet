@@ -1,6 +1,6 @@
 // Skips names by the stride that shows the most of them, around those that are required.
 
-import ./board { Board, Placement, Seat }
+import ./board { Board, Placement, Seat, is_legible }
 import ./draft { Draft }
 import ./layout { Stride }
 
@@ -14,6 +14,10 @@ pub data Thinned { draft: Draft, placements: List<Placement>, stride: Stride? }
 // Returns none if the required names don't fit. Ties go to the earliest start, and then to the
 // shortest step.
 pub fn thin(take draft: Draft) -> Thinned? {
+  claim if result is some(thinned) {
+    identical(thinned.draft, old draft) and is_legible(thinned.draft.frame, thinned.placements)
+  }
+
   var board = try with_required(draft)
   required = board.placements.size
 
@@ -21,7 +25,11 @@ pub fn thin(take draft: Draft) -> Thinned? {
   is_ruled_out = List.filled_by(draft.shapes.size, rank => is_ruled_out_by(board, draft, rank))
   var placements = board.placements, best: Stride? = none
   for first in possible_starts(draft, board) {
+    invariant identical(board.frame, draft.frame) and is_legible(draft.frame, placements)
+
     for step in first + 1..draft.shapes.size + 1 {
+      invariant identical(board.frame, draft.frame) and is_legible(draft.frame, placements)
+
       // No longer step could show more names than the best stride so far.
       if required + (draft.shapes.size - first).ceil_div(step) <= placements.size { break }
 
@@ -41,6 +49,8 @@ pub fn thin(take draft: Draft) -> Thinned? {
 }
 
 fn with_required(draft: Draft) -> Board? {
+  claim if result is some(board) { identical(board.frame, draft.frame) }
+
   var board = Board.new(draft.frame)
   for rank, shape in draft.shapes {
     if shape.is_required and not add_in_nearest_row(edit board, draft, rank) { return none }
@@ -87,6 +97,8 @@ fn possible_starts(draft: Draft, required: Board) -> List<Size> {
 // Adds a stride to a board that holds just the required names, and leaves out what's in their way.
 // It stops and returns false at any other name that there's no room for.
 fn add_stride(edit board: Board, draft: Draft, stride: Stride, is_ruled_out: [Bool]) -> Bool {
+  claim identical(board.frame, old board.frame)
+
   required = board.placements.size
   var rank = stride.first, row = 0
   while rank < draft.shapes.size {
