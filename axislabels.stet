@@ -54,21 +54,39 @@ pub fn arrange<E>(
 
   if not axis.is_valid() { fail Problem.bad_axis }
 
-  arrange_checked(categories, axis, remedies, line => names.checked_width(line, measure(line)))
+  ordered = names.in_axis_order(categories, axis, line => names.checked_width(line, measure(line)))
+  arrange_in_order(
+    ordered,
+    axis,
+    [Remedy.plain()] + remedies,
+    line => names.checked_width(line, measure(line)),
+  )
 }
 
-fn arrange_checked<E>(
-  categories: [Category],
+fn arrange_in_order<E>(
+  ordered: [names.Name],
   axis: Axis,
-  remedies: [Remedy],
+  permitted: [Remedy],
   measure: fn(Str) -> F64 fails E,
 ) -> Layout fails Problem | E {
   claim if succeeds {
     rules.is_legible(result, frame.Frame.new(axis, result.remedy.angle))
   }
 
-  ordered = names.in_axis_order(categories, axis, measure)
-  permitted = [Remedy.plain()] + remedies
+  // The remedies are tried in order, and none is tried after one has placed every name.
+  claim before Draft.place_all(tried) {
+    Draft.place_all.calls.size < permitted.size
+      and identical(tried.remedy, permitted[Draft.place_all.calls.size])
+      and tried.has_names(ordered)
+      and every Draft.place_all(_) returned placed { placed is none }
+  }
+
+  // A name is only skipped once they have all been tried, and have all failed.
+  claim if succeeds and result.labels.size < ordered.size {
+    Draft.place_all.calls.size == permitted.size
+      and every Draft.place_all(_) returned placed { placed is none }
+  }
+
   for remedy in permitted {
     draft = Draft.new(ordered, axis, remedy, measure)
     if draft.place_all() is some(placements) {

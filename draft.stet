@@ -25,6 +25,8 @@ pub fn Draft.new<E>(
     identical(result.remedy, remedy) and identical(result.frame, Frame(axis, remedy.angle))
   }
 
+  claim if succeeds { result.has_names(names) }
+
   // A row that no name could reach shouldn't take a share of the depth.
   rows = min(remedy.rows, max(names.size, 1))
   var draft = Draft { remedy, frame: Frame(axis, remedy.angle), rows, shapes: [] }
@@ -67,12 +69,21 @@ pub fn Draft.even_offset(self, row: Int) -> F64 {
 
 // Places every name, or returns none if there's no room for one of them.
 pub fn Draft.place_all(self) -> List<Placement>? {
+  claim if result is some(placements) {
+    is_legible(@frame, placements)
+      and placements.size == @shapes.size
+      and every rank, placement in placements { placement.seat.rank == rank }
+  }
+
   @place(List.filled_by(@shapes.size, rank => Seat { rank, row: rank % @rows }))
 }
 
 // Places some of the names, or returns none if there's no room for one of them.
 pub fn Draft.place(self, seats: [Seat]) -> List<Placement>? {
   claim if result is some(placements) { is_legible(@frame, placements) }
+  claim if result is some(placements) {
+    placements.size == seats.size and every i, seat in seats { placements[i].seat == seat }
+  }
 
   offsets = @close_offsets(seats)
   var board = Board.new(@frame)
@@ -110,7 +121,8 @@ pub fn Draft.placement(self, seat: Seat, offset: F64) -> Placement {
 
 pub fn Draft.layout(self, placements: [Placement], stride: Stride?) -> Layout {
   claim if is_legible(@frame, placements) { rules.is_legible(result, @frame) }
-  claim identical(result.remedy, @remedy)
+  claim identical(result.remedy, @remedy) and result.stride == stride
+  claim @is_labeled_by(result, placements)
 
   var deepest = 0.0
   for placement in placements {
@@ -132,5 +144,19 @@ fn Draft.label(self, placement: Placement) -> Label {
     angle: @frame.angle,
     width: placement.outline.width,
     height: placement.outline.height,
+  }
+}
+
+pub spec fn Draft.has_names(self, names: [Name]) -> Bool {
+  @shapes.size == names.size and every rank, name in names {
+    @shapes[rank].index == name.index and @shapes[rank].is_required == name.is_required
+  }
+}
+
+// The layout has a label for each of these placements' names, and no others.
+pub spec fn Draft.is_labeled_by(self, layout: Layout, placements: [Placement]) -> Bool {
+  layout.labels.size == placements.size and every i, placement in placements {
+    placement.seat.rank < @shapes.size
+      and layout.labels[i].index == @shapes[placement.seat.rank].index
   }
 }

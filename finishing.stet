@@ -18,7 +18,11 @@ pub fn finish<E>(
     rules.is_legible(result, draft.frame)
   }
 
-  claim if succeeds { identical(result.remedy, draft.remedy) }
+  claim if succeeds {
+    identical(result.remedy, draft.remedy) and result.stride == stride
+  }
+
+  claim if succeeds { draft.is_labeled_by(result, placements) }
 
   loose = loosened(draft, placements, measure)
 
