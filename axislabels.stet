@@ -52,6 +52,12 @@ pub fn arrange<E>(
     rules.is_legible(result, frame.Frame.new(axis, result.remedy.angle))
   }
 
+  claim if succeeds {
+    every index, category in categories {
+      if category.is_required { rules.shows(result, index) }
+    }
+  }
+
   if not axis.is_valid() { fail Problem.bad_axis }
 
   ordered = names.in_axis_order(categories, axis, line => names.checked_width(line, measure(line)))
@@ -72,6 +78,8 @@ fn arrange_in_order<E>(
   claim if succeeds {
     rules.is_legible(result, frame.Frame.new(axis, result.remedy.angle))
   }
+
+  claim if succeeds { rules.keeps_stride(result, ordered) }
 
   // The remedies are tried in order, and none is tried after one has placed every name.
   claim before Draft.place_all(tried) {
@@ -100,6 +108,8 @@ fn arrange_in_order<E>(
     invariant if best is some(found) {
       identical(found.draft.frame, frame.Frame.new(axis, found.draft.remedy.angle))
         and board.is_legible(found.draft.frame, found.placements)
+        and found.draft.has_names(ordered)
+        and thinning.is_thinned_by(found.draft, found.placements, found.stride)
     }
 
     thinned = thinning.thin(Draft.new(ordered, axis, remedy, measure)) else continue

@@ -5,7 +5,7 @@ import ./board { Board, Placement, Seat, is_legible }
 import ./frame { Frame }
 import ./layout { Label, Layout, Stride }
 import ./names { Name }
-import ./remedy { Count, Remedy }
+import ./remedy { Remedy }
 import ./rules
 import ./wrapping { Block }
 
@@ -13,7 +13,7 @@ import ./wrapping { Block }
 pub data Shape { index: Size, text: Str, position: F64, is_required: Bool, block: Block }
 
 // The shapes are in order along the axis, so a rank is an index into them.
-pub data Draft { remedy: Remedy, frame: Frame, rows: Count, shapes: List<Shape> }
+pub data Draft { remedy: Remedy, frame: Frame, rows: Size, shapes: List<Shape> } where rows >= 1
 
 pub fn Draft.new<E>(
   names: [Name],

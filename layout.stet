@@ -17,8 +17,6 @@ pub data Layout {
 // Picks every `step`th name along the axis, after skipping `first` of them.
 pub data Stride { first: Size, step: Count } where first < step
 
-pub fn Stride.has(self, rank: Size) -> Bool { rank % @step == @first }
-
 // To draw one, move to the anchor, turn by the angle, and write each line at its `line_offset`.
 pub data Label {
   // The category's index in the list that was passed in.

@@ -33,6 +33,20 @@ pub fn in_axis_order<E>(
   axis: Axis,
   measure: fn(Str) -> F64 fails E,
 ) -> List<Name> fails Problem | E {
+  claim if succeeds {
+    result.size == categories.size and every index, category in categories {
+      any name in result {
+        name.index == index
+          and name.is_required == category.is_required
+          and identical(name.position, category.position)
+      }
+    }
+  }
+
+  claim if succeeds {
+    every i in 1..result.size { result[i - 1].position <= result[i].position }
+  }
+
   var names = List<Name>()
   for index, category in categories {
     // It could never be shown, and skipping it would thin out the names that can be.

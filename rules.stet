@@ -2,7 +2,8 @@
 
 import ./board { are_apart }
 import ./frame { Frame, Outline }
-import ./layout { Label, Layout }
+import ./layout { Label, Layout, Stride }
+import ./names { Name }
 
 // Every label has the frame's angle, is inside the area, and is a gap away from every other.
 pub spec fn is_legible(layout: Layout, frame: Frame) -> Bool {
@@ -20,4 +21,29 @@ pub spec fn is_legible(layout: Layout, frame: Frame) -> Bool {
 
 spec fn outline_of(label: Label) -> Outline {
   Outline { anchor: label.anchor, width: label.width, height: label.height }
+}
+
+pub spec fn is_on(stride: Stride?, rank: Int) -> Bool {
+  stride is some(picked) and rank % picked.step == picked.first
+}
+
+pub spec fn shows(layout: Layout, index: Int) -> Bool {
+  any label in layout.labels { label.index == index }
+}
+
+// Every name that's shown is required or on the stride. Every required name is shown, and if there
+// are none, so is the whole stride. thinning.stet also says which names a required one may
+// displace.
+pub spec fn keeps_stride(layout: Layout, ordered: [Name]) -> Bool {
+  (every label in layout.labels {
+    any rank, name in ordered {
+      name.index == label.index and (name.is_required or is_on(layout.stride, rank))
+    }
+  })
+    and (every name in ordered {
+      if name.is_required { shows(layout, name.index) }
+    })
+    and ((any name in ordered { name.is_required }) or every rank, name in ordered {
+      if is_on(layout.stride, rank) { shows(layout, name.index) }
+    })
 }

@@ -1,8 +1,9 @@
 // Skips names by the stride that shows the most of them, around those that are required.
 
-import ./board { Board, Placement, Seat, is_legible }
+import ./board { Board, Placement, Seat, are_apart, is_legible }
 import ./draft { Draft }
 import ./layout { Stride }
+import ./rules { is_on }
 
 // How many names a stride may try starting from. A later start gets past a name that doesn't fit,
 // but trying every one would take time that's quadratic in the number of names.
@@ -18,17 +19,25 @@ pub fn thin(take draft: Draft) -> Thinned? {
     identical(thinned.draft, old draft) and is_legible(thinned.draft.frame, thinned.placements)
   }
 
+  claim if result is some(thinned) {
+    is_thinned_by(thinned.draft, thinned.placements, thinned.stride)
+  }
+
   var board = try with_required(draft)
   required = board.placements.size
+  spec only_required = board.placements
 
   // This is worked out once, since each name comes up in many strides.
   is_ruled_out = List.filled_by(draft.shapes.size, rank => is_ruled_out_by(board, draft, rank))
   var placements = board.placements, best: Stride? = none
   for first in possible_starts(draft, board) {
     invariant identical(board.frame, draft.frame) and is_legible(draft.frame, placements)
+    invariant identical(board.placements, only_required) and is_thinned_by(draft, placements, best)
 
     for step in first + 1..draft.shapes.size + 1 {
       invariant identical(board.frame, draft.frame) and is_legible(draft.frame, placements)
+      invariant identical(board.placements, only_required)
+        and is_thinned_by(draft, placements, best)
 
       // No longer step could show more names than the best stride so far.
       if required + (draft.shapes.size - first).ceil_div(step) <= placements.size { break }
@@ -50,6 +59,12 @@ pub fn thin(take draft: Draft) -> Thinned? {
 
 fn with_required(draft: Draft) -> Board? {
   claim if result is some(board) { identical(board.frame, draft.frame) }
+  claim if result is some(board) {
+    (every placement in board.placements { is_required(draft, placement) })
+      and every rank, shape in draft.shapes {
+        if shape.is_required { has_rank(board.placements, rank) }
+      }
+  }
 
   var board = Board.new(draft.frame)
   for rank, shape in draft.shapes {
@@ -97,11 +112,43 @@ fn possible_starts(draft: Draft, required: Board) -> List<Size> {
 // Adds a stride to a board that holds just the required names, and leaves out what's in their way.
 // It stops and returns false at any other name that there's no room for.
 fn add_stride(edit board: Board, draft: Draft, stride: Stride, is_ruled_out: [Bool]) -> Bool {
+  proved require is_ruled_out.size == draft.shapes.size and identical(board.frame, draft.frame)
+  proved require every placement in board.placements { is_required(draft, placement) }
+  proved require every rank, shape in draft.shapes {
+    if shape.is_required { has_rank(board.placements, rank) }
+  }
+
+  proved require every rank, shape in draft.shapes {
+    if is_ruled_out[rank] {
+      shape.is_required or is_displaced(draft, board.placements, rank)
+    }
+  }
+
   claim identical(board.frame, old board.frame)
+  claim board.placements.size >= old board.placements.size
+    and identical(board.placements[..old board.placements.size], old board.placements)
+  claim if result { is_thinned_by(draft, board.placements, stride) }
 
   required = board.placements.size
   var rank = stride.first, row = 0
   while rank < draft.shapes.size {
+    invariant identical(board.frame, draft.frame)
+      and 0 <= row < draft.rows
+      and rank >= 0
+      and is_on(stride, rank)
+    invariant board.placements.size >= required
+      and identical(board.placements[..required], old board.placements)
+    invariant every placement in board.placements {
+      placement.seat.rank < draft.shapes.size
+        and (is_required(draft, placement) or is_on(stride, placement.seat.rank))
+    }
+
+    invariant every done in 0..min(rank, draft.shapes.size) {
+      if is_on(stride, done) and not draft.shapes[done].is_required {
+        has_rank(board.placements, done) or is_displaced(draft, old board.placements, done)
+      }
+    }
+
     if not is_ruled_out[rank] {
       placement = in_even_row(draft, rank, row)
       if board.is_clear(placement.outline, required) and not board.add(placement) { return false }
@@ -118,4 +165,38 @@ fn add_stride(edit board: Board, draft: Draft, stride: Stride, is_ruled_out: [Bo
 // equally.
 fn in_even_row(draft: Draft, rank: Size, row: Size) -> Placement {
   draft.placement(Seat { rank, row }, draft.even_offset(row))
+}
+
+// The required names are all shown, and the others are those of the stride that aren't in their
+// way.
+pub spec fn is_thinned_by(draft: Draft, placements: [Placement], stride: Stride?) -> Bool {
+  (every placement in placements {
+    placement.seat.rank < draft.shapes.size
+      and (draft.shapes[placement.seat.rank].is_required or is_on(stride, placement.seat.rank))
+  })
+    and (every rank, shape in draft.shapes {
+      if shape.is_required { has_rank(placements, rank) }
+    })
+    and every rank, shape in draft.shapes {
+      if is_on(stride, rank) and not shape.is_required {
+        has_rank(placements, rank) or is_displaced(draft, placements, rank)
+      }
+    }
+}
+
+spec fn has_rank(placements: [Placement], rank: Int) -> Bool {
+  any placement in placements { placement.seat.rank == rank }
+}
+
+// In one of the rows, this name would come too close to a required one.
+spec fn is_displaced(draft: Draft, placements: [Placement], rank: Size) -> Bool {
+  any placement in placements {
+    is_required(draft, placement) and any row in 0..draft.rows {
+      not are_apart(draft.frame, placement.outline, in_even_row(draft, rank, row).outline)
+    }
+  }
+}
+
+spec fn is_required(draft: Draft, placement: Placement) -> Bool {
+  placement.seat.rank < draft.shapes.size and draft.shapes[placement.seat.rank].is_required
 }
