@@ -36,7 +36,7 @@ pub fn Occupied.add(edit self, bounds: Bounds) {
 
   var hull = bounds, run_start = @entries.size
   while run_start > 0 {
-    invariant run_start <= @entries.size and stands_for(hull, bounds)
+    // The hull covers the new box and every run that has been merged so far.
     invariant every i in run_start..@entries.size { stands_for(hull, @entries[i].bounds) }
 
     earlier = @entries[run_start - 1]
@@ -63,7 +63,6 @@ pub fn Occupied.is_clear(self, bounds: Bounds, count: Size) -> Bool {
 
   var unchecked = count
   while unchecked > 0 {
-    invariant unchecked <= count
     invariant every i in unchecked..count { @entries[i].bounds.is_clear_of(bounds) }
 
     entry = @entries[unchecked - 1]

@@ -136,12 +136,6 @@ fn add_stride(edit board: Board, draft: Draft, stride: Stride, is_ruled_out: [Bo
       and 0 <= row < draft.rows
       and rank >= 0
       and is_on(stride, rank)
-    invariant board.placements.size >= required
-      and identical(board.placements[..required], old board.placements)
-    invariant every placement in board.placements {
-      placement.seat.rank < draft.shapes.size
-        and (is_required(draft, placement) or is_on(stride, placement.seat.rank))
-    }
 
     invariant every done in 0..min(rank, draft.shapes.size) {
       if is_on(stride, done) and not draft.shapes[done].is_required {

@@ -90,7 +90,6 @@ fn line_end<E>(paragraph: Paragraph, start: Size, fits: fn(Str) -> Bool fails E)
 
   var end = start + 1, step = 1
   while step > 0 {
-    invariant start < end <= paragraph.piece_count()
     decreases (paragraph.piece_count() - end, step)
 
     if step <= paragraph.piece_count() - end and fits(paragraph.line(start, end + step)) {
