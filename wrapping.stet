@@ -35,7 +35,9 @@ pub fn narrowest<E>(
       fill(paragraphs, (width, count) => width < best.width and allows_lines(count), measure)
     best = narrower else return best
 
-    middle = (too_narrow + best.width) / 2.0
+    // A longer line can measure less, so a width that failed may be above the best one. Going back
+    // up to it could go round forever.
+    middle = min((too_narrow + best.width) / 2.0, best.width)
     halved = fill(paragraphs, (width, count) => width <= middle and allows_lines(count), measure)
     if halved is some(found) { best = found } else { too_narrow = middle }
   }

@@ -1,3 +1,4 @@
+import random
 import unicode
 
 fn letters(line: Str) -> F64 { F64(line.char_count()) }
@@ -94,3 +95,29 @@ test "wrapping any text loses nothing but spaces" (text: Text) {
 }
 
 fn visible(text: Str) -> Text { unicode.words(text.replace("\u{200b}", " ")).join("") }
+
+// A longer line can be narrower, as when it loses a hyphen or gains a ligature. This is the
+// extreme.
+fn erratic(line: Str, seed: u64) -> F64 {
+  var state = seed
+  for byte in line.bytes { state = state *% 31 +% u64(byte) }
+  var rng = random.new(state)
+  F64(rng.below(100))
+}
+
+test "wrapping ends with a true width, whatever the lines measure" (seed: u64) {
+  wrap_erratically(seed)
+}
+
+test "wrapping doesn't go back to a wider block" { wrap_erratically(32782132666867) }
+
+fn wrap_erratically(seed: u64) {
+  name = "a b c d e f g h i"
+  for max_lines in 2..=9 {
+    whole = unwrapped(name, line => erratic(line, seed))
+    block = narrowest(name, whole, count => count <= max_lines, line => erratic(line, seed))
+    expect block.lines.join(" ") == name and block.lines.size <= max_lines
+    expect block.lines.map(line => erratic(line, seed)).max() == block.width
+    expect block.width <= whole.width
+  }
+}
