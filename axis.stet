@@ -34,13 +34,13 @@ pub fn Axis.is_valid(self) -> Bool {
 
 // How far an outline may cross a limit. Without this, rounding would refuse labels that fit
 // exactly, as rows that are one gap apart always do.
-pub fn Axis.tolerance(self) -> F64 { @line_height * 1e-6 }
+internal fn Axis.tolerance(self) -> F64 { @line_height * 1e-6 }
 
-pub fn Axis.is_horizontal(self) -> Bool { @side is :bottom | :top }
+internal fn Axis.is_horizontal(self) -> Bool { @side is :bottom | :top }
 
 // This is 1 if coordinates grow away from the plot, and otherwise -1.
-pub fn Axis.outward(self) -> F64 {
+internal fn Axis.outward(self) -> F64 {
   if @side is :bottom | :right { 1.0 } else { -1.0 }
 }
 
-pub fn Axis.height_of(self, line_count: Int) -> F64 { F64(line_count) * @line_height }
+internal fn Axis.height_of(self, line_count: Int) -> F64 { F64(line_count) * @line_height }

@@ -22,3 +22,10 @@ fn without_font(_line: Str) -> F64 { fail NoFont {} }
 test "the measuring function's own failure reaches the caller" {
   expect arrange(bands(["Ash"]), below, [], without_font) fails NoFont {}
 }
+
+test "each problem says what's wrong" {
+  expect "{Problem.position_outside(3)}" == "category 3 isn't between the chart's edges"
+  expect "{Problem.bad_width("Ash")}".contains("\"Ash\"")
+  expect "{Problem.bad_axis}".contains("axis")
+    and "{Problem.no_room_for_required}".contains("required")
+}

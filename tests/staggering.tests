@@ -79,3 +79,21 @@ test "tilted rows clear each other, even where their corners meet" {
   remedy = Remedy { rows: 2, angle: -45.0 }
   expect arrange(categories, below, [remedy], ten_each).labels.size == 2
 }
+
+test "rounding neither hides an overlap nor invents one, as far from zero as an axis may be" (
+  shift: u16,
+) {
+  far = 1.43e10 + F64(shift) / 7.0
+  axis = Axis {
+    origin: far,
+    start: far,
+    end: far + 100.0,
+    depth: 43.2,
+    line_height: 14.4,
+    gap: 0.0,
+  }
+
+  categories = List.filled(3, Category { name: "Elm", position: far + 50.0 })
+  expect arrange(categories, axis, [Remedy.stagger(2), Remedy.stagger(3)], ten_each).remedy.rows
+    == 3
+}
