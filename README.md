@@ -1,2 +1,97 @@
 # axislabels
-Decides whether an axis's category names should be wrapped, staggered, tilted or thinned.
+Decides whether an axis's category names should be wrapped, staggered, tilted or thinned, using their
+true rotated outlines and a limited depth. It only computes, so you can draw the result with anything.
+
+Add it to your project with `stet add PATH/TO/THIS/FOLDER charts/axislabels`, and then:
+
+```stet
+import charts/axislabels { Axis, Remedy, arrange, even_bands }
+
+// The width of one line of text. A real program would ask its font.
+fn measure(line: Str) -> F64 { 7.0 * F64(line.char_count()) }
+
+fn main() {
+  // The bars run from x = 20 to 260 on a chart that's 280 wide, and their labels start at y = 200.
+  var categories = even_bands(["Peru", "New Zealand", "United Kingdom"], 20.0, 260.0)
+  categories[0].is_required = true
+  axis = Axis { origin: 200.0, start: 0.0, end: 280.0, depth: 60.0, line_height: 14.0 }
+  remedies = [Remedy.wrap(), Remedy.stagger(), Remedy.tilt(-45.0), Remedy.tilt(-90.0)]
+
+  layout = arrange(categories, axis, remedies, measure)
+  for label in layout.labels {
+    Console.print("{label.lines.join(" / ")} at {label.anchor.x}, {label.anchor.y}, angle {label.angle}")
+  }
+
+  Console.print("depth used: {layout.depth}")
+}
+```
+```
+Peru at 60, 207, angle 0
+New / Zealand at 140, 214, angle 0
+United / Kingdom at 220, 214, angle 0
+depth used: 28
+```
+demo/main.stet draws six bar charts as SVG. Build it with `stet build demo/main.stet -o tmp/demo`, and
+run `tmp/demo > charts.svg`.
+
+## What you pass
+Lengths are in any one unit. As on a screen, y grows downward, and angles are in degrees, clockwise.
+
+- **Categories,** in any order. Each has a `name`, the `position` of its band's middle, and perhaps
+  `is_required`. `even_bands` makes them for equal bands.
+- **An `Axis`.** Labels may go from `start` to `end` along it, so include the chart's margins, and from
+  `origin` to `depth` further out. `side` is `:bottom`, `:top`, `:left` or `:right`. They stay `gap`
+  apart, which is 4 unless you set it.
+- **Remedies,** in the order that you prefer, or `usual_remedies`. Plain, level text is always tried first.
+- **A function** that measures a line's width. It's asked about the same line more than once, so cache
+  it if it's slow. If it fails, `arrange` fails with the same failure.
+
+| Remedy | What it does |
+|-|-|
+| `Remedy.wrap()`, `Remedy.wrap(2)` | Breaks names between words, into as many lines as fit or at most two. |
+| `Remedy.stagger()`, `Remedy.stagger(3)` | Alternates names among two or three rows. |
+| `Remedy.tilt(-45.0)` | Turns every name by one angle, from -90 to 90. A negative one rises to the right. |
+| `Remedy { angle: -90.0, max_lines: 2 }` | Combines them. You can set `rows` too. |
+
+The first remedy that shows every name is used. If none does, names are skipped by an even stride,
+under the remedy that shows the most. Required names are kept, and displace any neighbors in their way.
+A name is never cut short, so one that fits nowhere is skipped.
+
+## What you get
+A `Layout` has the `labels` in order along the axis, the `remedy`, the `depth` used and the `stride`.
+To draw a label, move to its `anchor`, turn by its `angle`, and write each of its `lines` with its
+vertical middle at `label.line_offset(i)`, aligned as `align` says (`:start`, `:middle` or `:end`).
+Its `index` is its category's place in your list, and `corners()` is its outline.
+
+| `arrange` fails with | When |
+|-|-|
+| `Problem.no_room_for_required` | No remedy has room for the required names together. |
+| `Problem.position_outside(index)` | A band isn't between `start` and `end`. Pass just those in view. |
+| `Problem.bad_width(line)` | Your function returned a negative number, an infinity or NaN. |
+| `Problem.bad_axis` | `end` is before `start`, the depth or gap is negative, the line height isn't between 1e-9 and 1e9, or another number isn't within a billion line heights of zero. |
+
+The time is roughly proportional to the amount of text. 100,000 names take about a second.
+
+## What's proved, and what's tested
+So that labels which fit exactly aren't refused, an outline may cross a limit by a millionth of a
+line's height.
+
+Proved:
+- All labels have one angle. Each passes the package's test for being inside the area, and every two
+  pass its test for being a gap apart.
+- Remedies are tried in your order, and the trying stops at the first that places every name. A name is
+  skipped only after all of them have been tried and have failed.
+- Every required name is in the layout. Every other name in it is on the stride, and if none is
+  required, the whole stride is there.
+- When thinning leaves out a name of the stride, it would have come too close to a required name in
+  one of the rows.
+
+Only tested:
+- That those two geometric tests match the rectangles on the chart, and that the depth is right. Random
+  layouts are checked with separate geometry.
+- That a label has its whole name, its measured size and its band's position.
+- That a remedy doesn't fail when it could work. This is compared with a slow search for tilting,
+  staggering, and wrapping level or upright text in one row. Other combinations have examples.
+- That the stride shows the most names, and that required names are only refused when they don't fit.
+  This is compared with a slow search for up to 16 unwrapped names in one row.
+- That a call ends, doesn't panic, and fails only as the table says.
