@@ -58,6 +58,11 @@ pub fn arrange<E>(
     }
   }
 
+  // Plain text comes first, and then the caller's remedies in the caller's order.
+  claim before arrange_in_order(_, _, permitted, _) {
+    identical(permitted, [Remedy.plain()] + remedies)
+  }
+
   if not axis.is_valid() { fail Problem.bad_axis }
 
   ordered = names.in_axis_order(categories, axis, line => names.checked_width(line, measure(line)))
