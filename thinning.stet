@@ -3,6 +3,7 @@
 import ./board { Board, Placement, Seat, are_apart, is_legible }
 import ./draft { Draft }
 import ./layout { Stride }
+import ./remedy { Count }
 import ./rules { is_on }
 
 // How many names a stride may try starting from. A later start gets past a name that doesn't fit,
@@ -119,8 +120,8 @@ fn add_stride(edit board: Board, draft: Draft, stride: Stride, is_ruled_out: [Bo
   }
 
   proved require every rank, shape in draft.shapes {
-    if is_ruled_out[rank] {
-      shape.is_required or is_displaced(draft, board.placements, rank)
+    if is_ruled_out[rank] and not shape.is_required {
+      every row in 0..draft.rows { is_in_the_way(draft, board.placements, rank, row) }
     }
   }
 
@@ -133,13 +134,14 @@ fn add_stride(edit board: Board, draft: Draft, stride: Stride, is_ruled_out: [Bo
   var rank = stride.first, row = 0
   while rank < draft.shapes.size {
     invariant identical(board.frame, draft.frame)
-      and 0 <= row < draft.rows
       and rank >= 0
       and is_on(stride, rank)
+      and row == row_in(stride, rank, draft.rows)
 
     invariant every done in 0..min(rank, draft.shapes.size) {
       if is_on(stride, done) and not draft.shapes[done].is_required {
-        has_rank(board.placements, done) or is_displaced(draft, old board.placements, done)
+        has_rank(board.placements, done)
+          or is_in_the_way(draft, old board.placements, done, row_in(stride, done, draft.rows))
       }
     }
 
@@ -172,8 +174,9 @@ pub spec fn is_thinned_by(draft: Draft, placements: [Placement], stride: Stride?
       if shape.is_required { has_rank(placements, rank) }
     })
     and every rank, shape in draft.shapes {
-      if is_on(stride, rank) and not shape.is_required {
-        has_rank(placements, rank) or is_displaced(draft, placements, rank)
+      if stride is some(picked) and is_on(picked, rank) and not shape.is_required {
+        has_rank(placements, rank)
+          or is_in_the_way(draft, placements, rank, row_in(picked, rank, draft.rows))
       }
     }
 }
@@ -182,12 +185,14 @@ spec fn has_rank(placements: [Placement], rank: Int) -> Bool {
   any placement in placements { placement.seat.rank == rank }
 }
 
-// In one of the rows, this name would come too close to a required one.
-spec fn is_displaced(draft: Draft, placements: [Placement], rank: Size) -> Bool {
+// A stride's names take turns among the rows, and one that's left out still uses up its turn.
+spec fn row_in(stride: Stride, rank: Int, rows: Count) -> Int { (rank / stride.step) % rows }
+
+// In this row, the name would come too close to a required one.
+spec fn is_in_the_way(draft: Draft, placements: [Placement], rank: Size, row: Size) -> Bool {
   any placement in placements {
-    is_required(draft, placement) and any row in 0..draft.rows {
-      not are_apart(draft.frame, placement.outline, in_even_row(draft, rank, row).outline)
-    }
+    is_required(draft, placement)
+      and not are_apart(draft.frame, placement.outline, in_even_row(draft, rank, row).outline)
   }
 }
 

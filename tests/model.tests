@@ -2,7 +2,7 @@
 import axislabels { Axis, Category, Point, Problem, Remedy }
 import random
 import ./polygons { Corners, along, are_apart, is_legible, least, most, moved, outward, rectangle }
-import ./samples { Chart, proportional, random_chart }
+import ./samples { Chart, proportional, random_angle, random_chart }
 
 // Turns the lines, points their near end at the band, and slides them out to `offset`.
 fn outline(axis: Axis, position: F64, lines: [Text], angle: F64, offset: F64) -> Corners {
@@ -30,6 +30,11 @@ fn one_line(axis: Axis, category: Category, angle: F64, offset: F64) -> Corners 
   outline(axis, category.position, [category.name], angle, offset)
 }
 
+fn row_gap(axis: Axis, remedy: Remedy) -> F64 {
+  radians = remedy.angle.to_radians()
+  axis.gap * (radians.sin().abs() + radians.cos().abs())
+}
+
 fn shows_all_unwrapped(chart: Chart, remedy: Remedy) -> Bool {
   var outlines = List<Corners>(), offset = 0.0
   for row in 0..remedy.rows {
@@ -40,8 +45,7 @@ fn shows_all_unwrapped(chart: Chart, remedy: Remedy) -> Bool {
       outlines.push(corners)
     }
 
-    radians = remedy.angle.to_radians()
-    offset = deepest + chart.axis.gap * (radians.sin().abs() + radians.cos().abs())
+    offset = deepest + row_gap(chart.axis, remedy)
   }
 
   is_legible(chart.axis, outlines)
@@ -95,26 +99,61 @@ test "level or upright names are skipped only if no way of wrapping them would d
   }
 }
 
+data Placed { index: Int, corners: Corners }
+
+fn all_legible(axis: Axis, shown: [Placed]) -> Bool {
+  is_legible(axis, shown.map(label => label.corners))
+}
+
+// An unwrapped name, in one of the rows that share the depth equally.
+fn in_equal_row(chart: Chart, remedy: Remedy, index: Int, row: Int) -> Placed {
+  rows = min(remedy.rows, chart.categories.size)
+  offset = F64(row % rows) * (chart.axis.depth + row_gap(chart.axis, remedy)) / F64(rows)
+  Placed { index, corners: one_line(chart.axis, chart.categories[index], remedy.angle, offset) }
+}
+
+// Each required name in the nearest row that has room for it, or none if one has no such row.
+fn required_in_equal_rows(chart: Chart, remedy: Remedy) -> List<Placed>? {
+  var shown = List<Placed>()
+  for index, category in chart.categories {
+    if not category.is_required { continue }
+
+    in_each_row = List.filled_by(remedy.rows, row => in_equal_row(chart, remedy, index, row))
+    shown.push(try in_each_row.first_where(label => all_legible(chart.axis, shown + [label])))
+  }
+
+  shown
+}
+
 // Every set of names that an even stride could show legibly, with the required names. They're in
 // order of where the stride starts, and then of its step.
-fn legible_selections(chart: Chart, angle: F64) -> List<List<Int>> {
-  outlines = chart.categories.map(category => one_line(chart.axis, category, angle, 0.0))
-  all = List.filled_by(outlines.size, i => Int(i))
-  required = all.filter(i => chart.categories[i].is_required)
-  var selections = [required] + List<List<Int>>()
-  for first in all {
-    for step in first + 1..=all.size {
-      selections.push(
-        all.filter(
-          i => required.has(i)
-            or (i % step == first
-              and required.all(r => are_apart(chart.axis, outlines[r], outlines[i])))
-        )
-      )
+fn legible_selections(chart: Chart, remedy: Remedy) -> List<List<Int>> {
+  required = required_in_equal_rows(chart, remedy) else return []
+  count = chart.categories.size
+  var selections = [required] + List<List<Placed>>()
+  for first in 0..count {
+    for step in first + 1..=count {
+      var shown = copy required, turn = 0
+      for index in first..count by step {
+        label = in_equal_row(chart, remedy, index, turn)
+        is_clear = required.all(other => are_apart(chart.axis, other.corners, label.corners))
+        if is_clear and not chart.categories[index].is_required { shown.push(label) }
+        turn += 1
+      }
+
+      selections.push(shown)
     }
   }
 
-  selections.filter(selection => is_legible(chart.axis, selection.map(i => outlines[i])))
+  selections
+    .filter(shown => all_legible(chart.axis, shown))
+    .map(shown => shown.map(label => label.index).sorted())
+}
+
+fn most_names_by_any_stride(chart: Chart) -> List<Int>? {
+  permitted = [Remedy.plain()] + chart.remedies
+  selections = permitted.flat_map(remedy => legible_selections(chart, remedy))
+  try selections.min_by(selection => -selection.size)
 }
 
 test "no even stride under any angle shows more names" (seed: u64) {
@@ -124,12 +163,25 @@ test "no even stride under any angle shows more names" (seed: u64) {
     for edit remedy in chart.remedies { remedy = Remedy.tilt(remedy.angle) }
     for edit category in chart.categories { category.is_required = rng.below(12) == 0 }
 
-    permitted = [Remedy.plain()] + chart.remedies
-    selections = permitted.flat_map(remedy => legible_selections(chart, remedy.angle))
-    if selections.min_by(selection => -selection.size) is some(best) {
+    if most_names_by_any_stride(chart) is some(best) {
       expect chart.arranged().labels.map(label => Int(label.index)) == best
     } else {
       expect chart.arranged() fails Problem.no_room_for_required
+    }
+  }
+}
+
+test "no even stride among rows shows more names" (seed: u64) {
+  var rng = random.new(seed)
+  for _ in 0..10 {
+    remedy = Remedy { rows: 2 + rng.below(2), angle: random_angle(edit rng) }
+    var chart = Chart { ..random_chart(edit rng, 16), remedies: [remedy] }
+    for edit category in chart.categories { category.is_required = rng.below(8) == 0 }
+
+    is_thinned = not shows_all_unwrapped(chart, remedy)
+    if is_thinned and required_in_equal_rows(chart, remedy) is not none {
+      expect most_names_by_any_stride(chart)
+        == chart.arranged().labels.map(label => Int(label.index))
     }
   }
 }

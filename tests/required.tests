@@ -45,3 +45,8 @@ test "a stride may start at a name that doesn't fit, if a required name displace
   categories = requiring(bands(["x".repeat(30), "Ash", "Elm", "Oak", "Fir", "Yew"]), [1])
   expect indexes(arrange(categories, below, [], ten_each)) == [1, 2, 3, 4, 5]
 }
+
+test "a required name doesn't displace a neighbor whose turn is in the other row" {
+  layout = arrange(requiring(copies(14, "Hornbeam"), [4]), below, [Remedy.stagger()], ten_each)
+  expect indexes(layout) == [0, 2, 4, 6, 8, 10, 12]
+}

@@ -1,5 +1,5 @@
 // Random charts, which range from roomy to hopeless.
-import axislabels { Axis, Category, Layout, Remedy, Side }
+import axislabels { Angle, Axis, Category, Layout, Remedy, Side }
 import random { Rng }
 
 pub data Chart { categories: List<Category>, axis: Axis, remedies: List<Remedy> }
@@ -55,8 +55,12 @@ fn random_remedy(edit rng: Rng) -> Remedy {
   Remedy {
     max_lines: pick(edit rng, [1, 1, 2, 9]),
     rows: pick(edit rng, [1, 1, 1, 2, 3]),
-    angle: pick(edit rng, [0.0, 0.0, 0.0, -90.0, 90.0, -45.0, 30.0, -5.0, 80.0]),
+    angle: random_angle(edit rng),
   }
+}
+
+pub fn random_angle(edit rng: Rng) -> Angle {
+  pick(edit rng, [0.0, 0.0, 0.0, -90.0, 90.0, -45.0, 30.0, -5.0, 80.0])
 }
 
 fn pick<T: Copy>(edit rng: Rng, choices: [T]) -> T { choices[rng.below(choices.size)] }
