@@ -60,6 +60,25 @@ pub fn shortest<E>(name: Str, fits: fn(F64, Int) -> Bool, measure: fn(Str) -> F6
   }
 }
 
+// Lists the wrappings that are worth choosing among. The first is `block`, which is the same name,
+// and each of the others is the narrowest in the fewest lines that are narrower than the last.
+pub fn ever_narrower<E>(
+  name: Str,
+  take block: Block,
+  allows_lines: fn(Int) -> Bool,
+  measure: fn(Str) -> F64 fails E,
+) -> List<Block> fails E {
+  paragraphs = split(name)
+  var blocks: List<Block> = [block]
+  loop {
+    limit = blocks[blocks.size - 1].width
+    narrower = fill(paragraphs, (width, count) => width < limit and allows_lines(count), measure)
+    found = narrower else return blocks
+    line_count = found.lines.size
+    blocks.push(narrowest(name, found, count => count <= line_count, measure))
+  }
+}
+
 // Puts as much on each line as fits, given its width and the number of lines so far.
 fn fill<E>(
   paragraphs: [Paragraph],

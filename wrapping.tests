@@ -87,6 +87,19 @@ test "no wrapping that fits is shorter than the shortest" (words: Words, room: R
   }
 }
 
+test "every wrapping that no other beats in both lines and width is listed" (words: Words) {
+  name = name_of(words)
+  for max_lines in 1..=7 {
+    blocks = ever_narrower(name, unwrapped(name, letters), count => count <= max_lines, letters)
+    allowed = every_wrapping(words).filter(((count, _)) => count <= max_lines)
+    var unbeaten = allowed.filter(a => allowed.all(b => a == b or a.0 < b.0 or a.1 < b.1)).sorted()
+    unbeaten.dedup()
+    expect blocks.map(block => (block.lines.size, block.width))
+      == unbeaten.map(((count, width)) => (count, F64(width)))
+    expect blocks.all(block => block.lines.join(" ") == name)
+  }
+}
+
 test "wrapping any text loses nothing but spaces" (text: Text) {
   name = text.replace("\u{ad}", "")  // The table above covers soft hyphens, which aren't drawn.
   block = narrowest(name, unwrapped(name, letters), _ => true, letters)
@@ -119,5 +132,10 @@ fn wrap_erratically(seed: u64) {
     expect block.lines.join(" ") == name and block.lines.size <= max_lines
     expect block.lines.map(line => erratic(line, seed)).max() == block.width
     expect block.width <= whole.width
+
+    for listed in ever_narrower(name, whole, n => n <= max_lines, line => erratic(line, seed)) {
+      expect listed.lines.join(" ") == name and listed.lines.size <= max_lines
+      expect listed.lines.map(line => erratic(line, seed)).max() == listed.width
+    }
   }
 }
