@@ -24,6 +24,26 @@ pub fn Bounds.is_clear_of(self, other: Bounds) -> Bool {
   @right <= other.left or other.right <= @left or @bottom <= other.top or other.bottom <= @top
 }
 
+// The outer of each pair of sides.
+pub fn Bounds.hull_with(self, other: Bounds) -> Bounds {
+  Bounds {
+    left: min(@left, other.left),
+    right: max(@right, other.right),
+    top: min(@top, other.top),
+    bottom: max(@bottom, other.bottom),
+  }
+}
+
+// The inner of each pair of sides, which are inside out if the two don't overlap.
+pub fn Bounds.core_with(self, other: Bounds) -> Bounds {
+  Bounds {
+    left: max(@left, other.left),
+    right: min(@right, other.right),
+    top: max(@top, other.top),
+    bottom: min(@bottom, other.bottom),
+  }
+}
+
 // A direction, by how far one step in it goes along the axis and outward from it.
 data Heading { along: F64, outward: F64 }
 

@@ -41,7 +41,7 @@ pub fn Occupied.add(edit self, bounds: Bounds) {
 
     earlier = @entries[run_start - 1]
     if run_start - earlier.run_start > @entries.size + 1 - run_start { break }
-    hull = hull_of(hull, earlier.hull)
+    hull = hull.hull_with(earlier.hull)
     run_start = earlier.run_start
   }
 
@@ -76,13 +76,4 @@ pub fn Occupied.is_clear(self, bounds: Bounds, count: Size) -> Bool {
   }
 
   true
-}
-
-fn hull_of(a: Bounds, b: Bounds) -> Bounds {
-  Bounds {
-    left: min(a.left, b.left),
-    right: max(a.right, b.right),
-    top: min(a.top, b.top),
-    bottom: max(a.bottom, b.bottom),
-  }
 }
