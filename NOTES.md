@@ -22,11 +22,13 @@
 - A name's own line breaks are kept under every remedy, and the spaces at each line's ends are dropped.
 - A line may break at a space other than a no-break one, at a hyphen, dash, slash or soft hyphen
   between two letters, and between Chinese or Japanese characters. A word is never split otherwise.
-- Text that runs along the axis gets the fewest lines that keep it within halfway of its neighbors.
-  Other text is wrapped only to fit the area, and never to clear a neighbor.
+- Text that runs along the axis gets the fewest lines that keep it within halfway of its neighbors, if
+  its row is deep enough. Other text is wrapped only to fit the area, or to clear a neighbor if that
+  shows every name. No name gets a line that doesn't make it narrower.
 - A blank name is a label with one empty line, and keeps its gap. To free that room, leave it out.
 - Each row begins one gap beyond the deepest name of the row before, and a little more if it's tilted.
-  While names are wrapped or a stride is chosen, the rows are taken to share the depth equally.
+  Names are wrapped for an equal share of the depth, unless it takes unequal rows to show them all.
+  While a stride is chosen, the rows are taken to share the depth equally.
 - A stride is counted along the axis from `start`, begins within its first step, and runs to the last
   name. Of strides that show equally many names, the earliest wins, and then the shortest.
 - A stride is only tried from the first 16 names that it could start at, which keeps long axes fast.

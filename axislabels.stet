@@ -10,6 +10,7 @@ import ./finishing
 import ./frame
 import ./layout
 import ./names
+import ./refitting
 import ./remedy
 import ./rules
 import ./thinning { Thinned }
@@ -87,22 +88,22 @@ fn arrange_in_order<E>(
   claim if succeeds { rules.keeps_stride(result, ordered) }
 
   // The remedies are tried in order, and none is tried after one has placed every name.
-  claim before Draft.place_all(tried) {
-    Draft.place_all.calls.size < permitted.size
-      and identical(tried.remedy, permitted[Draft.place_all.calls.size])
+  claim before refitting.place_all(tried, _) {
+    refitting.place_all.calls.size < permitted.size
+      and identical(tried.remedy, permitted[refitting.place_all.calls.size])
       and tried.has_names(ordered)
-      and every Draft.place_all(_) returned placed { placed is none }
+      and every refitting.place_all(_, _) returned placed { placed is none }
   }
 
   // A name is only skipped once they have all been tried, and have all failed.
   claim if succeeds and result.labels.size < ordered.size {
-    Draft.place_all.calls.size == permitted.size
-      and every Draft.place_all(_) returned placed { placed is none }
+    refitting.place_all.calls.size == permitted.size
+      and every refitting.place_all(_, _) returned placed { placed is none }
   }
 
   for remedy in permitted {
-    draft = Draft.new(ordered, axis, remedy, measure)
-    if draft.place_all() is some(placements) {
+    var draft = Draft.new(ordered, axis, remedy, measure)
+    if refitting.place_all(edit draft, measure) is some(placements) {
       return finishing.finish(draft, placements, Stride { first: 0, step: 1 }, measure)
     }
   }

@@ -39,26 +39,32 @@ pub fn Draft.new<E>(
   draft
 }
 
-// Wraps a name to take up as little of the axis as it can, whatever its neighbors are. So if these
-// blocks collide, it isn't for want of wrapping. A name that can't fit at all is returned anyway,
-// for the board to refuse.
+// Wraps a name to take up as little of the axis as it can in any row, whatever its neighbors are.
+// A name that can't fit at all is returned anyway, for the board to refuse.
 fn Draft.tightest<E>(self, name: Name, measure: fn(Str) -> F64 fails E) -> Block fails E {
   Name { text, position, unwrapped, .. } = name
   if @remedy.max_lines <= unwrapped.lines.size { return unwrapped }
 
+  offset = @even_offset(@rows - 1)
   if @frame.is_parallel() {
-    return wrapping.narrowest(text, unwrapped, count => @allows(position, 0.0, count), measure)
+    return wrapping.narrowest(
+      text,
+      unwrapped,
+      count => @allows(position, offset, 0.0, count),
+      measure,
+    )
   }
 
   // Text that points away from the axis takes up more of it with each line.
-  if @allows(position, unwrapped.width, unwrapped.lines.size) { return unwrapped }
-  wrapping.shortest(text, (width, count) => @allows(position, width, count), measure) else unwrapped
+  if @allows(position, offset, unwrapped.width, unwrapped.lines.size) { return unwrapped }
+  wrapping.shortest(text, (width, count) => @allows(position, offset, width, count), measure)
+    else unwrapped
 }
 
-// Whether a block of this size may stand at this position in any row, if there's nothing near it.
-pub fn Draft.allows(self, position: F64, width: F64, line_count: Int) -> Bool {
+// Whether a block of this size may stand at this position and offset, if there's nothing near it.
+pub fn Draft.allows(self, position: F64, offset: F64, width: F64, line_count: Int) -> Bool {
   height = @frame.axis.height_of(line_count)
-  outline = @frame.outline_at(position, @even_offset(@rows - 1), width, height)
+  outline = @frame.outline_at(position, offset, width, height)
   line_count <= @remedy.max_lines and @frame.contains(outline)
 }
 
@@ -69,11 +75,7 @@ pub fn Draft.even_offset(self, row: Int) -> F64 {
 
 // Places every name, or returns none if there's no room for one of them.
 pub fn Draft.place_all(self) -> List<Placement>? {
-  claim if result is some(placements) {
-    is_legible(@frame, placements)
-      and placements.size == @shapes.size
-      and every rank, placement in placements { placement.seat.rank == rank }
-  }
+  claim if result is some(placements) { @is_all_placed(placements) }
 
   @place(List.filled_by(@shapes.size, rank => Seat { rank, row: rank % @rows }))
 }
@@ -151,6 +153,23 @@ pub spec fn Draft.has_names(self, names: [Name]) -> Bool {
   @shapes.size == names.size and every rank, name in names {
     @shapes[rank].index == name.index and @shapes[rank].is_required == name.is_required
   }
+}
+
+// The names are the same, and so is the remedy, though it may have been applied another way.
+pub spec fn Draft.is_rewrapping_of(self, other: Draft) -> Bool {
+  identical(@remedy, other.remedy)
+    and identical(@frame, other.frame)
+    and @shapes.size == other.shapes.size
+    and every rank, shape in @shapes {
+      shape.index == other.shapes[rank].index
+        and shape.is_required == other.shapes[rank].is_required
+    }
+}
+
+pub spec fn Draft.is_all_placed(self, placements: [Placement]) -> Bool {
+  is_legible(@frame, placements)
+    and placements.size == @shapes.size
+    and every rank, placement in placements { placement.seat.rank == rank }
 }
 
 // The layout has a label for each of these placements' names, and no others.

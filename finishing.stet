@@ -47,7 +47,7 @@ fn loosened<E>(draft: Draft, placements: [Placement], measure: fn(Str) -> F64 fa
       shape.text,
       (width, count) => width <= room
         and count <= shape.block.lines.size
-        and draft.allows(shape.position, width, count),
+        and draft.allows(shape.position, 0.0, width, count),
       measure,
     )
     if shorter is some(block) { shape.block = block }

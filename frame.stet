@@ -83,6 +83,9 @@ fn heading(axis: Axis, x: F64, y: F64) -> Heading {
 // Whether the text runs along the axis, as level text does below a plot.
 pub fn Frame.is_parallel(self) -> Bool { @reading.outward == 0.0 }
 
+// Whether the text neither runs along the axis nor points straight away from it.
+pub fn Frame.is_slanted(self) -> Bool { @cos != 0.0 and @sin != 0.0 }
+
 // Text that runs along the axis is centered on its band. Other text points at it with its near end.
 pub fn Frame.align(self) -> Align {
   if @is_parallel() { :middle } else if @reading.outward > 0.0 { :start } else { :end }

@@ -1,13 +1,18 @@
 // Compares the package's decisions with a slow search, to show that it never gives up too early.
 import axislabels { Axis, Category, Point, Problem, Remedy }
 import random
-import ./polygons { Corners, along, are_apart, is_legible, least, most, moved, outward, rectangle }
-import ./samples { Chart, proportional, random_angle, random_chart }
+import ./polygons {
+  Corners, along, are_apart, is_legible, least, most, moved, outward, rectangle, slack,
+}
+import ./samples { Chart, crowded_chart, proportional, random_angle, random_chart }
+
+fn width_of(lines: [Text]) -> F64 {
+  lines.map(proportional).max() else panic("a label has a line")
+}
 
 // Turns the lines, points their near end at the band, and slides them out to `offset`.
 fn outline(axis: Axis, position: F64, lines: [Text], angle: F64, offset: F64) -> Corners {
-  width = lines.map(proportional).max() else panic("a label has a line")
-  corners = rectangle(width, F64(lines.size) * axis.line_height, angle)
+  corners = rectangle(width_of(lines), F64(lines.size) * axis.line_height, angle)
   left_end = Point {
     x: (corners[0].x + corners[3].x) / 2.0,
     y: (corners[0].y + corners[3].y) / 2.0,
@@ -94,8 +99,58 @@ test "level or upright names are skipped only if no way of wrapping them would d
     }
 
     chart = Chart { ..random_chart(edit rng, 6), remedies: [remedy] }
-    can_show_all = can_wrap_rest(chart, Remedy.plain(), []) or can_wrap_rest(chart, remedy, [])
-    expect (chart.arranged().labels.size == chart.categories.size) == can_show_all
+    can_wrap = can_wrap_rest(chart, Remedy.plain(), []) or can_wrap_rest(chart, remedy, [])
+    expect (chart.arranged().labels.size == chart.categories.size) == can_wrap
+  }
+}
+
+// This leaves out a wrapping if another is as narrow in fewer lines, or narrower in as many.
+fn sensible_wrappings(name: Str, remedy: Remedy) -> List<List<Text>> {
+  all = every_wrapping(name).filter(lines => lines.size <= remedy.max_lines)
+  all.filter(lines => all.all(other => {
+    (own, rival) = (width_of(lines), width_of(other))
+    other.size > lines.size or rival > own or (rival == own and other.size == lines.size)
+  }))
+}
+
+// Each row's outlines are at the axis, so this stacks them to see if they fit.
+fn rows_fit(axis: Axis, remedy: Remedy, rows: [List<Corners>]) -> Bool {
+  depths = rows.filter_map(row => row.map(label => most(label, at => outward(axis, at))).max())
+  rows.all(row => is_legible(axis, row))
+    and depths.sum() + F64(depths.size - 1) * row_gap(axis, remedy) <= axis.depth + slack(axis)
+}
+
+// Whether the names after those in `rows` can be wrapped so that all fit, as they take turns.
+fn can_fill_rows(chart: Chart, remedy: Remedy, rows: [List<Corners>]) -> Bool {
+  count = rows.sum(row => row.size)
+  category = chart.categories.get(count) else return true
+  sensible_wrappings(category.name, remedy).any(lines => {
+    var extended = copy rows
+    extended[count % rows.size].push(
+      outline(chart.axis, category.position, lines, remedy.angle, 0.0)
+    )
+    rows_fit(chart.axis, remedy, extended) and can_fill_rows(chart, remedy, extended)
+  })
+}
+
+fn can_show_all(chart: Chart, remedy: Remedy) -> Bool {
+  can_fill_rows(chart, remedy, List.filled(remedy.rows, List<Corners>()))
+}
+
+test "a remedy that wraps in rows or at a tilt is only passed over if it can't work" (seed: u64) {
+  var rng = random.new(seed)
+  for _ in 0..20 {
+    var chart = crowded_chart(edit rng, 7)
+    remedy = chart.remedies[0]
+    chart.remedies.push(Remedy.tilt(-90.0))
+
+    layout = chart.arranged()
+    permitted = [Remedy.plain()] + chart.remedies
+    if permitted.first_where(tried => can_show_all(chart, tried)) is some(first) {
+      expect layout.remedy == first and layout.labels.size == chart.categories.size
+    } else if remedy.rows == 1 {
+      expect layout.labels.size < chart.categories.size
+    }
   }
 }
 

@@ -2,7 +2,7 @@
 import axislabels { Layout, Problem }
 import random
 import ./polygons { along, is_legible, most, outward, slack }
-import ./samples { Chart, proportional, random_chart }
+import ./samples { Chart, crowded_chart, proportional, random_chart }
 
 test "every layout keeps the rules" (seed: u64) {
   var rng = random.new(seed)
@@ -13,16 +13,33 @@ test "every layout keeps the rules" (seed: u64) {
       for edit category in chart.categories { category.is_required = rng.below(8) == 0 }
     }
 
-    layout = chart.arranged() catch Problem(problem) {
-      expect problem == :no_room_for_required
-      expect chart.categories.any(category => category.is_required)
-      continue
+    check_rules(chart)
+  }
+}
+
+test "every layout by a combined remedy keeps the rules" (seed: u64) {
+  var rng = random.new(seed)
+  for _ in 0..20 {
+    var chart = crowded_chart(edit rng, 12)
+    rng.shuffle(edit chart.categories)
+    if rng.below(2) == 0 {
+      for edit category in chart.categories { category.is_required = rng.below(2) == 0 }
     }
 
-    check_outlines(chart, layout)
-    check_texts(chart, layout)
-    check_skipping(chart, layout)
+    check_rules(chart)
   }
+}
+
+fn check_rules(chart: Chart) {
+  layout = chart.arranged() catch Problem(problem) {
+    expect problem == :no_room_for_required
+    expect chart.categories.any(category => category.is_required)
+    return
+  }
+
+  check_outlines(chart, layout)
+  check_texts(chart, layout)
+  check_skipping(chart, layout)
 }
 
 fn check_outlines(chart: Chart, layout: Layout) {

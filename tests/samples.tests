@@ -43,6 +43,26 @@ pub fn random_chart(edit rng: Rng, max_names: Int) -> Chart {
   Chart { categories, axis, remedies: List.filled_by(rng.below(5), _ => random_remedy(edit rng)) }
 }
 
+// A few names with about as much room as they need, and one remedy that's likely to combine others.
+pub fn crowded_chart(edit rng: Rng, max_names: Int) -> Chart {
+  remedy = Remedy {
+    max_lines: pick(edit rng, [1, 2, 2, 3, 9]),
+    rows: pick(edit rng, [1, 2, 2, 3]),
+    angle: pick(edit rng, [0.0, 0.0, -90.0, 90.0, -45.0, 30.0, -5.0, 10.0, 80.0]),
+  }
+
+  var chart = Chart { ..random_chart(edit rng, 0), remedies: [remedy] }
+  var position = chart.axis.start + F64(rng.below(100))
+  band = pick(edit rng, [10, 25, 50, 90])
+  for _ in 0..2 + rng.below(max_names - 1) {
+    chart.categories.push(Category { name: random_name(edit rng), position })
+    position += F64(band / 2 + rng.below(band))
+  }
+
+  chart.axis.end = position + F64(rng.below(100))
+  chart
+}
+
 fn random_name(edit rng: Rng) -> Text {
   words = List.filled_by(
     pick(edit rng, [0, 1, 1, 1, 2, 2, 3, 4]),
