@@ -28,9 +28,10 @@
 - A blank name is a label with one empty line, and keeps its gap. To free that room, leave it out.
 - Each row begins one gap beyond the deepest name of the row before, and a little more if it's tilted.
   Names are wrapped for an equal share of the depth, unless it takes unequal rows to show them all.
-  While a stride is chosen, the rows are taken to share the depth equally.
+  While a stride is chosen, the rows are taken to share the depth equally, if the required names fit.
 - A stride is counted along the axis from `start`, begins within its first step, and runs to the last
   name. Of strides that show equally many names, the earliest wins, and then the shortest.
 - A stride is only tried from the first 16 names that it could start at, which keeps long axes fast.
-- When names are skipped, a required name takes the nearest row that has room for it.
+- When names are skipped, a required name takes the nearest row that has room for it. If that leaves
+  one out, they take any rows and lines that hold them, and the other names use just those rows.
 - If no name fits and none is required, the layout is empty, and that isn't a failure.

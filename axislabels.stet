@@ -118,7 +118,7 @@ fn arrange_in_order<E>(
         and thinning.is_thinned_by(found.draft, found.placements, found.stride)
     }
 
-    thinned = thinning.thin(Draft.new(ordered, axis, remedy, measure)) else continue
+    thinned = thinning.thin(Draft.new(ordered, axis, remedy, measure), measure) else continue
     if best is some(rival) and rival.placements.size >= thinned.placements.size { continue }
     best = thinned
   }

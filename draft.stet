@@ -10,10 +10,22 @@ import ./rules
 import ./wrapping { Block }
 
 // A name, in the lines that the remedy gives it.
-pub data Shape { index: Size, text: Str, position: F64, is_required: Bool, block: Block }
+pub data Shape {
+  index: Size,
+  text: Str,
+  position: F64,
+  is_required: Bool,
+  block: Block,
+  // If it's required and names are skipped, it leaves the rows before this one to others.
+  first_row: Size = 0,
+}
 
-// The shapes are in order along the axis, so a rank is an index into them.
-pub data Draft { remedy: Remedy, frame: Frame, rows: Size, shapes: List<Shape> } where rows >= 1
+// The shapes are in order along the axis, so a rank is an index into them. The offsets are where
+// the rows are taken to begin, until it's known which names are in them.
+pub data Draft { remedy: Remedy, frame: Frame, offsets: List<F64>, shapes: List<Shape> }
+  where offsets.size >= 1
+
+pub fn Draft.rows(self) -> Size { @offsets.size }
 
 pub fn Draft.new<E>(
   names: [Name],
@@ -27,9 +39,11 @@ pub fn Draft.new<E>(
 
   claim if succeeds { result.has_names(names) }
 
-  // A row that no name could reach shouldn't take a share of the depth.
+  // The rows share the depth equally, apart from any that no name could reach.
   rows = min(remedy.rows, max(names.size, 1))
-  var draft = Draft { remedy, frame: Frame(axis, remedy.angle), rows, shapes: [] }
+  frame = Frame(axis, remedy.angle)
+  offsets = List.filled_by(rows, row => F64(row) * (axis.depth + frame.row_gap()) / F64(rows))
+  var draft = Draft { remedy, frame, offsets, shapes: [] }
   for name in names {
     Name { index, text, position, is_required, .. } = name
     block = draft.tightest(name, measure)
@@ -45,7 +59,7 @@ fn Draft.tightest<E>(self, name: Name, measure: fn(Str) -> F64 fails E) -> Block
   Name { text, position, unwrapped, .. } = name
   if @remedy.max_lines <= unwrapped.lines.size { return unwrapped }
 
-  offset = @even_offset(@rows - 1)
+  offset = @offsets[@rows() - 1]
   if @frame.is_parallel() {
     return wrapping.narrowest(
       text,
@@ -68,16 +82,11 @@ pub fn Draft.allows(self, position: F64, offset: F64, width: F64, line_count: In
   line_count <= @remedy.max_lines and @frame.contains(outline)
 }
 
-// Where a row begins if the rows share the depth equally.
-pub fn Draft.even_offset(self, row: Int) -> F64 {
-  F64(row) * (@frame.axis.depth + @frame.row_gap()) / F64(@rows)
-}
-
 // Places every name, or returns none if there's no room for one of them.
 pub fn Draft.place_all(self) -> List<Placement>? {
   claim if result is some(placements) { @is_all_placed(placements) }
 
-  @place(List.filled_by(@shapes.size, rank => Seat { rank, row: rank % @rows }))
+  @place(List.filled_by(@shapes.size, rank => Seat { rank, row: rank % @rows() }))
 }
 
 // Places some of the names, or returns none if there's no room for one of them.
@@ -98,7 +107,7 @@ pub fn Draft.place(self, seats: [Seat]) -> List<Placement>? {
 
 // Where each row begins if it's one gap beyond the deepest name in the row before.
 fn Draft.close_offsets(self, seats: [Seat]) -> List<F64> {
-  var pitches = List.filled(@rows, 0.0)
+  var pitches = List.filled(@rows(), 0.0)
   for seat in seats {
     block = @shapes[seat.rank].block
     depth = @frame.depth_of(block.width, @frame.axis.height_of(block.lines.size))

@@ -5,7 +5,7 @@
 import ./board { Placement }
 import ./draft { Draft, Shape }
 import ./occupied { Occupied }
-import ./packing { Footprint }
+import ./packing { Footprint, Pick }
 import ./wrapping { Block }
 
 // A name's blocks, from the fewest lines to the most, with the footprint of each.
@@ -25,9 +25,9 @@ pub fn place_all<E>(edit draft: Draft, measure: fn(Str) -> F64 fails E) -> List<
 
   // A name's turn decides its row, so each row can be made as shallow as possible by itself.
   var rows = List<Row>()
-  for first in 0..draft.rows {
+  for first in 0..draft.rows() {
     var row = Row()
-    for rank in first..draft.shapes.size by draft.rows {
+    for rank in first..draft.shapes.size by draft.rows() {
       row.push(choice_for(draft, rank, measure))
     }
 
@@ -40,9 +40,47 @@ pub fn place_all<E>(edit draft: Draft, measure: fn(Str) -> F64 fails E) -> List<
   draft.place_all()
 }
 
+// Looks for rows and lines that hold the required names, whatever becomes of the others. If it
+// finds them, the draft is left with just those rows, which share any depth that's left over.
+pub fn make_room_for_required<E>(edit draft: Draft, measure: fn(Str) -> F64 fails E) -> Bool
+    fails E {
+  claim draft.is_rewrapping_of(old draft)
+
+  if is_best_already(draft) { return false }
+
+  var choices = List<Choice>()
+  for rank, shape in draft.shapes {
+    if shape.is_required { choices.push(choice_for(draft, rank, measure)) }
+  }
+
+  footprints = choices.map(choice => choice.footprints)
+  picks = packing.pack(footprints, draft.rows(), room_in(draft)) else return false
+  var rows: List<Row> = [Row()]
+  for i, choice in take choices {
+    Pick { row, footprint } = picks[i]
+    draft.shapes[choice.rank].first_row = row
+    rows.grow_to(row + 1, Row())
+    rows[row].push(Choice { ..choice, chosen: footprint })
+  }
+
+  rewrap(edit draft, edit rows)
+  draft.offsets = spread_offsets(rows, spare_depth(draft, rows))
+  true
+}
+
+fn spread_offsets(rows: [Row], spare: F64) -> List<F64> {
+  var offsets = List<F64>(), offset = 0.0
+  for row in rows {
+    offsets.push(offset)
+    offset += pitch_of(row) + spare / F64(rows.size)
+  }
+
+  offsets
+}
+
 // In one row of level or upright text, the block that takes the least of the axis is the best.
 fn is_best_already(draft: Draft) -> Bool {
-  draft.rows == 1 and (draft.remedy.max_lines == 1 or not draft.frame.is_slanted())
+  draft.rows() == 1 and (draft.remedy.max_lines == 1 or not draft.frame.is_slanted())
 }
 
 // What the rows' pitches may add up to. The last row needs no gap after it.

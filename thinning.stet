@@ -3,6 +3,7 @@
 import ./board { Board, Placement, Seat, are_apart, is_legible }
 import ./draft { Draft }
 import ./layout { Stride }
+import ./refitting
 import ./remedy { Count }
 import ./rules { is_on }
 
@@ -13,18 +14,25 @@ const starts_to_try = 16
 // The placements are in order along the axis.
 pub data Thinned { draft: Draft, placements: List<Placement>, stride: Stride? }
 
-// Returns none if the required names don't fit. Ties go to the earliest start, and then to the
-// shortest step.
-pub fn thin(take draft: Draft) -> Thinned? {
-  claim if result is some(thinned) {
-    identical(thinned.draft, old draft) and is_legible(thinned.draft.frame, thinned.placements)
+// Returns none if the required names don't fit.
+pub fn thin<E>(take draft: Draft, measure: fn(Str) -> F64 fails E) -> Thinned? fails E {
+  claim if succeeds and result is some(thinned) {
+    thinned.draft.is_rewrapping_of(old draft)
+      and is_legible(thinned.draft.frame, thinned.placements)
+      and is_thinned_by(thinned.draft, thinned.placements, thinned.stride)
   }
 
-  claim if result is some(thinned) {
-    is_thinned_by(thinned.draft, thinned.placements, thinned.stride)
-  }
+  if with_required(draft) is some(board) { return thin_around(board, draft) }
+  if not refitting.make_room_for_required(edit draft, measure) { return none }
+  thin_around(try with_required(draft), draft)
+}
 
-  var board = try with_required(draft)
+// Ties go to the earliest start, and then to the shortest step.
+fn thin_around(take board: Board, take draft: Draft) -> Thinned {
+  proved require identical(board.frame, draft.frame) and is_just_required(draft, board.placements)
+  claim identical(result.draft, old draft) and is_legible(result.draft.frame, result.placements)
+  claim is_thinned_by(result.draft, result.placements, result.stride)
+
   required = board.placements.size
   spec only_required = board.placements
 
@@ -60,12 +68,7 @@ pub fn thin(take draft: Draft) -> Thinned? {
 
 fn with_required(draft: Draft) -> Board? {
   claim if result is some(board) { identical(board.frame, draft.frame) }
-  claim if result is some(board) {
-    (every placement in board.placements { is_required(draft, placement) })
-      and every rank, shape in draft.shapes {
-        if shape.is_required { has_rank(board.placements, rank) }
-      }
-  }
+  claim if result is some(board) { is_just_required(draft, board.placements) }
 
   var board = Board.new(draft.frame)
   for rank, shape in draft.shapes {
@@ -76,8 +79,8 @@ fn with_required(draft: Draft) -> Board? {
 }
 
 fn add_in_nearest_row(edit board: Board, draft: Draft, rank: Size) -> Bool {
-  for row in 0..draft.rows {
-    if board.add(in_even_row(draft, rank, row)) { return true }
+  for row in draft.shapes[rank].first_row..draft.rows() {
+    if board.add(in_row(draft, rank, row)) { return true }
   }
 
   false
@@ -86,8 +89,8 @@ fn add_in_nearest_row(edit board: Board, draft: Draft, rank: Size) -> Bool {
 // Whether no stride could add this name, as it's either required or in their way in every row.
 fn is_ruled_out_by(required: Board, draft: Draft, rank: Size) -> Bool {
   if draft.shapes[rank].is_required { return true }
-  for row in 0..draft.rows {
-    if required.is_clear(in_even_row(draft, rank, row).outline, required.placements.size) {
+  for row in 0..draft.rows() {
+    if required.is_clear(in_row(draft, rank, row).outline, required.placements.size) {
       return false
     }
   }
@@ -102,7 +105,7 @@ fn possible_starts(draft: Draft, required: Board) -> List<Size> {
   for rank in 0..draft.shapes.size {
     if ranks.size == starts_to_try { break }
 
-    outline = in_even_row(draft, rank, 0).outline
+    outline = in_row(draft, rank, 0).outline
     is_left_out = not required.is_clear(outline, required.placements.size)
     if is_left_out or draft.frame.contains(outline) { ranks.push(rank) }
   }
@@ -114,14 +117,10 @@ fn possible_starts(draft: Draft, required: Board) -> List<Size> {
 // It stops and returns false at any other name that there's no room for.
 fn add_stride(edit board: Board, draft: Draft, stride: Stride, is_ruled_out: [Bool]) -> Bool {
   proved require is_ruled_out.size == draft.shapes.size and identical(board.frame, draft.frame)
-  proved require every placement in board.placements { is_required(draft, placement) }
-  proved require every rank, shape in draft.shapes {
-    if shape.is_required { has_rank(board.placements, rank) }
-  }
-
+  proved require is_just_required(draft, board.placements)
   proved require every rank, shape in draft.shapes {
     if is_ruled_out[rank] and not shape.is_required {
-      every row in 0..draft.rows { is_in_the_way(draft, board.placements, rank, row) }
+      every row in 0..draft.rows() { is_in_the_way(draft, board.placements, rank, row) }
     }
   }
 
@@ -136,31 +135,30 @@ fn add_stride(edit board: Board, draft: Draft, stride: Stride, is_ruled_out: [Bo
     invariant identical(board.frame, draft.frame)
       and rank >= 0
       and is_on(stride, rank)
-      and row == row_in(stride, rank, draft.rows)
+      and row == row_in(stride, rank, draft.rows())
 
     invariant every done in 0..min(rank, draft.shapes.size) {
       if is_on(stride, done) and not draft.shapes[done].is_required {
         has_rank(board.placements, done)
-          or is_in_the_way(draft, old board.placements, done, row_in(stride, done, draft.rows))
+          or is_in_the_way(draft, old board.placements, done, row_in(stride, done, draft.rows()))
       }
     }
 
     if not is_ruled_out[rank] {
-      placement = in_even_row(draft, rank, row)
+      placement = in_row(draft, rank, row)
       if board.is_clear(placement.outline, required) and not board.add(placement) { return false }
     }
 
     rank += stride.step
-    row = (row + 1) % draft.rows
+    row = (row + 1) % draft.rows()
   }
 
   true
 }
 
-// How deep a row has to be isn't known until its names are, so here the rows share the depth
-// equally.
-fn in_even_row(draft: Draft, rank: Size, row: Size) -> Placement {
-  draft.placement(Seat { rank, row }, draft.even_offset(row))
+// How deep a row has to be isn't known until its names are, so this goes by the draft's offsets.
+fn in_row(draft: Draft, rank: Size, row: Size) -> Placement {
+  draft.placement(Seat { rank, row }, draft.offsets[row])
 }
 
 // The required names are all shown, and the others are those of the stride that aren't in their
@@ -176,8 +174,15 @@ pub spec fn is_thinned_by(draft: Draft, placements: [Placement], stride: Stride?
     and every rank, shape in draft.shapes {
       if stride is some(picked) and is_on(picked, rank) and not shape.is_required {
         has_rank(placements, rank)
-          or is_in_the_way(draft, placements, rank, row_in(picked, rank, draft.rows))
+          or is_in_the_way(draft, placements, rank, row_in(picked, rank, draft.rows()))
       }
+    }
+}
+
+spec fn is_just_required(draft: Draft, placements: [Placement]) -> Bool {
+  (every placement in placements { is_required(draft, placement) })
+    and every rank, shape in draft.shapes {
+      if shape.is_required { has_rank(placements, rank) }
     }
 }
 
@@ -192,7 +197,7 @@ spec fn row_in(stride: Stride, rank: Int, rows: Count) -> Int { (rank / stride.s
 spec fn is_in_the_way(draft: Draft, placements: [Placement], rank: Size, row: Size) -> Bool {
   any placement in placements {
     is_required(draft, placement)
-      and not are_apart(draft.frame, placement.outline, in_even_row(draft, rank, row).outline)
+      and not are_apart(draft.frame, placement.outline, in_row(draft, rank, row).outline)
   }
 }
 

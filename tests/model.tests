@@ -154,6 +154,44 @@ test "a remedy that wraps in rows or at a tilt is only passed over if it can't w
   }
 }
 
+// Whether the names after those in `rows` can be wrapped so that all fit, each in any row.
+fn can_seat(axis: Axis, remedy: Remedy, names: [Category], rows: [List<Corners>]) -> Bool {
+  category = names.get(rows.sum(row => row.size)) else return true
+  for lines in sensible_wrappings(category.name, remedy) {
+    for row in 0..rows.size {
+      var extended = copy rows
+      extended[row].push(outline(axis, category.position, lines, remedy.angle, 0.0))
+      if rows_fit(axis, remedy, extended) and can_seat(axis, remedy, names, extended) {
+        return true
+      }
+
+      // The other empty rows would do no better.
+      if rows[row].is_empty() { break }
+    }
+  }
+
+  false
+}
+
+test "required names are only refused if no rows and no wrapping would hold them" (seed: u64) {
+  var rng = random.new(seed)
+  for _ in 0..20 {
+    var chart = crowded_chart(edit rng, 8)
+    for edit category in chart.categories { category.is_required = rng.below(3) > 0 }
+
+    required = chart.categories.filter(category => category.is_required)
+    has_room = ([Remedy.plain()] + chart.remedies).any(
+      remedy => can_seat(chart.axis, remedy, required, List.filled(remedy.rows, List<Corners>()))
+    )
+    if has_room {
+      shown = chart.arranged().labels.count(label => chart.categories[label.index].is_required)
+      expect shown == required.size
+    } else if chart.remedies[0].rows == 1 {
+      expect chart.arranged() fails Problem.no_room_for_required
+    }
+  }
+}
+
 data Placed { index: Int, corners: Corners }
 
 fn all_legible(axis: Axis, shown: [Placed]) -> Bool {

@@ -1,5 +1,5 @@
-import axislabels { Axis, Problem, Remedy, Stride, arrange }
-import ./charts { bands, below, copies, indexes, requiring, ten_each }
+import axislabels { Axis, Category, Problem, Remedy, Stride, arrange }
+import ./charts { bands, below, copies, indexes, requiring, ten_each, texts }
 
 const upright = Remedy.tilt(-90.0)
 
@@ -49,4 +49,43 @@ test "a stride may start at a name that doesn't fit, if a required name displace
 test "a required name doesn't displace a neighbor whose turn is in the other row" {
   layout = arrange(requiring(copies(14, "Hornbeam"), [4]), below, [Remedy.stagger()], ten_each)
   expect indexes(layout) == [0, 2, 4, 6, 8, 10, 12]
+}
+
+fn at(position: F64, name: Str) -> Category { Category { name, position } }
+
+test "required names may take unequal shares of the depth" {
+  categories = [at(5.0, "Services"), at(15.0, "IT"), at(25.0, "Administration")]
+  axis = Axis { ..below, side: :left, end: 30.0, depth: 110.0 }
+  layout = arrange(requiring(categories, [0, 1]), axis, [Remedy.stagger()], ten_each)
+  expect indexes(layout) == [0, 1] and layout.depth == 102.0
+
+  expect arrange(
+    requiring(categories, [0, 1]),
+    Axis { ..axis, depth: 101.0 },
+    [Remedy.stagger()],
+    ten_each,
+  ) fails Problem.no_room_for_required
+}
+
+test "other names are shown in the unequal rows that the required ones needed" {
+  names = ["Services", "IT", "Sales", "HR", "Finance", "Administration"]
+  categories = requiring(List.filled_by(6, i => at(5.0 + 10.0 * F64(i), names[i])), [0, 1])
+  axis = Axis { ..below, side: :left, end: 60.0, depth: 110.0 }
+  layout = arrange(categories, axis, [Remedy.stagger()], ten_each)
+  expect indexes(layout) == [0, 1, 4] and layout.depth == 102.0
+}
+
+test "a required name leaves the nearest row to others, if they need it" {
+  // The last name reaches the second and the third, so those two have to share a row.
+  categories = [at(100.0, "Ash"), at(120.0, "Elm"), at(160.0, "Oak"), at(200.0, "Horse chestnut")]
+  layout = arrange(requiring(categories, [0, 1, 2, 3]), below, [Remedy.stagger()], ten_each)
+  rows = layout.labels.map(label => label.anchor.y)
+  expect rows[0] == rows[3] and rows[1] == rows[2] and layout.depth == 22.0
+}
+
+test "a required name is wrapped to clear another at a tilt" {
+  categories = [at(100.0, "St Kilda"), at(135.0, "Bornholm"), at(170.0, "Isle of Man")]
+  remedy = Remedy { angle: -5.0, max_lines: 3 }
+  layout = arrange(requiring(categories, [0, 2]), below, [remedy], ten_each)
+  expect texts(layout) == ["St Kilda", "Isle|of Man"]
 }
