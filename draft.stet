@@ -5,7 +5,7 @@ import ./board { Board, Placement, Seat, is_legible }
 import ./frame { Frame }
 import ./layout { Label, Layout, Stride }
 import ./names { Name }
-import ./remedy { Remedy }
+import ./remedy { Count, Remedy }
 import ./rules
 import ./wrapping { Block }
 
@@ -39,24 +39,43 @@ pub fn Draft.new<E>(
 
   claim if succeeds { result.has_names(names) }
 
-  // The rows share the depth equally, apart from any that no name could reach.
-  rows = min(remedy.rows, max(names.size, 1))
+  // A row that no name could reach shouldn't take a share of the depth.
   frame = Frame(axis, remedy.angle)
-  offsets = List.filled_by(rows, row => F64(row) * (axis.depth + frame.row_gap()) / F64(rows))
+  offsets = equal_offsets(frame, min(remedy.rows, max(names.size, 1)))
   var draft = Draft { remedy, frame, offsets, shapes: [] }
   for name in names {
     Name { index, text, position, is_required, .. } = name
-    block = draft.tightest(name, measure)
+    block = draft.tightest(text, position, name.unwrapped, measure)
     draft.shapes.push(Shape { index, text, position, is_required, block })
   }
 
   draft
 }
 
+// Shares the depth equally among another number of rows, and wraps the names to suit.
+pub fn Draft.set_rows<E>(edit self, rows: Count, measure: fn(Str) -> F64 fails E) fails E {
+  claim @is_rewrapping_of(old self)
+
+  @offsets = equal_offsets(@frame, rows)
+  for rank in 0..@shapes.size {
+    Shape { text, position, .. } = @shapes[rank]
+    @shapes[rank].block = @tightest(text, position, wrapping.unwrapped(text, measure), measure)
+  }
+}
+
+fn equal_offsets(frame: Frame, rows: Count) -> List<F64> {
+  List.filled_by(rows, row => F64(row) * (frame.axis.depth + frame.row_gap()) / F64(rows))
+}
+
 // Wraps a name to take up as little of the axis as it can in any row, whatever its neighbors are.
 // A name that can't fit at all is returned anyway, for the board to refuse.
-fn Draft.tightest<E>(self, name: Name, measure: fn(Str) -> F64 fails E) -> Block fails E {
-  Name { text, position, unwrapped, .. } = name
+fn Draft.tightest<E>(
+  self,
+  text: Str,
+  position: F64,
+  unwrapped: Block,
+  measure: fn(Str) -> F64 fails E,
+) -> Block fails E {
   if @remedy.max_lines <= unwrapped.lines.size { return unwrapped }
 
   offset = @offsets[@rows() - 1]

@@ -23,7 +23,15 @@ pub fn thin<E>(take draft: Draft, measure: fn(Str) -> F64 fails E) -> Thinned? f
   }
 
   if with_required(draft) is some(board) { return thin_around(board, draft) }
-  if not refitting.make_room_for_required(edit draft, measure) { return none }
+
+  if not refitting.make_room_for_required(edit draft, measure) {
+    // Tilted rows may still fit by reaching in between each other, if they begin at the right
+    // depths. So try those that the required names would have had without the others.
+    count = draft.shapes.count(shape => shape.is_required)
+    if not 1 <= count < draft.rows() { return none }
+    draft.set_rows(count, measure)
+  }
+
   thin_around(try with_required(draft), draft)
 }
 

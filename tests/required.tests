@@ -89,3 +89,16 @@ test "a required name is wrapped to clear another at a tilt" {
   layout = arrange(requiring(categories, [0, 2]), below, [remedy], ten_each)
   expect texts(layout) == ["St Kilda", "Isle|of Man"]
 }
+
+test "a name that isn't required can't cause a refusal by adding a row" {
+  // The second name only fits from halfway down, where it lies beside the first.
+  categories = [at(100.0, "Whitebeams"), at(120.0, "Elm"), at(300.0, "x".repeat(60))]
+  remedy = Remedy { rows: 3, angle: 30.0 }
+  layout = arrange(
+    requiring(categories[..each(2, 3)], [0, 1]),
+    Axis { ..below, depth: 60.0 },
+    [remedy],
+    ten_each,
+  )
+  expect indexes(layout) == [0, 1]
+}

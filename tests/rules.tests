@@ -33,7 +33,10 @@ test "every layout by a combined remedy keeps the rules" (seed: u64) {
 fn check_rules(chart: Chart) {
   layout = chart.arranged() catch Problem(problem) {
     expect problem == :no_room_for_required
-    expect chart.categories.any(category => category.is_required)
+
+    // The other names are never to blame.
+    required = chart.categories.filter(category => category.is_required)
+    expect Chart { ..chart, categories: required }.arranged() fails Problem.no_room_for_required
     return
   }
 
