@@ -59,6 +59,13 @@ pub fn arrange<E>(
     }
   }
 
+  claim if succeeds {
+    every label in result.labels {
+      label.index < categories.size
+        and rules.stands_at(label, axis, categories[label.index].position)
+    }
+  }
+
   // Plain text comes first, and then the caller's remedies in the caller's order.
   claim before arrange_in_order(_, _, permitted, _) {
     identical(permitted, [Remedy.plain()] + remedies)
@@ -86,6 +93,13 @@ fn arrange_in_order<E>(
   }
 
   claim if succeeds { rules.keeps_stride(result, ordered) }
+  claim if succeeds {
+    every label in result.labels {
+      any name in ordered {
+        name.index == label.index and rules.stands_at(label, axis, name.position)
+      }
+    }
+  }
 
   // The remedies are tried in order, and none is tried after one has placed every name.
   claim before refitting.place_all(tried, _) {

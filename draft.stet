@@ -110,7 +110,10 @@ pub fn Draft.place_all(self) -> List<Placement>? {
 
 // Places some of the names, or returns none if there's no room for one of them.
 pub fn Draft.place(self, seats: [Seat]) -> List<Placement>? {
-  claim if result is some(placements) { is_legible(@frame, placements) }
+  claim if result is some(placements) {
+    is_legible(@frame, placements) and @is_drawn_by(placements)
+  }
+
   claim if result is some(placements) {
     placements.size == seats.size and every i, seat in seats { placements[i].seat == seat }
   }
@@ -152,7 +155,7 @@ pub fn Draft.placement(self, seat: Seat, offset: F64) -> Placement {
 pub fn Draft.layout(self, placements: [Placement], stride: Stride?) -> Layout {
   claim if is_legible(@frame, placements) { rules.is_legible(result, @frame) }
   claim identical(result.remedy, @remedy) and result.stride == stride
-  claim @is_labeled_by(result, placements)
+  claim if @is_drawn_by(placements) { @is_labeled_by(result, placements) }
 
   var deepest = 0.0
   for placement in placements {
@@ -179,7 +182,9 @@ fn Draft.label(self, placement: Placement) -> Label {
 
 pub spec fn Draft.has_names(self, names: [Name]) -> Bool {
   @shapes.size == names.size and every rank, name in names {
-    @shapes[rank].index == name.index and @shapes[rank].is_required == name.is_required
+    @shapes[rank].index == name.index
+      and @shapes[rank].is_required == name.is_required
+      and identical(@shapes[rank].position, name.position)
   }
 }
 
@@ -191,19 +196,31 @@ pub spec fn Draft.is_rewrapping_of(self, other: Draft) -> Bool {
     and every rank, shape in @shapes {
       shape.index == other.shapes[rank].index
         and shape.is_required == other.shapes[rank].is_required
+        and identical(shape.position, other.shapes[rank].position)
     }
+}
+
+// Each outline is at its name's band, and as high as its name's lines.
+pub spec fn Draft.is_drawn_by(self, placements: [Placement]) -> Bool {
+  every placement in placements {
+    @shapes.get(placement.seat.rank) is some(shape)
+      and identical(rules.along(@frame.axis, placement.outline.anchor), shape.position)
+      and identical(placement.outline.height, F64(shape.block.lines.size) * @frame.axis.line_height)
+  }
 }
 
 pub spec fn Draft.is_all_placed(self, placements: [Placement]) -> Bool {
   is_legible(@frame, placements)
+    and @is_drawn_by(placements)
     and placements.size == @shapes.size
     and every rank, placement in placements { placement.seat.rank == rank }
 }
 
-// The layout has a label for each of these placements' names, and no others.
+// The layout has a label for each of these placements' names, at its band, and no others.
 pub spec fn Draft.is_labeled_by(self, layout: Layout, placements: [Placement]) -> Bool {
   layout.labels.size == placements.size and every i, placement in placements {
     placement.seat.rank < @shapes.size
       and layout.labels[i].index == @shapes[placement.seat.rank].index
+      and rules.stands_at(layout.labels[i], @frame.axis, @shapes[placement.seat.rank].position)
   }
 }

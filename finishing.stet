@@ -22,7 +22,7 @@ pub fn finish<E>(
     identical(result.remedy, draft.remedy) and result.stride == stride
   }
 
-  claim if succeeds { draft.is_labeled_by(result, placements) }
+  claim if succeeds and draft.is_drawn_by(placements) { draft.is_labeled_by(result, placements) }
 
   loose = loosened(draft, placements, measure)
 

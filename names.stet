@@ -44,6 +44,12 @@ pub fn in_axis_order<E>(
   }
 
   claim if succeeds {
+    every name in result {
+      name.index < categories.size and identical(name.position, categories[name.index].position)
+    }
+  }
+
+  claim if succeeds {
     every i in 1..result.size { result[i - 1].position <= result[i].position }
   }
 

@@ -1,7 +1,8 @@
 // The terms that the claims about a finished layout are written in. None of this is compiled.
 
+import ./axis { Axis }
 import ./board { are_apart }
-import ./frame { Frame, Outline }
+import ./frame { Frame, Outline, Point }
 import ./layout { Label, Layout, Stride }
 import ./names { Name }
 
@@ -21,6 +22,16 @@ pub spec fn is_legible(layout: Layout, frame: Frame) -> Bool {
 
 spec fn outline_of(label: Label) -> Outline {
   Outline { anchor: label.anchor, width: label.width, height: label.height }
+}
+
+pub spec fn along(axis: Axis, point: Point) -> F64 {
+  if axis.side is :bottom | :top { point.x } else { point.y }
+}
+
+// The label is anchored at this band, and its outline is as high as its lines.
+pub spec fn stands_at(label: Label, axis: Axis, position: F64) -> Bool {
+  identical(along(axis, label.anchor), position)
+    and identical(label.height, F64(label.lines.size) * axis.line_height)
 }
 
 pub spec fn is_on(stride: Stride?, rank: Int) -> Bool {

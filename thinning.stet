@@ -172,10 +172,11 @@ fn in_row(draft: Draft, rank: Size, row: Size) -> Placement {
 // The required names are all shown, and the others are those of the stride that aren't in their
 // way.
 pub spec fn is_thinned_by(draft: Draft, placements: [Placement], stride: Stride?) -> Bool {
-  (every placement in placements {
-    placement.seat.rank < draft.shapes.size
-      and (draft.shapes[placement.seat.rank].is_required or is_on(stride, placement.seat.rank))
-  })
+  draft.is_drawn_by(placements)
+    and (every placement in placements {
+      placement.seat.rank < draft.shapes.size
+        and (draft.shapes[placement.seat.rank].is_required or is_on(stride, placement.seat.rank))
+    })
     and (every rank, shape in draft.shapes {
       if shape.is_required { has_rank(placements, rank) }
     })
@@ -188,7 +189,8 @@ pub spec fn is_thinned_by(draft: Draft, placements: [Placement], stride: Stride?
 }
 
 spec fn is_just_required(draft: Draft, placements: [Placement]) -> Bool {
-  (every placement in placements { is_required(draft, placement) })
+  draft.is_drawn_by(placements)
+    and (every placement in placements { is_required(draft, placement) })
     and every rank, shape in draft.shapes {
       if shape.is_required { has_rank(placements, rank) }
     }
