@@ -88,6 +88,7 @@ fn arrange_in_order<E>(
   permitted: [Remedy],
   measure: fn(Str) -> F64 fails E,
 ) -> Layout fails Problem | E {
+  proved require permitted.size > 0
   claim if succeeds {
     rules.is_legible(result, frame.Frame.new(axis, result.remedy.angle))
   }
@@ -115,6 +116,35 @@ fn arrange_in_order<E>(
       and every refitting.place_all(_, _) returned placed { placed is none }
   }
 
+  // The result comes from placements that only leave out a name of the stride for a required one.
+  claim before finishing.finish(draft, placements, stride, _) {
+    draft.has_names(ordered) and thinning.is_thinned_by(draft, placements, stride)
+  }
+
+  claim if succeeds {
+    last finishing.finish(_, _, _, _) returned finished and identical(finished, result)
+  }
+
+  // Each remedy gets its turn at thinning too, and none shows more names than the one that's used.
+  claim before thinning.thin(tried, _) {
+    thinning.thin.calls.size < permitted.size
+      and identical(tried.remedy, permitted[thinning.thin.calls.size])
+      and tried.has_names(ordered)
+  }
+
+  claim if succeeds and result.labels.size < ordered.size {
+    thinning.thin.calls.size == permitted.size and every thinning.thin(_, _) returned outcome {
+      if outcome is some(thinned) { thinned.placements.size <= result.labels.size }
+    }
+  }
+
+  // There's only a refusal if a name is required, and no remedy found room.
+  claim if fails Problem.no_room_for_required {
+    (any name in ordered { name.is_required })
+      and thinning.thin.calls.size == permitted.size
+      and every thinning.thin(_, _) returned outcome { outcome is none }
+  }
+
   for remedy in permitted {
     var draft = Draft.new(ordered, axis, remedy, measure)
     if refitting.place_all(edit draft, measure) is some(placements) {
@@ -124,7 +154,18 @@ fn arrange_in_order<E>(
 
   // The drafts are made again, so that a long list of remedies doesn't keep them all in memory.
   var best: Thinned? = none
-  for remedy in permitted {
+  for at, remedy in permitted {
+    invariant thinning.thin.calls.size == at
+    invariant if at > 0 and best is none {
+      any name in ordered { name.is_required }
+    }
+
+    invariant every thinning.thin(_, _) returned outcome {
+      if outcome is some(thinned) {
+        best is some(found) and thinned.placements.size <= found.placements.size
+      }
+    }
+
     invariant if best is some(found) {
       identical(found.draft.frame, frame.Frame.new(axis, found.draft.remedy.angle))
         and board.is_legible(found.draft.frame, found.placements)

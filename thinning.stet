@@ -22,6 +22,10 @@ pub fn thin<E>(take draft: Draft, measure: fn(Str) -> F64 fails E) -> Thinned? f
       and is_thinned_by(thinned.draft, thinned.placements, thinned.stride)
   }
 
+  claim if succeeds and result is none {
+    any shape in (old draft).shapes { shape.is_required }
+  }
+
   if with_required(draft) is some(board) { return thin_around(board, draft) }
 
   if not refitting.make_room_for_required(edit draft, measure) {
