@@ -1,12 +1,18 @@
 // Lays out far more names, and far longer ones, than a real chart has. Each case takes about a
 // second when optimized, and one that had become quadratic would take many minutes.
-import axislabels { Axis, Category, arrange, even_bands, usual_remedies }
+import axislabels { Axis, Category, Remedy, arrange, even_bands, usual_remedies }
 
 const count = 100_000
 
-fn check(title: Str, categories: [Category], axis: Axis, expected: Int) {
+fn check(
+  title: Str,
+  categories: [Category],
+  axis: Axis,
+  expected: Int,
+  remedies: [Remedy] = usual_remedies,
+) {
   started = Clock.monotonic()
-  shown = arrange(categories, axis, usual_remedies, line => 7.0 * F64(line.size)).labels.size
+  shown = arrange(categories, axis, remedies, line => 7.0 * F64(line.size)).labels.size
   Console.print("{title}: {shown} shown, in {(Clock.monotonic() - started).ms()} ms")
   if shown != expected { panic("{expected} should have been shown") }
 }
@@ -38,5 +44,42 @@ fn main() {
     even_bands(essay, 0.0, scroll.end),
     Axis { ..scroll, side: :left },
     1,
+  )
+
+  check_searches()
+}
+
+// These only fit after the search for rows and wrappings.
+fn check_searches() {
+  long = Axis { start: -100.0, end: 60.0 * F64(count), depth: 46.0, line_height: 14.0 }
+  names: List<Text> =
+    List.filled_by(count, i => if i % 2 == 0 { "North Rhine Westphalia" } else { "Saarland" })
+  in_two_rows = [Remedy { rows: 2, max_lines: 2 }]
+  check(
+    "many names in unequal rows",
+    even_bands(names, 0.0, 50.0 * F64(count)),
+    long,
+    count,
+    in_two_rows,
+  )
+
+  var required = even_bands(names, 0.0, 10.0 * F64(count))
+  for edit category in required { category.is_required = true }
+  required.push(Category { name: "x".repeat(100), position: long.end })
+  check(
+    "many required names in unequal columns",
+    required,
+    Axis { ..long, side: :left, depth: 214.0 },
+    count,
+    [Remedy { rows: 4, max_lines: 3 }],
+  )
+
+  essay = Category { name: "word ".repeat(count / 100), position: 1000.0, is_required: true }
+  check(
+    "one long name beside another",
+    [essay, Category { ..essay, name: "Saarland" }],
+    Axis { ..long, side: :left, depth: 400.0 },
+    2,
+    [Remedy { rows: 2, max_lines: 150 }],
   )
 }
