@@ -8,6 +8,8 @@ pub const below = Axis { start: 0.0, end: 500.0, depth: 100.0, line_height: 10.0
 
 pub fn bands(names: [Text]) -> List<Category> { axislabels.even_bands(names, 100.0, 400.0) }
 
+pub fn at(position: F64, name: Str) -> Category { Category { name, position } }
+
 pub fn copies(count: Size, name: Str) -> List<Category> {
   bands(List.filled_by(count, _ => "{name}"))
 }

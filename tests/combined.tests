@@ -1,6 +1,6 @@
 // Remedies that wrap names as well as staggering or tilting them.
-import axislabels { Axis, Category, Remedy, arrange, even_bands }
-import ./charts { below, requiring, ten_each, texts }
+import axislabels { Axis, Remedy, arrange, even_bands }
+import ./charts { at, below, copies, requiring, ten_each, texts }
 
 test "a row may take more than an equal share of the depth" {
   categories = even_bands(["United Kingdom", "Netherlands", "Peru"], 0.0, 240.0)
@@ -26,10 +26,7 @@ test "a row gives up lines that it doesn't need, to leave depth for another" {
 
 test "a column is wrapped to the depth that the other one leaves" {
   layout = arrange(
-    [
-      Category { name: "Administration", position: 100.0 },
-      Category { name: "HR and IT", position: 110.0 },
-    ],
+    [at(100.0, "Administration"), at(110.0, "HR and IT")],
     Axis { ..below, side: :left, depth: 202.0 },
     [Remedy { rows: 2, max_lines: 3 }],
     ten_each,
@@ -39,14 +36,56 @@ test "a column is wrapped to the depth that the other one leaves" {
 
 test "a slightly tilted name is wrapped to clear its neighbor, and the others are left whole" {
   layout = arrange(
-    [
-      Category { name: "St Kilda", position: 100.0 },
-      Category { name: "Isle of Man", position: 170.0 },
-      Category { name: "Isle of Wight", position: 400.0 },
-    ],
+    [at(100.0, "St Kilda"), at(170.0, "Isle of Man"), at(400.0, "Isle of Wight")],
     below,
     [Remedy { angle: -5.0, max_lines: 3 }],
     ten_each,
   )
   expect texts(layout) == ["St Kilda", "Isle|of Man", "Isle of Wight"]
+}
+
+test "unequal rows fit in just the depth that they need, however that was rounded" (tenths: u8) {
+  categories = even_bands(["United Kingdom", "Netherlands", "Peru"], 0.0, 240.0)
+  remedies = [Remedy { rows: 2, max_lines: 2 }]
+  axis = Axis {
+    ..below,
+    end: 240.0,
+    line_height: 10.0 + F64(tenths) / 70.0,
+    gap: 0.1,
+    origin: 33.3,
+  }
+
+  roomy = arrange(categories, axis, remedies, ten_each)
+  expect roomy.labels.size == 3
+  expect arrange(categories, Axis { ..axis, depth: roomy.depth }, remedies, ten_each).labels
+    == roomy.labels
+
+  exact = Axis { ..axis, depth: 3.0 * axis.line_height + axis.gap }
+  expect arrange(categories, exact, remedies, ten_each).labels == roomy.labels
+}
+
+test "a name in a deep row loses the lines that it doesn't need" {
+  layout = arrange(
+    [
+      at(60.0, "a\nb\nc\nd"),
+      at(70.0, "Elba"),
+      at(160.0, "Isle of the Dead"),
+      at(200.0, "Skye"),
+      at(260.0, "Isle of the Dead"),
+    ],
+    Axis { ..below, depth: 52.0 },
+    [Remedy { rows: 2, max_lines: 4 }],
+    ten_each,
+  )
+  expect texts(layout)[2] == "Isle of|the Dead"
+}
+
+test "names that are thinned among rows are wrapped to leave depth for every row" {
+  layout = arrange(
+    copies(20, "aaa bbb ccc"),
+    Axis { ..below, depth: 42.0 },
+    [Remedy { rows: 2, max_lines: 3 }],
+    ten_each,
+  )
+  expect layout.labels.size == 7 and layout.labels.all(label => label.lines.size == 2)
 }

@@ -4,7 +4,9 @@ import random
 import ./polygons {
   Corners, along, are_apart, is_legible, least, most, moved, outward, rectangle, slack,
 }
-import ./samples { Chart, crowded_chart, proportional, random_angle, random_chart }
+import ./samples {
+  Chart, crowded_chart, most_lines, own_lines, proportional, random_angle, random_chart,
+}
 
 fn width_of(lines: [Text]) -> F64 {
   lines.map(proportional).max() else panic("a label has a line")
@@ -31,8 +33,8 @@ fn outline(axis: Axis, position: F64, lines: [Text], angle: F64, offset: F64) ->
   }
 }
 
-fn one_line(axis: Axis, category: Category, angle: F64, offset: F64) -> Corners {
-  outline(axis, category.position, [category.name], angle, offset)
+fn unwrapped(axis: Axis, category: Category, angle: F64, offset: F64) -> Corners {
+  outline(axis, category.position, own_lines(category.name), angle, offset)
 }
 
 fn row_gap(axis: Axis, remedy: Remedy) -> F64 {
@@ -45,7 +47,7 @@ fn shows_all_unwrapped(chart: Chart, remedy: Remedy) -> Bool {
   for row in 0..remedy.rows {
     var deepest = offset
     for i in row..chart.categories.size by remedy.rows {
-      corners = one_line(chart.axis, chart.categories[i], remedy.angle, offset)
+      corners = unwrapped(chart.axis, chart.categories[i], remedy.angle, offset)
       deepest = max(deepest, most(corners, corner => outward(chart.axis, corner)))
       outlines.push(corners)
     }
@@ -73,6 +75,11 @@ test "the first remedy that shows every name is the one that's used" (seed: u64)
 }
 
 fn every_wrapping(name: Str) -> List<List<Text>> {
+  if name.cut('\n') is (above, some(below)) {
+    return every_wrapping(above)
+      .flat_map(upper => every_wrapping(below).map(lower => upper + lower))
+  }
+
   (first, rest) = name.cut(' ')
   others = rest else return [["{name}"]]
   every_wrapping(others)
@@ -84,7 +91,7 @@ fn can_wrap_rest(chart: Chart, remedy: Remedy, placed: [Corners]) -> Bool {
   category = chart.categories.get(placed.size) else return true
   every_wrapping(category.name).any(lines => {
     extended = placed + [outline(chart.axis, category.position, lines, remedy.angle, 0.0)]
-    lines.size <= remedy.max_lines
+    lines.size <= most_lines(category.name, remedy)
       and is_legible(chart.axis, extended)
       and can_wrap_rest(chart, remedy, extended)
   })
@@ -104,9 +111,30 @@ test "level or upright names are skipped only if no way of wrapping them would d
   }
 }
 
+test "no level name has more lines than its neighbors force on it" (seed: u64) {
+  var rng = random.new(seed)
+  for _ in 0..20 {
+    var chart = Chart { ..crowded_chart(edit rng, 7), remedies: [Remedy.wrap()] }
+    chart.axis.side = :bottom
+
+    labels = chart.arranged().labels
+    for label in labels {
+      others = labels.filter(other => other.index != label.index)
+      for lines in every_wrapping(chart.categories[label.index].name) {
+        corners = outline(chart.axis, label.anchor.x, lines, 0.0, 0.0)
+        has_room = is_legible(chart.axis, others.map(other => copy other.corners()[..]) + [corners])
+          and others.all(
+            other => width_of(lines) + chart.axis.gap <= (other.anchor.x - label.anchor.x).abs()
+          )
+        if has_room { expect lines.size >= label.lines.size }
+      }
+    }
+  }
+}
+
 // This leaves out a wrapping if another is as narrow in fewer lines, or narrower in as many.
 fn sensible_wrappings(name: Str, remedy: Remedy) -> List<List<Text>> {
-  all = every_wrapping(name).filter(lines => lines.size <= remedy.max_lines)
+  all = every_wrapping(name).filter(lines => lines.size <= most_lines(name, remedy))
   all.filter(lines => all.all(other => {
     (own, rival) = (width_of(lines), width_of(other))
     other.size > lines.size or rival > own or (rival == own and other.size == lines.size)
@@ -202,7 +230,7 @@ fn all_legible(axis: Axis, shown: [Placed]) -> Bool {
 fn in_equal_row(chart: Chart, remedy: Remedy, index: Int, row: Int) -> Placed {
   rows = min(remedy.rows, chart.categories.size)
   offset = F64(row % rows) * (chart.axis.depth + row_gap(chart.axis, remedy)) / F64(rows)
-  Placed { index, corners: one_line(chart.axis, chart.categories[index], remedy.angle, offset) }
+  Placed { index, corners: unwrapped(chart.axis, chart.categories[index], remedy.angle, offset) }
 }
 
 // Each required name in the nearest row that has room for it, or none if one has no such row.

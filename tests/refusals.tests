@@ -1,4 +1,4 @@
-import axislabels { Axis, Category, Problem, arrange }
+import axislabels { Axis, Category, Problem, Remedy, arrange }
 import ./charts { bands, below, ten_each }
 
 test "an axis that makes no sense is refused" {
@@ -13,6 +13,16 @@ test "a band outside the chart is refused" {
 test "a width that makes no sense is refused" {
   width = each(-1.0, F64.nan(), F64.infinity())
   expect arrange(bands(["Ash"]), below, [], _ => width) fails Problem.bad_width("Ash")
+}
+
+test "a width that makes no sense is refused even if it's only met while wrapping" {
+  width = each(-1.0, F64.nan(), F64.infinity())
+  expect arrange(
+    bands(["Isle of Man", "Isle of Wight", "Elba"]),
+    below,
+    [Remedy.wrap()],
+    line => if line == "Isle" { width } else { ten_each(line) },
+  ) fails Problem.bad_width("Isle")
 }
 
 data NoFont {}

@@ -1,5 +1,5 @@
-import axislabels { Axis, Category, Problem, Remedy, Stride, arrange }
-import ./charts { bands, below, copies, indexes, requiring, ten_each, texts }
+import axislabels { Axis, Problem, Remedy, Stride, arrange }
+import ./charts { at, bands, below, copies, indexes, requiring, ten_each, texts }
 
 const upright = Remedy.tilt(-90.0)
 
@@ -51,8 +51,6 @@ test "a required name doesn't displace a neighbor whose turn is in the other row
   expect indexes(layout) == [0, 2, 4, 6, 8, 10, 12]
 }
 
-fn at(position: F64, name: Str) -> Category { Category { name, position } }
-
 test "required names may take unequal shares of the depth" {
   categories = [at(5.0, "Services"), at(15.0, "IT"), at(25.0, "Administration")]
   axis = Axis { ..below, side: :left, end: 30.0, depth: 110.0 }
@@ -73,6 +71,20 @@ test "other names are shown in the unequal rows that the required ones needed" {
   axis = Axis { ..below, side: :left, end: 60.0, depth: 110.0 }
   layout = arrange(categories, axis, [Remedy.stagger()], ten_each)
   expect indexes(layout) == [0, 1, 4] and layout.depth == 102.0
+}
+
+test "depth that the required names don't need is shared among their rows" {
+  // The last name is deeper than the first, and only clears the one before it by that share.
+  categories = [
+    at(5.0, "Services"),
+    at(15.0, "IT"),
+    at(25.0, "Administration"),
+    at(45.0, "Law"),
+    at(55.0, "Marketing"),
+  ]
+  axis = Axis { ..below, side: :left, end: 60.0, depth: 122.0 }
+  layout = arrange(requiring(categories, [0, 1]), axis, [Remedy.stagger()], ten_each)
+  expect indexes(layout) == [0, 1, 3, 4]
 }
 
 test "a required name leaves the nearest row to others, if they need it" {

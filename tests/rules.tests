@@ -1,8 +1,9 @@
 // Checks the rules of NOTES.md on random charts, from just what a caller gets back.
-import axislabels { Layout, Problem }
+import axislabels { Axis, Category, Layout, Problem, arrange }
 import random
+import ./charts { indexes, texts }
 import ./polygons { along, is_legible, most, outward, slack }
-import ./samples { Chart, crowded_chart, proportional, random_chart }
+import ./samples { Chart, crowded_chart, most_lines, own_lines, proportional, random_chart }
 
 test "every layout keeps the rules" (seed: u64) {
   var rng = random.new(seed)
@@ -27,6 +28,30 @@ test "every layout by a combined remedy keeps the rules" (seed: u64) {
     }
 
     check_rules(chart)
+  }
+}
+
+// Scaling by a power of two rounds nothing, so even exact fits have to come out the same.
+test "the unit of length makes no difference" (seed: u64) {
+  var rng = random.new(seed)
+  for scale in [2.0.powi(-30), 2.0.powi(25)] {
+    chart = crowded_chart(edit rng, 12)
+    axis = Axis {
+      side: chart.axis.side,
+      origin: chart.axis.origin * scale,
+      start: chart.axis.start * scale,
+      end: chart.axis.end * scale,
+      depth: chart.axis.depth * scale,
+      line_height: chart.axis.line_height * scale,
+      gap: chart.axis.gap * scale,
+    }
+
+    categories =
+      chart.categories.map(category => Category { ..category, position: category.position * scale })
+    scaled = arrange(categories, axis, chart.remedies, line => proportional(line) * scale)
+    usual = chart.arranged()
+    expect scaled.remedy == usual.remedy and scaled.depth == usual.depth * scale
+    expect indexes(scaled) == indexes(usual) and texts(scaled) == texts(usual)
   }
 }
 
@@ -59,9 +84,16 @@ fn check_texts(chart: Chart, layout: Layout) {
   expect chart.remedies.has(layout.remedy) or layout.remedy == axislabels.Remedy.plain()
   for label in layout.labels {
     category = chart.categories[label.index]
-    expect label.lines.join(" ") == category.name and label.lines.size <= layout.remedy.max_lines
+    expect label.lines.join(" ") == own_lines(category.name).join(" ")
+    expect label.lines.size <= most_lines(category.name, layout.remedy)
+    expect label.lines.all(line => category.name.contains(line) and not line.has('\n'))
     expect along(chart.axis, label.anchor) == category.position
     expect label.lines.map(proportional).max() == label.width
+    for i in 0..label.lines.size {
+      top = label.line_offset(i) - chart.axis.line_height / 2.0
+      expect top.is_near(F64(i) * chart.axis.line_height - label.height / 2.0, slack(chart.axis))
+    }
+
     expect label.height == F64(label.lines.size) * chart.axis.line_height
   }
 }

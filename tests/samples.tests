@@ -14,6 +14,11 @@ pub fn Chart.arranged(self) -> Layout {
   axislabels.arrange(@categories, @axis, @remedies, proportional)
 }
 
+pub fn own_lines(name: Str) -> List<Text> { name.split('\n').map(line => "{line}") }
+
+// A name's own line breaks are kept, however few lines the remedy allows.
+pub fn most_lines(name: Str, remedy: Remedy) -> Int { max(remedy.max_lines, own_lines(name).size) }
+
 // The categories are in order along the axis, and none is required.
 pub fn random_chart(edit rng: Rng, max_names: Int) -> Chart {
   start = F64(rng.below(200) - 100)
@@ -68,7 +73,10 @@ fn random_name(edit rng: Rng) -> Text {
     pick(edit rng, [0, 1, 1, 1, 2, 2, 3, 4]),
     _ => pick(edit rng, ["w", "i", "wi"]).repeat(1 + rng.below(4)),
   )
-  words.join(" ")
+  name = words.join(" ")
+
+  // Some names have a line break of their own.
+  if rng.below(6) == 0 and name.cut(' ') is (first, some(rest)) { "{first}\n{rest}" } else { name }
 }
 
 fn random_remedy(edit rng: Rng) -> Remedy {

@@ -1,5 +1,5 @@
 import axislabels { Axis, Category, Remedy, Stride, arrange }
-import ./charts { bands, below, copies, indexes, ten_each, texts }
+import ./charts { at, bands, below, copies, indexes, ten_each, texts }
 
 const upright = Remedy.tilt(-90.0)
 
@@ -74,4 +74,13 @@ test "a longer stride is used if it shows more names than a shorter one that sta
   // A step of 3 only works from the middle name, which it would show alone.
   layout = arrange(copies(5, "x".repeat(20)), below, [], ten_each)
   expect indexes(layout) == [0, 4]
+}
+
+test "a stride is tried from each of the first 16 names" {
+  // Each of the first 15 fits, but only by itself, and the next long ones fit nowhere.
+  categories = List.filled(15, at(200.0, "x".repeat(40)))
+    + [at(210.0, "Elm")]
+    + List.filled(15, at(250.0, "x".repeat(60)))
+    + [at(300.0, "Oak")]
+  expect indexes(arrange(categories, below, [], ten_each)) == [15, 31]
 }
