@@ -65,19 +65,15 @@ test "unequal rows fit in just the depth that they need, however that was rounde
 }
 
 test "a name in a deep row loses the lines that it doesn't need" {
+  // Four lines would be narrower, and an equal share of the depth would only hold two.
+  long = "ab ".repeat(12)
   layout = arrange(
-    [
-      at(60.0, "a\nb\nc\nd"),
-      at(70.0, "Elba"),
-      at(160.0, "Isle of the Dead"),
-      at(200.0, "Skye"),
-      at(260.0, "Isle of the Dead"),
-    ],
+    [at(40.0, "a\nb\nc\nd"), at(50.0, "Elba"), at(160.0, long), at(200.0, "Skye"), at(280.0, long)],
     Axis { ..below, depth: 52.0 },
     [Remedy { rows: 2, max_lines: 4 }],
     ten_each,
   )
-  expect texts(layout)[2] == "Isle of|the Dead"
+  expect layout.labels.map(label => label.lines.size) == [4, 1, 3, 1, 3]
 }
 
 test "names that are thinned among rows are wrapped to leave depth for every row" {

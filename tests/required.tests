@@ -65,6 +65,13 @@ test "required names may take unequal shares of the depth" {
   ) fails Problem.no_room_for_required
 }
 
+test "required names fit in just the depth that they need, however that was rounded" (part: u8) {
+  categories = requiring([at(5.0, "Services"), at(15.0, "IT"), at(25.0, "Administration")], [0, 1])
+  gap = 0.1 + F64(part) / 70.0
+  axis = Axis { ..below, side: :left, end: 30.0, depth: 100.0 + gap, gap }
+  expect indexes(arrange(categories, axis, [Remedy.stagger()], ten_each)) == [0, 1]
+}
+
 test "other names are shown in the unequal rows that the required ones needed" {
   names = ["Services", "IT", "Sales", "HR", "Finance", "Administration"]
   categories = requiring(List.filled_by(6, i => at(5.0 + 10.0 * F64(i), names[i])), [0, 1])
