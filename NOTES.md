@@ -7,6 +7,10 @@
 - **Which remedy is used once names have to be skipped?** The spec doesn't say. It's the one that
   shows the most names, and the user's order only settles ties.
 - **What if the required names can't all be shown?** The call fails, rather than break another rule.
+- **May rows reach in between each other?** A remedy counts as showing every name, and required names
+  as having room, if they fit in rows that lie one beyond another. Thinning also accepts a deep name
+  that reaches into a free part of the next row, but nothing searches for such layouts. So a remedy that
+  was passed over may turn out to show every name when it's the only one in the list.
 
 ## Rules that must always hold
 1. No label overlaps another.
@@ -15,7 +19,7 @@
 4. I get the first remedy in my list that shows every name, and lose names only if none does.
 5. The names that are left follow an even stride, apart from my required names and the neighbors
    that were in their way.
-6. A name that I require is shown, or I'm told that it can't be.
+6. A name that I require is shown, or I'm told that it can't be. The other names never cause that.
 7. A label says its category's whole name, at its category's band.
 
 ## Other rules that a user would notice
@@ -24,11 +28,14 @@
   between two letters, and between Chinese or Japanese characters. A word is never split otherwise.
 - Text that runs along the axis gets the fewest lines that keep it within halfway of its neighbors, if
   its row is deep enough. Other text is wrapped only to fit the area, or to clear a neighbor if that
-  shows every name. No name gets a line that doesn't make it narrower.
+  shows every name or every required one. No name gets a line that doesn't make it narrower.
 - A blank name is a label with one empty line, and keeps its gap. To free that room, leave it out.
 - Each row begins one gap beyond the deepest name of the row before, and a little more if it's tilted.
   Names are wrapped for an equal share of the depth, unless it takes unequal rows to show them all.
-  While a stride is chosen, the rows are taken to share the depth equally, if the required names fit.
+- While a stride is chosen, the rows are taken to share the depth equally, if the required names fit
+  that way. They're closed up afterward, unless the names then wouldn't fit.
+- A stride's names take turns among the rows, and one that's left out still uses up its turn. It's only
+  displaced by a required name that it would come too close to in that row.
 - A stride is counted along the axis from `start`, begins within its first step, and runs to the last
   name. Of strides that show equally many names, the earliest wins, and then the shortest.
 - A stride is only tried from the first 16 names that it could start at, which keeps long axes fast.

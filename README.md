@@ -70,28 +70,46 @@ Its `index` is its category's place in your list, and `corners()` is its outline
 | `Problem.bad_width(line)` | Your function returned a negative number, an infinity or NaN. |
 | `Problem.bad_axis` | `end` is before `start`, the depth or gap is negative, the line height isn't between 1e-9 and 1e9, or another number isn't within a billion line heights of zero. |
 
-The time is roughly proportional to the amount of text. 100,000 names take about a second.
+The time is roughly proportional to the amount of text. 100,000 names take one or two seconds.
+If a remedy with rows, or with wrapping at a slant, doesn't work at once, there's a longer search. It
+can take 2 ms a name with a dozen rows, and half a second for a name of 10,000 words.
 
 ## What's proved, and what's tested
 So that labels which fit exactly aren't refused, an outline may cross a limit by a millionth of a
 line's height.
 
-Proved:
+Proved, for calls that end without a panic:
 - All labels have one angle. Each passes the package's test for being inside the area, and every two
   pass its test for being a gap apart.
+- Each label is anchored at its category's position, and its outline is as high as its lines.
 - Remedies are tried in your order, and the trying stops at the first that places every name. A name is
-  skipped only after all of them have been tried and have failed.
+  skipped only after all of them have been tried and have failed. Then each is tried at thinning, and
+  none of those tries shows more names than the one that's used.
 - Every required name is in the layout. Every other name in it is on the stride, and if none is
   required, the whole stride is there.
 - When thinning leaves out a name of the stride, it would have come too close to a required name in
-  one of the rows.
+  the row whose turn it was. That's judged before the rows are closed up.
+- The call only fails with `no_room_for_required` if a name is required, and the try at thinning has
+  failed for every remedy.
+
+The first is proved because each label is checked as it's placed, on every call. No proof says that a
+try succeeds whenever it could. The proofs about skipping start from the names once they're sorted,
+and the row that a name would have had is worked out by the same code in the proof as in the package.
 
 Only tested:
 - That those two geometric tests match the rectangles on the chart, and that the depth is right. Random
   layouts are checked with separate geometry.
-- That a label has its whole name, its measured size and its band's position.
-- That a remedy doesn't fail when it could work. This is compared with a slow search for tilting,
-  staggering, and wrapping level or upright text in one row. Other combinations have examples.
-- That the stride shows the most names, and that required names are only refused when they don't fit.
-  This is compared with a slow search for up to 16 unwrapped names in one row.
+- That a label has its whole name, its measured width and no more lines than it needs, and that the
+  labels are in order with none repeated.
+- That a remedy doesn't fail when it could work. This is compared with a slow search of every wrapping,
+  for up to 7 names in up to three rows, at level, slanted and upright angles.
+- That required names are only refused when they don't fit. This is compared with a slow search of
+  every row and wrapping for up to 8 names. A refusal also has to stand without the other names.
+- That the stride shows the most names. This is compared with a slow search for up to 16 unwrapped
+  names in up to three rows. Thinning wrapped names, or around unequal rows, has only examples.
 - That a call ends, doesn't panic, and fails only as the table says.
+
+Two searches are cut short to keep long axes fast, and so could miss a layout. A stride is tried from
+16 starting names, and the search for rows and wrappings keeps the 64 shallowest arrangements at each
+name. Keeping 2,000 found room in no more of 50,000 random charts with up to six rows. Rows that
+only fit by reaching in between each other aren't searched for (NOTES.md).
