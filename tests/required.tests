@@ -121,3 +121,14 @@ test "a name that isn't required can't cause a refusal by adding a row" {
   )
   expect indexes(layout) == [0, 1]
 }
+
+test "staggering isn't passed over when it shows every name by seating required ones out of turn" {
+  categories = [at(100.0, "Ash"), at(120.0, "Elm"), at(160.0, "Oak"), at(200.0, "Horse chestnut")]
+  layout = arrange(
+    requiring(categories, [0, 1, 2, 3]),
+    Axis { ..below, depth: 150.0 },
+    [Remedy.stagger(), upright],
+    ten_each,
+  )
+  expect layout.labels.size == 4 and layout.remedy == Remedy.stagger()
+}

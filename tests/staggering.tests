@@ -1,5 +1,5 @@
 import axislabels { Axis, Category, Layout, Remedy, arrange }
-import ./charts { bands, below, copies, ten_each, texts }
+import ./charts { at, bands, below, copies, ten_each, texts }
 
 const upright = Remedy.tilt(-90.0)
 
@@ -96,4 +96,15 @@ test "rounding neither hides an overlap nor invents one, as far from zero as an 
   categories = List.filled(3, Category { name: "Elm", position: far + 50.0 })
   expect arrange(categories, axis, [Remedy.stagger(2), Remedy.stagger(3)], ten_each).remedy.rows
     == 3
+}
+
+test "staggering isn't passed over when a deep name reaches into a free part of the next row" {
+  categories = [at(20.0, "Net sales"), at(60.0, "Costs"), at(65.0, "Tax")]
+  layout = arrange(
+    categories,
+    Axis { ..below, side: :left, depth: 110.0 },
+    [Remedy.stagger(), Remedy { rows: 2, max_lines: 2 }],
+    ten_each,
+  )
+  expect texts(layout) == ["Net sales", "Costs", "Tax"] and layout.remedy == Remedy.stagger()
 }
