@@ -110,6 +110,14 @@ fn arrange_in_order<E>(
       and every refitting.place_all(_, _) returned placed { placed is none }
   }
 
+  // Thinning may turn out to skip nothing, so a remedy isn't given up until that has failed too.
+  claim before refitting.place_all(_, _) {
+    thinning.thin.calls.size == refitting.place_all.calls.size
+      and every thinning.thin(_, _) returned outcome {
+        if outcome is some(thinned) { thinned.placements.size != ordered.size }
+      }
+  }
+
   // A name is only skipped once they have all been tried, and have all failed.
   claim if succeeds and result.labels.size < ordered.size {
     refitting.place_all.calls.size == permitted.size
