@@ -7,10 +7,9 @@
 - **Which remedy is used once names have to be skipped?** The spec doesn't say. It's the one that
   shows the most names, and the user's order only settles ties.
 - **What if the required names can't all be shown?** The call fails, rather than break another rule.
-- **May rows reach in between each other?** A remedy counts as showing every name, and required names
-  as having room, if they fit in rows that lie one beyond another. Thinning also accepts a deep name
-  that reaches into a free part of the next row, but nothing searches for such layouts. So a remedy that
-  was passed over may turn out to show every name when it's the only one in the list.
+- **Should there be a search for rows that reach in between each other?** A deep name may reach into
+  a free part of the next row, but that's only tried with the rows where thinning puts them. So a
+  remedy may be passed over, or required names refused, though rows at other depths would hold them.
 
 ## Rules that must always hold
 1. No label overlaps another.
@@ -39,6 +38,7 @@
 - A stride is counted along the axis from `start`, begins within its first step, and runs to the last
   name. Of strides that show equally many names, the earliest wins, and then the shortest.
 - A stride is only tried from the first 16 names that it could start at, which keeps long axes fast.
-- When names are skipped, a required name takes the nearest row that has room for it. If that leaves
-  one out, they take any rows and lines that hold them, and the other names use just those rows.
+- If the names don't all fit by taking turns, a required name takes the nearest row that has room for
+  it. If that leaves one out, they take any rows and lines that hold them, and the other names use
+  just those rows.
 - If no name fits and none is required, the layout is empty, and that isn't a failure.

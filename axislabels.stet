@@ -153,24 +153,19 @@ fn arrange_in_order<E>(
       and every thinning.thin(_, _) returned outcome { outcome is none }
   }
 
-  for remedy in permitted {
-    var draft = Draft.new(ordered, axis, remedy, measure)
-    if refitting.place_all(edit draft, measure) is some(placements) {
-      return finishing.finish(draft, placements, Stride { first: 0, step: 1 }, measure)
-    }
-  }
-
-  // The drafts are made again, so that a long list of remedies doesn't keep them all in memory.
   var best: Thinned? = none
   for at, remedy in permitted {
-    invariant thinning.thin.calls.size == at
+    invariant refitting.place_all.calls.size == at and thinning.thin.calls.size == at
+    invariant every refitting.place_all(_, _) returned placed { placed is none }
     invariant if at > 0 and best is none {
       any name in ordered { name.is_required }
     }
 
     invariant every thinning.thin(_, _) returned outcome {
       if outcome is some(thinned) {
-        best is some(found) and thinned.placements.size <= found.placements.size
+        thinned.placements.size != ordered.size
+          and best is some(found)
+          and thinned.placements.size <= found.placements.size
       }
     }
 
@@ -181,7 +176,18 @@ fn arrange_in_order<E>(
         and thinning.is_thinned_by(found.draft, found.placements, found.stride)
     }
 
+    var draft = Draft.new(ordered, axis, remedy, measure)
+    if refitting.place_all(edit draft, measure) is some(placements) {
+      return finishing.finish(draft, placements, Stride { first: 0, step: 1 }, measure)
+    }
+
+    // Thinning lets rows reach in between each other, and seats required names out of turn. So it
+    // may have to skip nothing. It gets a new draft, since the search may have rewrapped that one.
     thinned = thinning.thin(Draft.new(ordered, axis, remedy, measure), measure) else continue
+    if thinned.placements.size == ordered.size {
+      return finishing.finish(thinned.draft, thinned.placements, thinned.stride, measure)
+    }
+
     if best is some(rival) and rival.placements.size >= thinned.placements.size { continue }
     best = thinned
   }

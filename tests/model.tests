@@ -1,5 +1,5 @@
 // Compares the package's decisions with a slow search, to show that it never gives up too early.
-import axislabels { Axis, Category, Point, Problem, Remedy }
+import axislabels { Axis, Category, Layout, Point, Problem, Remedy }
 import random
 import ./polygons {
   Corners, along, are_apart, is_legible, least, most, moved, outward, rectangle, slack,
@@ -58,6 +58,15 @@ fn shows_all_unwrapped(chart: Chart, remedy: Remedy) -> Bool {
   is_legible(chart.axis, outlines)
 }
 
+// The searches here only try rows that lie one beyond another. So an earlier remedy with rows may
+// show every name too, and rules.tests checks that it's used just when it does.
+fn check_all_shown_by(first: Remedy, chart: Chart, layout: Layout) {
+  permitted = [Remedy.plain()] + chart.remedies
+  earlier = permitted[..permitted.find(first) else panic("it's a permitted remedy")]
+  expect layout.labels.size == chart.categories.size
+  expect layout.remedy == first or (layout.remedy.rows > 1 and earlier.has(layout.remedy))
+}
+
 test "the first remedy that shows every name is the one that's used" (seed: u64) {
   var rng = random.new(seed)
   for _ in 0..20 {
@@ -67,7 +76,7 @@ test "the first remedy that shows every name is the one that's used" (seed: u64)
     layout = chart.arranged()
     permitted = [Remedy.plain()] + chart.remedies
     if permitted.first_where(remedy => shows_all_unwrapped(chart, remedy)) is some(remedy) {
-      expect layout.remedy == remedy and layout.labels.size == chart.categories.size
+      check_all_shown_by(remedy, chart, layout)
     } else if layout.remedy.rows == 1 {
       expect layout.labels.size < chart.categories.size
     }
@@ -175,7 +184,7 @@ test "a remedy that wraps in rows or at a tilt is only passed over if it can't w
     layout = chart.arranged()
     permitted = [Remedy.plain()] + chart.remedies
     if permitted.first_where(tried => can_show_all(chart, tried)) is some(first) {
-      expect layout.remedy == first and layout.labels.size == chart.categories.size
+      check_all_shown_by(first, chart, layout)
     } else if remedy.rows == 1 {
       expect layout.labels.size < chart.categories.size
     }
