@@ -132,3 +132,16 @@ test "staggering isn't passed over when it shows every name by seating required 
   )
   expect layout.labels.size == 4 and layout.remedy == Remedy.stagger()
 }
+
+test "a name that isn't required can't cause a refusal among many rows" {
+  sizes = [
+    4, 1, 2, 15, 2, 6, 21, 17, 7, 5, 4, 1, 5, 1, 1, 18, 3, 7, 20, 18, 8, 6, 3, 3, 8, 2, 1, 14, 4, 6,
+    19, 19, 6, 6, 1, 1,
+  ]
+  var categories = List.filled_by(sizes.size, i => at(20.0 + 1.426 * F64(i), "x".repeat(sizes[i])))
+  for edit category in categories { category.is_required = true }
+  if each(false, true) { categories.push(at(450.0, "x".repeat(500))) }
+
+  axis = Axis { ..below, side: :left, depth: 1042.0 }
+  expect arrange(categories, axis, [Remedy.stagger(12)], ten_each).labels.size == sizes.size
+}
