@@ -3,7 +3,9 @@ import axislabels { Axis, Category, Layout, Problem, arrange }
 import random
 import ./charts { indexes, texts }
 import ./polygons { along, is_legible, most, outward, slack }
-import ./samples { Chart, crowded_chart, most_lines, own_lines, proportional, random_chart }
+import ./samples {
+  Chart, crowded_chart, interleaved_chart, most_lines, own_lines, proportional, random_chart,
+}
 
 test "every layout keeps the rules" (seed: u64) {
   var rng = random.new(seed)
@@ -56,6 +58,21 @@ test "a remedy is used if it's the first in the list that shows every name by it
   }
 }
 
+test "required names that only just fit by themselves are shown among others" (seed: u64) {
+  set_time_limit(120s)
+  var rng = random.new(seed)
+  var chart = interleaved_chart(edit rng, 16)
+  for edit category in chart.categories { category.is_required = true }
+  chart.axis.depth = chart.arranged().depth
+
+  // One of the others fits nowhere, so that names have to be skipped.
+  for name in ["i", "w".repeat(1000)] {
+    chart.categories.push(Category { name, position: rng.float() * chart.axis.end })
+  }
+
+  check_layout(chart, chart.arranged())
+}
+
 // Scaling by a power of two rounds nothing, so even exact fits have to come out the same.
 test "the unit of length makes no difference" (seed: u64) {
   var rng = random.new(seed)
@@ -90,6 +107,10 @@ fn check_rules(chart: Chart) {
     return
   }
 
+  check_layout(chart, layout)
+}
+
+fn check_layout(chart: Chart, layout: Layout) {
   check_outlines(chart, layout)
   check_texts(chart, layout)
   check_skipping(chart, layout)

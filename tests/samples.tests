@@ -68,6 +68,20 @@ pub fn crowded_chart(edit rng: Rng, max_names: Int) -> Chart {
   chart
 }
 
+// Names that fit by taking turns among rows of different depths, on an axis with depth to spare.
+pub fn interleaved_chart(edit rng: Rng, max_rows: Int) -> Chart {
+  rows = 2 + rng.below(max_rows - 1)
+  longest = List.filled_by(rows, _ => 4 + rng.below(18))
+  band = (12.0 + 7.0 * rng.float()) / F64(rows)
+  categories = List.filled_by(2 * rows + rng.below(2 * rows), i => Category {
+    name: "w".repeat(longest[i % rows] - rng.below(4)),
+    position: 20.0 + band * F64(i),
+  })
+
+  axis = Axis { side: :left, start: 0.0, end: 150.0, depth: 5000.0, line_height: 10.0, gap: 2.0 }
+  Chart { categories, axis, remedies: [Remedy.stagger(rows)] }
+}
+
 fn random_name(edit rng: Rng) -> Text {
   words = List.filled_by(
     pick(edit rng, [0, 1, 1, 1, 2, 2, 3, 4]),
