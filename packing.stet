@@ -58,6 +58,23 @@ pub fn pack(labels: [List<Footprint>], max_rows: Size, room: F64) -> List<Pick>?
   picks.reversed()
 }
 
+// The same, for labels that take turns among the rows. Each row is then searched by itself.
+pub fn pack_in_turns(labels: [List<Footprint>], rows: Size, room: F64) -> List<Pick>? {
+  var picks = List.filled_by(labels.size, i => Pick { row: i % rows, footprint: 0 }), total = 0.0
+  for row in 0..min(rows, labels.size) {
+    members = List.filled_by((labels.size - row).ceil_div(rows), turn => labels[row + turn * rows])
+    var pitch = 0.0
+    for turn, pick in try pack(members, 1, room) {
+      picks[row + turn * rows].footprint = pick.footprint
+      pitch = max(pitch, members[turn][pick.footprint].pitch)
+    }
+
+    total += pitch
+  }
+
+  if total <= room { picks } else { none }
+}
+
 // The rows after a label is added to one of them or to a new one, or none if it would overlap.
 fn Arrangement.rows_with(self, footprint: Footprint, index: Size, ahead: Ahead) -> List<Row>? {
   at = @rows.find_where(row => row.index == index)

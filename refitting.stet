@@ -23,19 +23,12 @@ pub fn place_all<E>(edit draft: Draft, measure: fn(Str) -> F64 fails E) -> List<
   if draft.place_all() is some(placements) { return placements }
   if draft.remedy.max_lines == 1 or is_best_already(draft) { return none }
 
-  // A name's turn decides its row, so each row can be made as shallow as possible by itself.
-  var rows = List<Row>()
-  for first in 0..draft.rows() {
-    var row = Row()
-    for rank in first..draft.shapes.size by draft.rows() {
-      row.push(choice_for(draft, rank, measure))
-    }
+  var choices = List<Choice>()
+  for rank in 0..draft.shapes.size { choices.push(choice_for(draft, rank, measure)) }
 
-    picks = try packing.pack(row.map(choice => choice.footprints), 1, room_in(draft))
-    for i, pick in picks { row[i].chosen = pick.footprint }
-    rows.push(row)
-  }
-
+  footprints = choices.map(choice => choice.footprints)
+  picks = try packing.pack_in_turns(footprints, draft.rows(), room_in(draft))
+  var rows = in_rows(choices, picks)
   rewrap(edit draft, edit rows)
   draft.place_all()
 }
@@ -53,19 +46,28 @@ pub fn make_room_for_required<E>(edit draft: Draft, measure: fn(Str) -> F64 fail
     if shape.is_required { choices.push(choice_for(draft, rank, measure)) }
   }
 
+  // The wider search is cut short, so it can miss the rows that they'd have had without the others.
   footprints = choices.map(choice => choice.footprints)
-  picks = packing.pack(footprints, draft.rows(), room_in(draft)) else return false
+  picks = packing.pack(footprints, draft.rows(), room_in(draft))
+    else packing.pack_in_turns(footprints, draft.rows(), room_in(draft))
+    else return false
+  for i, choice in choices { draft.shapes[choice.rank].first_row = picks[i].row }
+
+  var rows = in_rows(choices, picks)
+  rewrap(edit draft, edit rows)
+  draft.offsets = spread_offsets(rows, spare_depth(draft, rows))
+  true
+}
+
+fn in_rows(take choices: List<Choice>, picks: [Pick]) -> List<Row> {
   var rows: List<Row> = [Row()]
   for i, choice in take choices {
     Pick { row, footprint } = picks[i]
-    draft.shapes[choice.rank].first_row = row
     rows.grow_to(row + 1, Row())
     rows[row].push(Choice { ..choice, chosen: footprint })
   }
 
-  rewrap(edit draft, edit rows)
-  draft.offsets = spread_offsets(rows, spare_depth(draft, rows))
-  true
+  rows
 }
 
 fn spread_offsets(rows: [Row], spare: F64) -> List<F64> {
