@@ -145,3 +145,11 @@ test "a name that isn't required can't cause a refusal among many rows" {
   axis = Axis { ..below, side: :left, depth: 1042.0 }
   expect arrange(categories, axis, [Remedy.stagger(12)], ten_each).labels.size == sizes.size
 }
+
+test "a deep required name doesn't displace neighbors from a row that ends up beyond it" {
+  var categories = requiring(List.filled_by(12, i => at(5.0 + 4.0 * F64(i), "IT")), [4])
+  categories[4].name = "Services"
+  axis = Axis { ..below, side: :left, end: 60.0, depth: 110.0 }
+  layout = arrange(categories, axis, [Remedy.stagger()], ten_each)
+  expect indexes(layout) == [0, 2, 4, 6, 8, 10] and layout.depth == 102.0
+}
