@@ -200,12 +200,17 @@ pub spec fn Draft.is_rewrapping_of(self, other: Draft) -> Bool {
     }
 }
 
-// Each outline is at its name's band, and as high as its name's lines.
+// Each outline is at its name's band and in its row, and is as large as its name's lines.
 pub spec fn Draft.is_drawn_by(self, placements: [Placement]) -> Bool {
   every placement in placements {
     @shapes.get(placement.seat.rank) is some(shape)
       and identical(rules.along(@frame.axis, placement.outline.anchor), shape.position)
       and identical(placement.outline.height, F64(shape.block.lines.size) * @frame.axis.line_height)
+      and @offsets.get(placement.seat.row) is some(offset)
+      and identical(
+        placement.outline,
+        @frame.outline_at(shape.position, offset, shape.block.width, placement.outline.height),
+      )
   }
 }
 

@@ -5,6 +5,7 @@ import ./board { Placement, is_legible }
 import ./draft { Draft }
 import ./layout { Layout, Stride }
 import ./rules
+import ./thinning { is_thinned_by }
 import ./wrapping
 
 // The placements are the draft's, in order along the axis.
@@ -23,6 +24,17 @@ pub fn finish<E>(
   }
 
   claim if succeeds and draft.is_drawn_by(placements) { draft.is_labeled_by(result, placements) }
+
+  // A name is only missing if it's in a required one's way in the rows that the caller gets.
+  claim before Draft.layout(drawn, shown, _) {
+    if is_thinned_by(draft, placements, stride) {
+      drawn.is_rewrapping_of(draft) and is_thinned_by(drawn, shown, stride)
+    }
+  }
+
+  claim if succeeds {
+    last Draft.layout(_, _, _) returned made and identical(made, result)
+  }
 
   loose = loosened(draft, placements, measure)
 

@@ -1,5 +1,5 @@
 // Compares the package's decisions with a slow search, to show that it never gives up too early.
-import axislabels { Axis, Category, Layout, Point, Problem, Remedy }
+import axislabels { Axis, Category, Layout, Point, Problem, Remedy, Stride }
 import random
 import ./polygons {
   Corners, along, are_apart, is_legible, least, most, moved, outward, rectangle, slack,
@@ -312,6 +312,38 @@ test "no even stride among rows shows more names" (seed: u64) {
     if is_thinned and required_in_equal_rows(chart, remedy) is not none {
       expect most_names_by_any_stride(chart)
         == chart.arranged().labels.map(label => Int(label.index))
+    }
+  }
+}
+
+// How far out a name's row begins, going by another name of the stride that's sure to be in it.
+fn offset_of_row(chart: Chart, layout: Layout, stride: Stride, index: Int) -> F64? {
+  // The required names may have left just two of three rows.
+  period = stride.step * if layout.remedy.rows == 3 { 6 } else { layout.remedy.rows }
+  label = try layout.labels.first_where(
+    label => not chart.categories[label.index].is_required and (label.index - index) % period == 0
+  )
+  least(copy label.corners()[..], corner => outward(chart.axis, corner))
+}
+
+test "where a name of the stride is missing, a required name is in its place" (seed: u64) {
+  var rng = random.new(seed)
+  for _ in 0..20 {
+    var chart = crowded_chart(edit rng, 24)
+    for edit category in chart.categories { category.is_required = rng.below(6) == 0 }
+
+    layout = chart.arranged() catch Problem(:no_room_for_required) { continue }
+    stride = layout.stride else continue
+    required = layout.labels.filter(label => chart.categories[label.index].is_required)
+    for index in stride.first..chart.categories.size by stride.step {
+      if layout.labels.any(label => label.index == index) { continue }
+
+      Category { name, position, .. } = chart.categories[index]
+      offset = offset_of_row(chart, layout, stride, index) else continue
+      expect sensible_wrappings(name, layout.remedy).any(lines => {
+        place = outline(chart.axis, position, lines, layout.remedy.angle, offset)
+        required.any(label => not are_apart(chart.axis, copy label.corners()[..], place))
+      })
     }
   }
 }
