@@ -32,7 +32,8 @@
 - Each row begins one gap beyond the deepest name of the row before, and a little more if it's tilted.
   Names are wrapped for an equal share of the depth, unless it takes unequal rows to show them all.
 - While a stride is chosen, the rows are taken to share the depth equally, if the required names fit
-  that way. They're closed up afterward, unless the names then wouldn't fit.
+  that way. If any are required, it's chosen again in the closed-up rows, in case that shows more.
+- Thinned rows are closed up, unless the names then wouldn't fit, or a displaced one's place would be empty.
 - A stride's names take turns among the rows, and one that's left out still uses up its turn. It's only
   displaced by a required name that it would come too close to in that row.
 - A stride is counted along the axis from `start`, begins within its first step, and runs to the last

@@ -88,7 +88,7 @@ Proved, for calls that end without a panic:
 - Every required name is in the layout. Every other name in it is on the stride, and if none is
   required, the whole stride is there.
 - When thinning leaves out a name of the stride, it would have come too close to a required name in
-  the row whose turn it was. That's judged before the rows are closed up.
+  the row whose turn it was, with the rows where they are in the layout.
 - The call only fails with `no_room_for_required` if a name is required, and the try at thinning has
   failed for every remedy.
 

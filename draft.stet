@@ -21,7 +21,7 @@ pub data Shape {
 }
 
 // The shapes are in order along the axis, so a rank is an index into them. The offsets are where
-// the rows are taken to begin, until it's known which names are in them.
+// the rows begin, which is a guess until it's known which names are in them.
 pub data Draft { remedy: Remedy, frame: Frame, offsets: List<F64>, shapes: List<Shape> }
   where offsets.size >= 1
 
@@ -101,11 +101,14 @@ pub fn Draft.allows(self, position: F64, offset: F64, width: F64, line_count: In
   line_count <= @remedy.max_lines and @frame.contains(outline)
 }
 
-// Places every name, or returns none if there's no room for one of them.
-pub fn Draft.place_all(self) -> List<Placement>? {
+// Places every name in rows that are closed up, or returns none if there's no room for one of them.
+pub fn Draft.place_all(edit self) -> List<Placement>? {
+  claim @is_rewrapping_of(old self)
   claim if result is some(placements) { @is_all_placed(placements) }
 
-  @place(List.filled_by(@shapes.size, rank => Seat { rank, row: rank % @rows() }))
+  seats = List.filled_by(@shapes.size, rank => Seat { rank, row: rank % @rows() })
+  @close_up(seats)
+  @place(seats)
 }
 
 // Places some of the names, or returns none if there's no room for one of them.
@@ -118,17 +121,18 @@ pub fn Draft.place(self, seats: [Seat]) -> List<Placement>? {
     placements.size == seats.size and every i, seat in seats { placements[i].seat == seat }
   }
 
-  offsets = @close_offsets(seats)
   var board = Board.new(@frame)
   for seat in seats {
-    if not board.add(@placement(seat, offsets[seat.row])) { return none }
+    if not board.add(@placement(seat)) { return none }
   }
 
   board.placements
 }
 
-// Where each row begins if it's one gap beyond the deepest name in the row before.
-fn Draft.close_offsets(self, seats: [Seat]) -> List<F64> {
+// Moves each row to one gap beyond the deepest name in the row before.
+pub fn Draft.close_up(edit self, seats: [Seat]) {
+  claim @is_rewrapping_of(old self)
+
   var pitches = List.filled(@rows(), 0.0)
   for seat in seats {
     block = @shapes[seat.rank].block
@@ -136,20 +140,18 @@ fn Draft.close_offsets(self, seats: [Seat]) -> List<F64> {
     pitches[seat.row] = max(pitches[seat.row], depth + @frame.row_gap())
   }
 
-  var offsets = List<F64>(), offset = 0.0
-  for pitch in pitches {
-    offsets.push(offset)
+  var offset = 0.0
+  for row, pitch in pitches {
+    @offsets[row] = offset
     offset += pitch
   }
-
-  offsets
 }
 
-// Where a name would go in a row that begins `offset` outward from the axis's origin.
-pub fn Draft.placement(self, seat: Seat, offset: F64) -> Placement {
+// Where a name would go in a row.
+pub fn Draft.placement(self, seat: Seat) -> Placement {
   Shape { position, block, .. } = @shapes[seat.rank]
   height = @frame.axis.height_of(block.lines.size)
-  Placement { seat, outline: @frame.outline_at(position, offset, block.width, height) }
+  Placement { seat, outline: @frame.outline_at(position, @offsets[seat.row], block.width, height) }
 }
 
 pub fn Draft.layout(self, placements: [Placement], stride: Stride?) -> Layout {

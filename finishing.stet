@@ -5,7 +5,7 @@ import ./board { Placement, is_legible }
 import ./draft { Draft }
 import ./layout { Layout, Stride }
 import ./rules
-import ./thinning { is_thinned_by }
+import ./thinning { has_hole, is_thinned_by }
 import ./wrapping
 
 // The placements are the draft's, in order along the axis.
@@ -36,11 +36,13 @@ pub fn finish<E>(
     last Draft.layout(_, _, _) returned made and identical(made, result)
   }
 
-  loose = loosened(draft, placements, measure)
-
-  // Loosening only proposes, so the tight placements stand if the board refuses it.
   seats = placements.map(placement => placement.seat)
-  if loose.place(seats) is some(roomy) {
+  var loose = loosened(draft, placements, measure)
+  loose.close_up(seats)
+
+  // That only proposes, so the placements stand if there's no room for it. They also stand if it
+  // would move a row away from the required name that displaced some of that row's names.
+  if loose.place(seats) is some(roomy) and not has_hole(loose, roomy, stride) {
     loose.layout(roomy, stride)
   } else {
     draft.layout(placements, stride)

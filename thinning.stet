@@ -26,7 +26,7 @@ pub fn thin<E>(take draft: Draft, measure: fn(Str) -> F64 fails E) -> Thinned? f
     any shape in (old draft).shapes { shape.is_required }
   }
 
-  if with_required(draft) is some(board) { return thin_around(board, draft) }
+  if with_required(draft) is some(board) { return improved(thin_around(board, draft)) }
 
   if not refitting.make_room_for_required(edit draft, measure) {
     // Tilted rows may still fit by reaching in between each other, if they begin at the right
@@ -36,7 +36,21 @@ pub fn thin<E>(take draft: Draft, measure: fn(Str) -> F64 fails E) -> Thinned? f
     draft.set_rows(count, measure)
   }
 
-  thin_around(try with_required(draft), draft)
+  improved(thin_around(try with_required(draft), draft))
+}
+
+// A required name that reaches into the next row displaces names there, which may fit once that row
+// has been moved beyond it. So this closes up the rows, and chooses the stride again.
+fn improved(take thinned: Thinned) -> Thinned {
+  if thinned.draft.rows() == 1 or not thinned.draft.shapes.any(shape => shape.is_required) {
+    return thinned
+  }
+
+  var closed = copy thinned.draft
+  closed.close_up(thinned.placements.map(placement => placement.seat))
+  board = with_required(closed) else return thinned
+  again = thin_around(board, closed)
+  if again.placements.size > thinned.placements.size { again } else { thinned }
 }
 
 // Ties go to the earliest start, and then to the shortest step.
@@ -168,10 +182,37 @@ fn add_stride(edit board: Board, draft: Draft, stride: Stride, is_ruled_out: [Bo
   true
 }
 
-// How deep a row has to be isn't known until its names are, so this goes by the draft's offsets.
-fn in_row(draft: Draft, rank: Size, row: Size) -> Placement {
-  draft.placement(Seat { rank, row }, draft.offsets[row])
+// Whether a name of the stride is missing, though no required name is in its place.
+pub fn has_hole(draft: Draft, placements: [Placement], stride: Stride?) -> Bool {
+  claim if not result { has_no_hole(draft, placements, stride) }
+
+  picked = stride else return false
+  var required = Board.new(draft.frame), is_shown = List.filled(draft.shapes.size, false)
+  for placement in placements {
+    invariant identical(required.frame, draft.frame)
+    invariant every other in required.placements {
+      is_required(draft, other) and any shown in placements { identical(shown, other) }
+    }
+
+    invariant every rank, is_marked in is_shown {
+      if is_marked { has_rank(placements, rank) }
+    }
+
+    is_shown[placement.seat.rank] = true
+    if draft.shapes[placement.seat.rank].is_required { _ = required.add(placement) }
+  }
+
+  for rank in 0..draft.shapes.size {
+    if is_shown[rank] or rank % picked.step != picked.first { continue }
+
+    place = in_row(draft, rank, (rank / picked.step) % draft.rows())
+    if required.is_clear(place.outline, required.placements.size) { return true }
+  }
+
+  false
 }
+
+fn in_row(draft: Draft, rank: Size, row: Size) -> Placement { draft.placement(Seat { rank, row }) }
 
 // The required names are all shown, and the others are those of the stride that aren't in their
 // way.
@@ -184,12 +225,16 @@ pub spec fn is_thinned_by(draft: Draft, placements: [Placement], stride: Stride?
     and (every rank, shape in draft.shapes {
       if shape.is_required { has_rank(placements, rank) }
     })
-    and every rank, shape in draft.shapes {
-      if stride is some(picked) and is_on(picked, rank) and not shape.is_required {
-        has_rank(placements, rank)
-          or is_in_the_way(draft, placements, rank, row_in(picked, rank, draft.rows()))
-      }
+    and has_no_hole(draft, placements, stride)
+}
+
+spec fn has_no_hole(draft: Draft, placements: [Placement], stride: Stride?) -> Bool {
+  every rank, shape in draft.shapes {
+    if stride is some(picked) and is_on(picked, rank) and not shape.is_required {
+      has_rank(placements, rank)
+        or is_in_the_way(draft, placements, rank, row_in(picked, rank, draft.rows()))
     }
+  }
 }
 
 spec fn is_just_required(draft: Draft, placements: [Placement]) -> Bool {

@@ -229,26 +229,49 @@ test "required names are only refused if no rows and no wrapping would hold them
   }
 }
 
-data Placed { index: Int, corners: Corners }
+data Placed { index: Int, row: Int, corners: Corners }
 
 fn all_legible(axis: Axis, shown: [Placed]) -> Bool {
   is_legible(axis, shown.map(label => label.corners))
 }
 
-// An unwrapped name, in one of the rows that share the depth equally.
-fn in_equal_row(chart: Chart, remedy: Remedy, index: Int, row: Int) -> Placed {
-  rows = min(remedy.rows, chart.categories.size)
-  offset = F64(row % rows) * (chart.axis.depth + row_gap(chart.axis, remedy)) / F64(rows)
-  Placed { index, corners: unwrapped(chart.axis, chart.categories[index], remedy.angle, offset) }
+// Where the rows begin if they share the depth equally.
+fn equal_rows(chart: Chart, remedy: Remedy) -> List<F64> {
+  rows = min(remedy.rows, max(chart.categories.size, 1))
+  List.filled_by(
+    rows,
+    row => F64(row) * (chart.axis.depth + row_gap(chart.axis, remedy)) / F64(rows),
+  )
+}
+
+// Where they begin if each is a gap beyond these names of the row before.
+fn closed_rows(chart: Chart, remedy: Remedy, shown: [Placed]) -> List<F64> {
+  var offsets: List<F64> = [0.0]
+  for row in 0..equal_rows(chart, remedy).size - 1 {
+    ends = shown
+      .filter(label => label.row == row)
+      .map(label => in_row(chart, remedy, offsets, label.index, row).corners)
+      .map(corners => most(corners, at => outward(chart.axis, at)) + row_gap(chart.axis, remedy))
+    offsets.push(ends.max() else offsets[row])
+  }
+
+  offsets
+}
+
+// An unwrapped name, in the row whose turn it is.
+fn in_row(chart: Chart, remedy: Remedy, offsets: [F64], index: Int, turn: Int) -> Placed {
+  row = turn % offsets.size
+  corners = unwrapped(chart.axis, chart.categories[index], remedy.angle, offsets[row])
+  Placed { index, row, corners }
 }
 
 // Each required name in the nearest row that has room for it, or none if one has no such row.
-fn required_in_equal_rows(chart: Chart, remedy: Remedy) -> List<Placed>? {
+fn required_in_rows(chart: Chart, remedy: Remedy, offsets: [F64]) -> List<Placed>? {
   var shown = List<Placed>()
   for index, category in chart.categories {
     if not category.is_required { continue }
 
-    in_each_row = List.filled_by(remedy.rows, row => in_equal_row(chart, remedy, index, row))
+    in_each_row = List.filled_by(offsets.size, row => in_row(chart, remedy, offsets, index, row))
     shown.push(try in_each_row.first_where(label => all_legible(chart.axis, shown + [label])))
   }
 
@@ -257,15 +280,15 @@ fn required_in_equal_rows(chart: Chart, remedy: Remedy) -> List<Placed>? {
 
 // Every set of names that an even stride could show legibly, with the required names. They're in
 // order of where the stride starts, and then of its step.
-fn legible_selections(chart: Chart, remedy: Remedy) -> List<List<Int>> {
-  required = required_in_equal_rows(chart, remedy) else return []
+fn legible_selections(chart: Chart, remedy: Remedy, offsets: [F64]) -> List<List<Placed>> {
+  required = required_in_rows(chart, remedy, offsets) else return []
   count = chart.categories.size
   var selections = [required] + List<List<Placed>>()
   for first in 0..count {
     for step in first + 1..=count {
       var shown = copy required, turn = 0
       for index in first..count by step {
-        label = in_equal_row(chart, remedy, index, turn)
+        label = in_row(chart, remedy, offsets, index, turn)
         is_clear = required.all(other => are_apart(chart.axis, other.corners, label.corners))
         if is_clear and not chart.categories[index].is_required { shown.push(label) }
         turn += 1
@@ -275,15 +298,23 @@ fn legible_selections(chart: Chart, remedy: Remedy) -> List<List<Int>> {
     }
   }
 
-  selections
-    .filter(shown => all_legible(chart.axis, shown))
-    .map(shown => shown.map(label => label.index).sorted())
+  selections.filter(shown => all_legible(chart.axis, shown))
+}
+
+// With required names, there's a second try in the rows that the best of the first would close up
+// to.
+fn selections_tried(chart: Chart, remedy: Remedy) -> List<List<Placed>> {
+  selections = legible_selections(chart, remedy, equal_rows(chart, remedy))
+  if not chart.categories.any(category => category.is_required) { return selections }
+
+  best = selections.min_by(shown => -shown.size) else return []
+  selections + legible_selections(chart, remedy, closed_rows(chart, remedy, best))
 }
 
 fn most_names_by_any_stride(chart: Chart) -> List<Int>? {
   permitted = [Remedy.plain()] + chart.remedies
-  selections = permitted.flat_map(remedy => legible_selections(chart, remedy))
-  try selections.min_by(selection => -selection.size)
+  selections = permitted.flat_map(remedy => selections_tried(chart, remedy))
+  (try selections.min_by(shown => -shown.size)).map(label => label.index).sorted()
 }
 
 test "no even stride under any angle shows more names" (seed: u64) {
@@ -309,7 +340,7 @@ test "no even stride among rows shows more names" (seed: u64) {
     for edit category in chart.categories { category.is_required = rng.below(8) == 0 }
 
     is_thinned = not shows_all_unwrapped(chart, remedy)
-    if is_thinned and required_in_equal_rows(chart, remedy) is not none {
+    if is_thinned and required_in_rows(chart, remedy, equal_rows(chart, remedy)) is not none {
       expect most_names_by_any_stride(chart)
         == chart.arranged().labels.map(label => Int(label.index))
     }
