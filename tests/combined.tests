@@ -85,3 +85,21 @@ test "names that are thinned among rows are wrapped to leave depth for every row
   )
   expect layout.labels.size == 7 and layout.labels.all(label => label.lines.size == 2)
 }
+
+test "names lose the lines that they don't need, even if their rows can't be closed up" {
+  // The first name reaches into the second row, which has no depth to move out by.
+  long = "aaa bbb ccc"
+  layout = arrange(
+    [
+      at(40.0, "a\nb\nc\nd"),
+      at(100.0, long),
+      at(115.0, "x"),
+      at(135.0, long),
+      at(300.0, "St Kilda"),
+    ],
+    Axis { ..below, depth: 62.0 },
+    [Remedy { rows: 2, max_lines: 3 }],
+    ten_each,
+  )
+  expect texts(layout) == ["a|b|c|d", "aaa|bbb|ccc", "x", "aaa|bbb|ccc", "St Kilda"]
+}
