@@ -125,18 +125,37 @@ test "no level name has more lines than its neighbors force on it" (seed: u64) {
   for _ in 0..20 {
     var chart = Chart { ..crowded_chart(edit rng, 7), remedies: [Remedy.wrap()] }
     chart.axis.side = :bottom
+    check_no_needless_lines(chart)
+  }
+}
 
-    labels = chart.arranged().labels
-    for label in labels {
-      others = labels.filter(other => other.index != label.index)
-      for lines in every_wrapping(chart.categories[label.index].name) {
-        corners = outline(chart.axis, label.anchor.x, lines, 0.0, 0.0)
-        has_room = is_legible(chart.axis, others.map(other => copy other.corners()[..]) + [corners])
-          and others.all(
-            other => width_of(lines) + chart.axis.gap <= (other.anchor.x - label.anchor.x).abs()
-          )
-        if has_room { expect lines.size >= label.lines.size }
-      }
+test "no level name in a row has more lines than its neighbors force on it" (seed: u64) {
+  var rng = random.new(seed)
+  for _ in 0..20 {
+    remedy = Remedy { rows: 2 + rng.below(2), max_lines: 3 }
+    var chart = Chart { ..crowded_chart(edit rng, 12), remedies: [remedy] }
+    chart.axis.side = :bottom
+    for edit category in chart.categories {
+      // These may be deeper than their row.
+      if rng.below(4) == 0 { category.name = category.name.replace(" ", "\n") }
+    }
+
+    check_no_needless_lines(chart)
+  }
+}
+
+fn check_no_needless_lines(chart: Chart) {
+  labels = chart.arranged().labels
+  for label in labels {
+    others = labels.filter(other => other.index != label.index)
+    offset = least(copy label.corners()[..], corner => outward(chart.axis, corner))
+    for lines in every_wrapping(chart.categories[label.index].name) {
+      corners = outline(chart.axis, label.anchor.x, lines, 0.0, offset)
+      has_room = is_legible(chart.axis, others.map(other => copy other.corners()[..]) + [corners])
+        and others.all(
+          other => width_of(lines) + chart.axis.gap <= (other.anchor.x - label.anchor.x).abs()
+        )
+      if has_room { expect lines.size >= label.lines.size }
     }
   }
 }
