@@ -8,6 +8,9 @@ import ./rules
 import ./thinning { has_hole, is_thinned_by }
 import ./wrapping
 
+// What becomes of the draft's rows, in order of preference.
+type Rows = closed_up | left_in_place
+
 // The placements are the draft's, in order along the axis.
 pub fn finish<E>(
   draft: Draft,
@@ -36,26 +39,31 @@ pub fn finish<E>(
     last Draft.layout(_, _, _) returned made and identical(made, result)
   }
 
+  // Each of these only proposes. It's turned down if there's no room for it, or if it would leave
+  // an empty place where a name was displaced.
   seats = placements.map(placement => placement.seat)
-  var loose = loosened(draft, placements, measure)
-  loose.close_up(seats)
-
-  // That only proposes, so the placements stand if there's no room for it. They also stand if it
-  // would move a row away from the required name that displaced some of that row's names.
-  if loose.place(seats) is some(roomy) and not has_hole(loose, roomy, stride) {
-    loose.layout(roomy, stride)
-  } else {
-    draft.layout(placements, stride)
+  for rows in Rows.all {
+    var loose = loosened(draft, placements, rows, measure)
+    if rows == :closed_up { loose.close_up(seats) }
+    if loose.place(seats) is some(roomy) and not has_hole(loose, roomy, stride) {
+      return loose.layout(roomy, stride)
+    }
   }
+
+  draft.layout(placements, stride)
 }
 
 // Gives each name the fewest lines that fit between its neighbors.
-fn loosened<E>(draft: Draft, placements: [Placement], measure: fn(Str) -> F64 fails E) -> Draft
-    fails E {
+fn loosened<E>(
+  draft: Draft,
+  placements: [Placement],
+  rows: Rows,
+  measure: fn(Str) -> F64 fails E,
+) -> Draft fails E {
   if draft.remedy.max_lines == 1 or not draft.frame.is_parallel() { return draft }
 
   var loose = copy draft
-  for i, room in widths_available(draft, placements) {
+  for i, room in widths_available(draft, placements, rows) {
     edit shape = loose.shapes[placements[i].seat.rank]
     shorter = wrapping.shortest(
       shape.text,
@@ -70,19 +78,29 @@ fn loosened<E>(draft: Draft, placements: [Placement], measure: fn(Str) -> F64 fa
   loose
 }
 
-// How wide each label may be, given its neighbors in the same row.
-fn widths_available(draft: Draft, placements: [Placement]) -> List<F64> {
+// How wide each label may be, given its neighbors in each row that it takes up.
+fn widths_available(draft: Draft, placements: [Placement], rows: Rows) -> List<F64> {
   var widths = List.filled(placements.size, F64.infinity()), last_in_row = Map<Size, Size>()
   for i, placement in placements {
-    if last_in_row.get(placement.seat.row) is some(last) {
-      widths[i] = width_beside(draft, placement, placements[last])
-      widths[last] = min(widths[last], width_beside(draft, placements[last], placement))
-    }
+    end = if rows == :closed_up { placement.seat.row + 1 } else { rows_reached(draft, placement) }
+    for row in placement.seat.row..end {
+      if last_in_row.get(row) is some(last) {
+        widths[i] = min(widths[i], width_beside(draft, placement, placements[last]))
+        widths[last] = min(widths[last], width_beside(draft, placements[last], placement))
+      }
 
-    last_in_row[placement.seat.row] = i
+      last_in_row[row] = i
+    }
   }
 
   widths
+}
+
+// How many rows begin less than a gap beyond the label's far side.
+fn rows_reached(draft: Draft, placement: Placement) -> Size {
+  axis = draft.frame.axis
+  reach = draft.frame.extent_outward(placement.outline).1 + axis.gap - axis.tolerance()
+  draft.offsets.partition_point(offset => offset < reach)
 }
 
 // A label may reach halfway to its neighbor, or less if the neighbor already reaches past that.
