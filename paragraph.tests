@@ -12,6 +12,7 @@ test pieces {
   "one\u{200b}two"         => "one|two"
   "Import/Export"          => "Import/|Export"
   "Cafe\u{301}-Bar"        => "Cafe\u{301}-|Bar"
+  "कोलकाता-दिल्ली"          => "कोलकाता-|दिल्ली"
   "loss -€17 -x"           => "loss|-€17|-x"
   "2027-01-06 1/2"         => "2027-01-06|1/2"
   "Rad\u{ad} weg"          => "Rad|weg"
