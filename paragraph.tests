@@ -1,3 +1,5 @@
+import unicode
+
 fn pieces(name: Str) -> Text {
   split(name)
     .map(paragraph => {
@@ -18,4 +20,15 @@ test pieces {
   "Rad\u{ad} weg"          => "Rad|weg"
   "東京（本社）、ユーザー" => "東|京|（本|社）、|ユー|ザー"
   "서울 특별시"            => "서울|특별시"
+}
+
+test "no mark on a letter changes where a name may be broken" {
+  for code in 0..0x110000 {
+    mark = Char.of(u32(code)) else continue
+    if not unicode.category(mark).label.starts_with("M") { continue }
+
+    for (before, after) in [("a", "-b"), ("a", "/b"), ("a", "\u{ad}b"), ("a", "b"), ("東", "京")] {
+      expect pieces("{before}{mark}{after}").replace("{mark}", "") == pieces("{before}{after}")
+    }
+  }
 }
