@@ -51,8 +51,8 @@ fn pieces_of(text: Str) -> List<Piece> {
 
     end = at + next.utf8_size()
 
-    // An accent counts as part of the letter that it's on.
-    if unicode.category(next) != :nonspacing_mark {
+    // An accent or a vowel sign counts as part of the letter that it's on.
+    if unicode.category(next) is not :nonspacing_mark | :spacing_mark | :enclosing_mark {
       earlier = previous
       previous = next
     }
