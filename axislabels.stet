@@ -71,6 +71,19 @@ pub fn arrange<E>(
     identical(permitted, [Remedy.plain()] + remedies)
   }
 
+  // The search gets every name and the caller's axis, and its layout is returned as it is. So its
+  // claims about remedies and skipping hold here too.
+  claim before arrange_in_order(searched, area, _, _) {
+    identical(area, axis)
+      and last names.in_axis_order(_, _, _) returned sorted
+      and identical(sorted, searched)
+  }
+
+  claim before names.in_axis_order(given, _, _) { identical(given, categories) }
+  claim if succeeds {
+    last arrange_in_order(_, _, _, _) returned arranged and identical(arranged, result)
+  }
+
   if not axis.is_valid() { fail Problem.bad_axis }
 
   ordered = names.in_axis_order(categories, axis, line => names.checked_width(line, measure(line)))
