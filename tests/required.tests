@@ -153,3 +153,13 @@ test "a deep required name doesn't displace neighbors from a row that ends up be
   layout = arrange(categories, axis, [Remedy.stagger()], ten_each)
   expect indexes(layout) == [0, 2, 4, 6, 8, 10] and layout.depth == 102.0
 }
+
+test "a required name that's on the stride keeps its turn, and so its neighbors" {
+  categories = copies(13, "Hornbeam")
+  layout = arrange(requiring(categories, [2]), below, [Remedy.stagger()], ten_each)
+  expect indexes(layout) == [0, 2, 4, 6, 8, 10, 12]
+
+  // Only the name that's off the stride needs room to be made for it.
+  with_another = arrange(requiring(categories, [2, 11]), below, [Remedy.stagger()], ten_each)
+  expect indexes(with_another) == [0, 2, 4, 6, 10, 11]
+}
