@@ -73,6 +73,18 @@ test "required names that only just fit by themselves are shown among others" (s
   check_layout(chart, chart.arranged())
 }
 
+// Every stride is tried for up to 16 names.
+test "requiring names that are shown anyway never leaves fewer" (seed: u64) {
+  var rng = random.new(seed)
+  for _ in 0..20 {
+    var chart = crowded_chart(edit rng, 16)
+    shown = indexes(chart.arranged())
+    for index in shown { chart.categories[index].is_required = rng.below(3) == 0 }
+
+    expect chart.arranged().labels.size >= shown.size
+  }
+}
+
 // Scaling by a power of two rounds nothing, so even exact fits have to come out the same.
 test "the unit of length makes no difference" (seed: u64) {
   var rng = random.new(seed)
