@@ -40,6 +40,6 @@
   name. Of strides that show equally many names, the earliest wins, and then the shortest.
 - A stride is only tried from the first 16 names that it could start at, which keeps long axes fast.
 - If the names don't all fit by taking turns, a required name takes the nearest row that has room for
-  it. If that leaves one out, they take any rows and lines that hold them, and the other names use
-  just those rows.
+  it, or the row that it would have had as an optional name if that shows more. If that leaves one out,
+  they take any rows and lines that hold them, and the other names use just those rows.
 - If no name fits and none is required, the layout is empty, and that isn't a failure.

@@ -16,24 +16,66 @@ pub data Thinned { draft: Draft, placements: List<Placement>, stride: Stride? }
 
 // Returns none if the required names don't fit.
 pub fn thin<E>(take draft: Draft, measure: fn(Str) -> F64 fails E) -> Thinned? fails E {
-  claim if succeeds and result is some(thinned) {
-    thinned.draft.is_rewrapping_of(old draft)
-      and is_legible(thinned.draft.frame, thinned.placements)
-      and is_thinned_by(thinned.draft, thinned.placements, thinned.stride)
-  }
-
+  claim if succeeds and result is some(thinned) { thinned.comes_from(old draft) }
   claim if succeeds and result is none {
     any shape in (old draft).shapes { shape.is_required }
   }
 
+  thin_by_best_seating(draft, measure) else thin_as_if_alone(draft, measure)
+}
+
+fn thin_by_best_seating<E>(take draft: Draft, measure: fn(Str) -> F64 fails E) -> Thinned? fails E {
+  claim if succeeds and result is some(thinned) { thinned.comes_from(old draft) }
+
+  in_turns = thin_in_turns(draft)
+  nearest = thin_in_nearest_rows(draft, measure) else return in_turns
+  if in_turns is some(rival) and rival.placements.size > nearest.placements.size { return rival }
+  nearest
+}
+
+// Seats each required name in the row that it would have if none were required, where its neighbors
+// of that stride needn't make room for it. One that would have been skipped takes the nearest row.
+fn thin_in_turns(take draft: Draft) -> Thinned? {
+  claim if result is some(thinned) { thinned.comes_from(old draft) }
+
+  if not has_choice_of_rows(draft) { return none }
+
+  var optional = copy draft
+  for edit shape in optional.shapes { shape.is_required = false }
+  for placement in thin_around(Board.new(optional.frame), optional).placements {
+    draft.shapes[placement.seat.rank].first_row = placement.seat.row
+  }
+
+  improved(thin_around(try with_required(draft), draft))
+}
+
+// Seats each required name in the nearest row that has room, or failing that in any that hold them.
+fn thin_in_nearest_rows<E>(take draft: Draft, measure: fn(Str) -> F64 fails E) -> Thinned? fails E {
+  claim if succeeds and result is some(thinned) { thinned.comes_from(old draft) }
+
   if with_required(draft) is some(board) { return improved(thin_around(board, draft)) }
 
-  if not refitting.make_room_for_required(edit draft, measure) {
-    // Tilted rows may still fit by reaching in between each other, if they begin at the right
-    // depths. So try those that the required names would have had without the others.
-    count = draft.shapes.count(shape => shape.is_required)
-    if not 1 <= count < draft.rows() { return none }
-    draft.set_rows(count, measure)
+  if not refitting.make_room_for_required(edit draft, measure) { return none }
+  improved(thin_around(try with_required(draft), draft))
+}
+
+// Rows that reach in between each other are only found with luck, which the other names can spoil.
+// So this gives the required names the rows and lines that they'd have had without the others.
+fn thin_as_if_alone<E>(take draft: Draft, measure: fn(Str) -> F64 fails E) -> Thinned? fails E {
+  claim if succeeds and result is some(thinned) { thinned.comes_from(old draft) }
+
+  ranks = List.filled_by(draft.shapes.size, i => i).filter(rank => draft.shapes[rank].is_required)
+  if ranks.size == draft.shapes.size { return none }
+  if ranks.size < draft.rows() { draft.set_rows(ranks.size, measure) }
+
+  required = Draft { ..draft, shapes: ranks.map(rank => draft.shapes[rank]) }
+  alone = try thin_by_best_seating(required, measure)
+  draft.offsets = alone.draft.offsets
+  for placement in alone.placements {
+    Seat { rank, row } = placement.seat
+    edit shape = draft.shapes[ranks[rank]]
+    shape.block = alone.draft.shapes[rank].block
+    shape.first_row = row
   }
 
   improved(thin_around(try with_required(draft), draft))
@@ -42,15 +84,18 @@ pub fn thin<E>(take draft: Draft, measure: fn(Str) -> F64 fails E) -> Thinned? f
 // A required name that reaches into the next row displaces names there, which may fit once that row
 // has been moved beyond it. So this closes up the rows, and chooses the stride again.
 fn improved(take thinned: Thinned) -> Thinned {
-  if thinned.draft.rows() == 1 or not thinned.draft.shapes.any(shape => shape.is_required) {
-    return thinned
-  }
+  if not has_choice_of_rows(thinned.draft) { return thinned }
 
   var closed = copy thinned.draft
   closed.close_up(thinned.placements.map(placement => placement.seat))
   board = with_required(closed) else return thinned
   again = thin_around(board, closed)
   if again.placements.size > thinned.placements.size { again } else { thinned }
+}
+
+// Whether there's more than one way to seat the required names.
+fn has_choice_of_rows(draft: Draft) -> Bool {
+  draft.rows() > 1 and draft.shapes.any(shape => shape.is_required)
 }
 
 // Ties go to the earliest start, and then to the shortest step.
@@ -213,6 +258,13 @@ pub fn has_hole(draft: Draft, placements: [Placement], stride: Stride?) -> Bool 
 }
 
 fn in_row(draft: Draft, rank: Size, row: Size) -> Placement { draft.placement(Seat { rank, row }) }
+
+// It's a legible thinning of this draft's names, by the same remedy.
+spec fn Thinned.comes_from(self, original: Draft) -> Bool {
+  @draft.is_rewrapping_of(original)
+    and is_legible(@draft.frame, @placements)
+    and is_thinned_by(@draft, @placements, @stride)
+}
 
 // The required names are all shown, and the others are those of the stride that aren't in their
 // way.

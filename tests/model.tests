@@ -284,14 +284,23 @@ fn in_row(chart: Chart, remedy: Remedy, offsets: [F64], index: Int, turn: Int) -
   Placed { index, row, corners }
 }
 
-// Each required name in the nearest row that has room for it, or none if one has no such row.
-fn required_in_rows(chart: Chart, remedy: Remedy, offsets: [F64]) -> List<Placed>? {
+// Each required name in the nearest row that has room for it, or none if one has no such row. If
+// it's among `turns`, it comes no nearer than it is there.
+fn required_in_rows(
+  chart: Chart,
+  remedy: Remedy,
+  offsets: [F64],
+  turns: [Placed],
+) -> List<Placed>? {
   var shown = List<Placed>()
   for index, category in chart.categories {
     if not category.is_required { continue }
 
     in_each_row = List.filled_by(offsets.size, row => in_row(chart, remedy, offsets, index, row))
-    shown.push(try in_each_row.first_where(label => all_legible(chart.axis, shown + [label])))
+    nearest = turns.first_where(label => label.index == index)?.row else 0
+    shown.push(
+      try in_each_row[nearest..].first_where(label => all_legible(chart.axis, shown + [label]))
+    )
   }
 
   shown
@@ -299,8 +308,13 @@ fn required_in_rows(chart: Chart, remedy: Remedy, offsets: [F64]) -> List<Placed
 
 // Every set of names that an even stride could show legibly, with the required names. They're in
 // order of where the stride starts, and then of its step.
-fn legible_selections(chart: Chart, remedy: Remedy, offsets: [F64]) -> List<List<Placed>> {
-  required = required_in_rows(chart, remedy, offsets) else return []
+fn legible_selections(
+  chart: Chart,
+  remedy: Remedy,
+  offsets: [F64],
+  turns: [Placed],
+) -> List<List<Placed>> {
+  required = required_in_rows(chart, remedy, offsets, turns) else return []
   count = chart.categories.size
   var selections = [required] + List<List<Placed>>()
   for first in 0..count {
@@ -320,14 +334,26 @@ fn legible_selections(chart: Chart, remedy: Remedy, offsets: [F64]) -> List<List
   selections.filter(shown => all_legible(chart.axis, shown))
 }
 
-// With required names, there's a second try in the rows that the best of the first would close up
-// to.
+// Required names are tried in the nearest rows, and then in those that they'd have if they were
+// optional. Each way has a second try, in the rows that the best of the first would close up to.
 fn selections_tried(chart: Chart, remedy: Remedy) -> List<List<Placed>> {
-  selections = legible_selections(chart, remedy, equal_rows(chart, remedy))
-  if not chart.categories.any(category => category.is_required) { return selections }
+  offsets = equal_rows(chart, remedy)
+  var optional = copy chart
+  for edit category in optional.categories { category.is_required = false }
+  free = legible_selections(optional, remedy, offsets, [])
+  if optional == chart { return free }
 
-  best = selections.min_by(shown => -shown.size) else return []
-  selections + legible_selections(chart, remedy, closed_rows(chart, remedy, best))
+  var tried = List<List<Placed>>()
+  for turns in [
+    List<Placed>(),
+    free.min_by(shown => -shown.size) else panic("showing no names is legible"),
+  ] {
+    selections = legible_selections(chart, remedy, offsets, turns)
+    best = selections.min_by(shown => -shown.size) else continue
+    tried += selections + legible_selections(chart, remedy, closed_rows(chart, remedy, best), turns)
+  }
+
+  tried
 }
 
 fn most_names_by_any_stride(chart: Chart) -> List<Int>? {
@@ -359,7 +385,7 @@ test "no even stride among rows shows more names" (seed: u64) {
     for edit category in chart.categories { category.is_required = rng.below(8) == 0 }
 
     is_thinned = not shows_all_unwrapped(chart, remedy)
-    if is_thinned and required_in_rows(chart, remedy, equal_rows(chart, remedy)) is not none {
+    if is_thinned and required_in_rows(chart, remedy, equal_rows(chart, remedy), []) is not none {
       expect most_names_by_any_stride(chart)
         == chart.arranged().labels.map(label => Int(label.index))
     }

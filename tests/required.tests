@@ -163,3 +163,13 @@ test "a required name that's on the stride keeps its turn, and so its neighbors"
   with_another = arrange(requiring(categories, [2, 11]), below, [Remedy.stagger()], ten_each)
   expect indexes(with_another) == [0, 2, 4, 6, 10, 11]
 }
+
+test "a name that isn't required can't cause a refusal by changing whose turn it is" {
+  // The last name only fits in the first row, and reaches past the one before it.
+  var categories = requiring([at(60.0, "A"), at(100.0, "B"), at(108.0, "Hornbeam")], [0, 1, 2])
+  if each(false, true) { categories.push(at(20.0, "x".repeat(60))) }
+
+  axis = Axis { ..below, side: :right, depth: 66.0 }
+  layout = arrange(categories, axis, [Remedy { rows: 2, angle: -45.0 }], ten_each)
+  expect indexes(layout) == [0, 1, 2]
+}
