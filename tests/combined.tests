@@ -103,3 +103,17 @@ test "names lose the lines that they don't need, even if their rows can't be clo
   )
   expect texts(layout) == ["a|b|c|d", "aaa|bbb|ccc", "x", "aaa|bbb|ccc", "St Kilda"]
 }
+
+test "each of the usual remedies takes over in turn, as names get more crowded" {
+  (count, name, remedy) = each(
+    (4, "Scots pine", Remedy.wrap()),
+    (6, "Hornbeam", Remedy.stagger()),
+    (12, "Hornbeam", Remedy.tilt(-30.0)),
+    (17, "Hornbeam", Remedy.tilt(-45.0)),
+    (21, "Hornbeam", Remedy.tilt(-60.0)),
+    (25, "Hornbeam", Remedy.tilt(-90.0)),
+    (13, "Horse chestnut", Remedy { ..Remedy.wrap(), angle: -90.0 }),
+  )
+  layout = arrange(copies(count, name), below, axislabels.usual_remedies, ten_each)
+  expect layout.labels.size == count and layout.remedy == remedy
+}

@@ -173,3 +173,15 @@ test "a name that isn't required can't cause a refusal by changing whose turn it
   layout = arrange(categories, axis, [Remedy { rows: 2, angle: -45.0 }], ten_each)
   expect indexes(layout) == [0, 1, 2]
 }
+
+test "required names are wrapped for the rows that they'd have had without the others" {
+  categories = [at(165.0, "Box elder"), at(180.0, "Red oak"), at(300.0, "x".repeat(60))]
+  remedy = Remedy { rows: 4, max_lines: 3, angle: -45.0 }
+  layout = arrange(
+    requiring(categories[..each(2, 3)], [0, 1]),
+    Axis { ..below, depth: 85.0 },
+    [remedy],
+    ten_each,
+  )
+  expect indexes(layout) == [0, 1]
+}

@@ -60,3 +60,11 @@ test "tilted names are wrapped only where they wouldn't fit otherwise" {
 test "a name's own line breaks are kept without any remedy" {
   expect texts(arrange(bands(["Q1\n2027", "Q2"]), below, [], ten_each)) == ["Q1|2027", "Q2"]
 }
+
+test "a name that exactly fits its band keeps one line, however that was rounded" (part: u8) {
+  gap = 0.1 + F64(part) / 70.0
+  categories =
+    axislabels.even_bands(["St Kilda", "St Lucia", "Isle of Man"], 100.0, 340.0 + 3.0 * gap)
+  layout = arrange(categories, Axis { ..below, gap }, [Remedy.wrap()], ten_each)
+  expect texts(layout) == ["St Kilda", "St Lucia", "Isle|of Man"]
+}
