@@ -84,6 +84,11 @@ pub fn arrange<E>(
     last arrange_in_order(_, _, _, _) returned arranged and identical(arranged, result)
   }
 
+  // A refusal is the search's too, unless `measure` itself failed that way.
+  claim if fails Problem.no_room_for_required {
+    arrange_in_order failed or names.in_axis_order failed
+  }
+
   if not axis.is_valid() { fail Problem.bad_axis }
 
   ordered = names.in_axis_order(categories, axis, line => names.checked_width(line, measure(line)))

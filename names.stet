@@ -53,6 +53,8 @@ pub fn in_axis_order<E>(
     every i in 1..result.size { result[i - 1].position <= result[i].position }
   }
 
+  claim never fails Problem.no_room_for_required
+
   var names = List<Name>()
   for index, category in categories {
     // It could never be shown, and skipping it would thin out the names that can be.
