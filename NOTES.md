@@ -10,6 +10,10 @@
 - **Should there be a search for rows that reach in between each other?** A deep name may reach into
   a free part of the next row, but that's only tried with the rows where thinning puts them. So a
   remedy may be passed over, or required names refused, though rows at other depths would hold them.
+- **Is `stagger(3)` exactly three rows, or at most three?** It's exactly three, so it fails where
+  there's only depth for two, even if two would show every name. A caller can list `stagger(2)` too.
+- **Is the best stride worth quadratic time?** A stride is only tried from the first 16 names that it
+  could start at. With hundreds of names, a later start sometimes shows more.
 
 ## Rules that must always hold
 1. No label overlaps another.
@@ -38,7 +42,6 @@
   displaced by a required name that it would come too close to in that row.
 - A stride is counted along the axis from `start`, begins within its first step, and runs to the last
   name. Of strides that show equally many names, the earliest wins, and then the shortest.
-- A stride is only tried from the first 16 names that it could start at, which keeps long axes fast.
 - If the names don't all fit by taking turns, a required name takes the nearest row that has room for
   it, or the row that it would have had as an optional name if that shows more. If that leaves one out,
   they take any rows and lines that hold them, and the other names use just those rows.

@@ -72,7 +72,8 @@ Its `index` is its category's place in your list, and `corners()` is its outline
 
 The time is roughly proportional to the amount of text. 100,000 names take one or two seconds.
 If a remedy with rows, or with wrapping at a slant, doesn't work at once, there's a longer search. It
-can take 2 ms a name with a dozen rows, and half a second for a name of 10,000 words.
+can take 2 ms a name with a dozen rows, and half a second for a name of 10,000 words. It's made a
+second time before required names are refused.
 
 ## What's proved, and what's tested
 So that labels which fit exactly aren't refused, an outline may cross a limit by a millionth of a
@@ -82,15 +83,15 @@ Proved, for calls that end without a panic:
 - All labels have one angle. Each passes the package's test for being inside the area, and every two
   pass its test for being a gap apart.
 - Each label is anchored at its category's position, and its outline is as high as its lines.
-- Remedies are tried in your order, and the trying stops at the first that places every name. A name is
-  skipped only after all of them have been tried and have failed. Then each is tried at thinning, and
-  none of those tries shows more names than the one that's used.
+- Remedies are tried in your order, each at placing every name and then at thinning. The trying stops
+  at the first try that shows every name. A name is skipped only after every remedy has had both
+  tries, and none of those shows more names than the one that's used.
 - Every required name is in the layout. Every other name in it is on the stride, and if none is
   required, the whole stride is there.
 - When thinning leaves out a name of the stride, it would have come too close to a required name in
   the row whose turn it was, with the rows where they are in the layout.
-- The call only fails with `no_room_for_required` if a name is required, and the try at thinning has
-  failed for every remedy.
+- Unless your function fails that way, the call only fails with `no_room_for_required` if a name is
+  required, and the try at thinning has failed for every remedy.
 
 The first is proved because each label is checked as it's placed, on every call. No proof says that a
 try succeeds whenever it could. The proofs about skipping start from the names once they're sorted,
@@ -102,14 +103,20 @@ Only tested:
 - That a label has its whole name, its measured width and no more lines than it needs, and that the
   labels are in order with none repeated.
 - That a remedy doesn't fail when it could work. This is compared with a slow search of every wrapping,
-  for up to 7 names in up to three rows, at level, slanted and upright angles.
+  for up to 7 names in up to three rows, at level, slanted and upright angles. A list also has to give
+  the layout of its first remedy that shows every name by itself.
 - That required names are only refused when they don't fit. This is compared with a slow search of
-  every row and wrapping for up to 8 names. A refusal also has to stand without the other names.
+  every row and wrapping for up to 8 names. A refusal also has to stand without the other names,
+  which is tested in up to 16 rows.
+- That a required name displaces no more than it has to. For up to 16 names, requiring some that are
+  shown anyway never leaves fewer.
 - That the stride shows the most names. This is compared with a slow search for up to 16 unwrapped
   names in up to three rows. Thinning wrapped names, or around unequal rows, has only examples.
 - That a call ends, doesn't panic, and fails only as the table says.
 
-Two searches are cut short to keep long axes fast, and so could miss a layout. A stride is tried from
-16 starting names, and the search for rows and wrappings keeps the 64 shallowest arrangements at each
-name. Keeping 2,000 found room in no more of 50,000 random charts with up to six rows. Rows that
-only fit by reaching in between each other aren't searched for (NOTES.md).
+Two searches are cut short to keep long axes fast, and so can miss a layout. A stride is tried from
+16 starting names. Of 3,000 random charts with up to 1,500 names, trying every start showed more in
+8%, usually by one name. The search for rows and wrappings keeps the 64 shallowest arrangements at each
+name. Keeping 2,000 found room in no more of 50,000 random charts with up to six rows, but with eight
+or more, required names that fit out of turn may be refused. Rows that only fit by reaching in between
+each other aren't searched for (NOTES.md).
