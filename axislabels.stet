@@ -174,6 +174,8 @@ fn arrange_in_order<E>(
   var best: Thinned? = none
   for at, remedy in permitted {
     invariant refitting.place_all.calls.size == at and thinning.thin.calls.size == at
+
+    // The loop only goes on while every remedy so far has failed to show all the names.
     invariant every refitting.place_all(_, _) returned placed { placed is none }
     invariant if at > 0 and best is none {
       any name in ordered { name.is_required }

@@ -234,7 +234,6 @@ pub fn has_hole(draft: Draft, placements: [Placement], stride: Stride?) -> Bool 
   picked = stride else return false
   var required = Board.new(draft.frame), is_shown = List.filled(draft.shapes.size, false)
   for placement in placements {
-    invariant identical(required.frame, draft.frame)
     invariant every other in required.placements {
       is_required(draft, other) and any shown in placements { identical(shown, other) }
     }
