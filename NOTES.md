@@ -1,29 +1,23 @@
 # Notes
 
 ## Open questions about the spec
-- **Should one overlong name cost its neighbors their labels?** The spec lists no truncation, and
-  says that skipping follows an even stride. So a name that fits under no remedy makes the axis
-  thin, by a stride that misses it. A caller who prefers an ellipsis shortens the name first.
-- **Which remedy is used once names have to be skipped?** The spec doesn't say. It's the one that
-  shows the most names, and the user's order only settles ties.
-- **What if the required names can't all be shown?** The call fails, rather than break another rule.
-- **Should there be a search for rows that reach in between each other?** A deep name may reach into
-  a free part of the next row, but that's only tried with the rows where thinning puts them. So a
-  remedy may be passed over, or required names refused, though rows at other depths would hold them.
-- **Is `stagger(3)` exactly three rows, or at most three?** It's exactly three, so it fails where
-  there's only depth for two, even if two would show every name. A caller can list `stagger(2)` too.
-- **Is the best stride worth quadratic time?** A stride is only tried from the first 16 names that it
-  could start at. With hundreds of names, a later start sometimes shows more.
+None.
 
 ## Rules that must always hold
 1. No label overlaps another.
 2. No label crosses the axis, goes past the chart's edges or is deeper than I allowed.
 3. All my labels have the same angle.
-4. I get the first remedy in my list that shows every name, and lose names only if none does.
+4. I get the first remedy in my list that shows every name, and lose names only if none does. A
+   shortened name counts as shown, and no name is skipped so that another can be longer.
 5. The names that are left follow an even stride, apart from my required names and the neighbors
    that were in their way.
-6. A name that I require is shown, or I'm told that it can't be. The other names never cause that.
-7. A label says its category's whole name, at its category's band.
+6. A name that I require is shown, or the call fails. The other names only cause that by making the
+   cuts that would fit ambiguous.
+7. A label stands at its category's band. It says its whole name, or, only if its remedy permits, an
+   allowed cut of it that's marked as shortened.
+8. A shortened label can never be taken for a different name on my axis.
+9. Nothing is cut that there's room to show. If a remedy can show every name whole, it cuts none.
+   Otherwise no label could keep more characters, with the others left as they are.
 
 ## Other rules that a user would notice
 - A name's own line breaks are kept under every remedy, and the spaces at each line's ends are dropped.
@@ -46,3 +40,15 @@
   it, or the row that it would have had as an optional name if that shows more. If that leaves one out,
   they take any rows and lines that hold them, and the other names use just those rows.
 - If no name fits and none is required, the layout is empty, and that isn't a failure.
+- Once names have to be skipped, the remedy that shows the most wins, and my order only settles ties.
+- `stagger(3)` is exactly three rows, so it fails where there's only depth for two.
+- A deep name may reach into a free part of the next row, but such rows aren't searched for. So a remedy
+  may be passed over, or required names refused, though rows at other depths would hold them.
+- A stride is only tried from the first 16 names that it could start at.
+- One "…" replaces one or more characters, and never has a space or a line break beside it. A middle cut
+  keeps equally many on each side, with any odd one in front.
+- A character is what a reader sees as one. Names are counted and compared as they're drawn unwrapped.
+- A cut is ambiguous if a different name in the call, shown or skipped, has the same kept beginning and
+  ending, with one or more characters between them. Identical names may be cut alike.
+- Where text runs along the axis, neighbors that compete for room each get up to halfway before either
+  gets more, unless that would lose a name.
