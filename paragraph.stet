@@ -2,7 +2,7 @@
 
 import unicode
 
-const soft_hyphen: Char = '\u{ad}'
+pub const soft_hyphen: Char = '\u{ad}'
 
 // A stretch of a paragraph that can't be broken, in bytes, without the spaces around it.
 data Piece { start: Size, end: Size, ends_in_soft_hyphen: Bool = false }
@@ -23,6 +23,9 @@ pub fn split(name: Str) -> List<Paragraph> {
 }
 
 pub fn Paragraph.piece_count(self) -> Size { @pieces.size }
+
+// Without the spaces at its ends, but with its soft hyphens.
+pub fn Paragraph.trimmed(self) -> Str { @text[@pieces[0].start..@pieces[@pieces.size - 1].end] }
 
 // The pieces in `start..end` as they're drawn, where a soft hyphen only shows at the end.
 pub fn Paragraph.line(self, start: Int, end: Int) -> Text {

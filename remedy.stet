@@ -5,6 +5,9 @@ pub type Angle = F64 where -90.0 <= it <= 90.0
 
 pub type Count = Int where it >= 1
 
+// Where a shortened name has its ellipsis.
+pub type Cut = end | start | middle
+
 // Set several fields to combine remedies, as in `Remedy { angle: -45.0, max_lines: 2 }`.
 pub data Remedy {
   // The most lines that a name may be wrapped into. Its own line breaks are kept in any case.

@@ -1,0 +1,70 @@
+// Finds the characters that a reader sees in a name, and replaces some of them with an ellipsis.
+
+import unicode
+import ./paragraph { soft_hyphen }
+import ./remedy { Cut }
+
+// Where a character is in the text, in bytes.
+data Span { start: Size, end: Size }
+
+// The text is the name as it's drawn unwrapped, but with its soft hyphens, so that a cut of it can
+// be wrapped at them. Those aren't characters, and nor is anything else that's invisible.
+pub type Spelling { text: Text, characters: List<Span> }
+
+pub fn Spelling.new(name: Str) -> Spelling {
+  text = paragraph.split(name).map(part => copy part.trimmed()).join("\n")
+  drawn = text.replace("\u{ad}", "")
+  var characters = List<Span>(), at = 0
+  for character in unicode.graphemes(drawn) {
+    start = after_soft_hyphens(text, at)
+    for c in character.chars { at = after_soft_hyphens(text, at) + c.utf8_size() }
+    if is_visible(character) { characters.push(Span { start, end: at }) }
+  }
+
+  Spelling { text, characters }
+}
+
+fn after_soft_hyphens(text: Str, from: Size) -> Size {
+  var at = from
+  while text[at..].starts_with("\u{ad}") { at += soft_hyphen.utf8_size() }
+  at
+}
+
+fn is_visible(character: Str) -> Bool {
+  character.is_ascii() or not character.chars.all(unicode.is_default_ignorable)
+}
+
+pub fn Spelling.length(self) -> Size { @characters.size }
+
+fn Spelling.character(self, index: Int) -> Str {
+  @text[@characters[index].start..@characters[index].end]
+}
+
+// Returns none if it would leave a space or a line break beside the ellipsis.
+pub fn Spelling.shortened(self, cut: Cut, kept: Int) -> Text? {
+  require 1 <= kept < @length()
+
+  front = kept_in_front(cut, kept)
+  back = kept - front
+  if front > 0 and is_space(@character(front - 1)) { return none }
+  if back > 0 and is_space(@character(@length() - back)) { return none }
+  "{@beginning(front)}…{@ending(back)}"
+}
+
+fn kept_in_front(cut: Cut, kept: Int) -> Int {
+  match cut {
+    :end => kept
+    :start => 0
+    :middle => kept - kept / 2
+  }
+}
+
+fn Spelling.beginning(self, count: Int) -> Str {
+  if count == 0 { "" } else { @text[..@characters[count - 1].end] }
+}
+
+fn Spelling.ending(self, count: Int) -> Str {
+  if count == 0 { "" } else { @text[@characters[@length() - count].start..] }
+}
+
+fn is_space(character: Str) -> Bool { character.chars.any(c => c.is_space()) }
