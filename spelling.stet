@@ -68,3 +68,25 @@ fn Spelling.ending(self, count: Int) -> Str {
 }
 
 fn is_space(character: Str) -> Bool { character.chars.any(c => c.is_space()) }
+
+// Lists the characters in the order that ever longer cuts keep them, each with `separator` after it.
+// Those that are drawn alike, such as the two ways to write an accented letter, are written alike.
+pub fn Spelling.key(self, cut: Cut, separator: u8) -> List<u8> {
+  var key = List<u8>()
+  for kept in 0..@length() {
+    front = kept_in_front(cut, kept)
+    is_in_front = kept_in_front(cut, kept + 1) > front
+    character = @character(if is_in_front { front } else { @length() - (kept - front) - 1 })
+    if character != "\n" and character.chars.all(c => c.is_space()) {
+      key.push(' ')
+    } else if character.is_ascii() {
+      key.extend(character)
+    } else {
+      key.extend(unicode.nfc(character.replace("\u{ad}", "")))
+    }
+
+    key.push(separator)
+  }
+
+  key
+}
