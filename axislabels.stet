@@ -11,7 +11,7 @@ import ./frame
 import ./layout
 import ./names
 import ./refitting
-import ./remedy
+import ./remedy { Attempt }
 import ./rules
 import ./thinning { Thinned }
 
@@ -20,6 +20,8 @@ pub type Side = axis.Side
 pub type Category = names.Category
 pub type Problem = names.Problem
 pub type Remedy = remedy.Remedy
+pub type Shortening = remedy.Shortening
+pub type Cut = remedy.Cut
 pub type Angle = remedy.Angle
 pub type Count = remedy.Count
 pub type Layout = layout.Layout
@@ -68,7 +70,7 @@ pub fn arrange<E>(
 
   // Plain text comes first, and then the caller's remedies in the caller's order.
   claim before arrange_in_order(_, _, permitted, _) {
-    identical(permitted, [Remedy.plain()] + remedies)
+    identical(permitted, remedy.attempts_at([Remedy.plain()] + remedies))
   }
 
   // The search gets every name and the caller's axis, and its layout is returned as it is. So its
@@ -95,7 +97,7 @@ pub fn arrange<E>(
   arrange_in_order(
     ordered,
     axis,
-    [Remedy.plain()] + remedies,
+    remedy.attempts_at([Remedy.plain()] + remedies),
     line => names.checked_width(line, measure(line)),
   )
 }
@@ -103,7 +105,7 @@ pub fn arrange<E>(
 fn arrange_in_order<E>(
   ordered: [names.Name],
   axis: Axis,
-  permitted: [Remedy],
+  permitted: [Attempt],
   measure: fn(Str) -> F64 fails E,
 ) -> Layout fails Problem | E {
   proved require permitted.size > 0
@@ -123,7 +125,7 @@ fn arrange_in_order<E>(
   // The remedies are tried in order, and none is tried after one has placed every name.
   claim before refitting.place_all(tried, _) {
     refitting.place_all.calls.size < permitted.size
-      and identical(tried.remedy, permitted[refitting.place_all.calls.size])
+      and identical(tried.remedy, permitted[refitting.place_all.calls.size].remedy)
       and tried.has_names(ordered)
       and every refitting.place_all(_, _) returned placed { placed is none }
   }
@@ -154,7 +156,7 @@ fn arrange_in_order<E>(
   // Each remedy gets its turn at thinning too, and none shows more names than the one that's used.
   claim before thinning.thin(tried, _) {
     thinning.thin.calls.size < permitted.size
-      and identical(tried.remedy, permitted[thinning.thin.calls.size])
+      and identical(tried.remedy, permitted[thinning.thin.calls.size].remedy)
       and tried.has_names(ordered)
   }
 
@@ -172,7 +174,7 @@ fn arrange_in_order<E>(
   }
 
   var best: Thinned? = none
-  for at, remedy in permitted {
+  for at, attempt in permitted {
     invariant refitting.place_all.calls.size == at and thinning.thin.calls.size == at
 
     // The loop only goes on while every remedy so far has failed to show all the names.
@@ -196,19 +198,20 @@ fn arrange_in_order<E>(
         and thinning.is_thinned_by(found.draft, found.placements, found.stride)
     }
 
-    var draft = Draft.new(ordered, axis, remedy, measure)
+    fresh = Draft.new(ordered, axis, attempt, measure)
+    var draft = copy fresh
     if refitting.place_all(edit draft, measure) is some(placements) {
       return finishing.finish(draft, placements, Stride { first: 0, step: 1 }, measure)
     }
 
     // Thinning lets rows reach in between each other, and seats required names out of turn. So it
-    // may have to skip nothing. It gets a new draft, since the search may have rewrapped that one.
-    thinned = thinning.thin(Draft.new(ordered, axis, remedy, measure), measure) else continue
+    // may have to skip nothing. It gets the fresh draft, which the search hasn't rewrapped.
+    thinned = thinning.thin(fresh, measure) else continue
     if thinned.placements.size == ordered.size {
       return finishing.finish(thinned.draft, thinned.placements, thinned.stride, measure)
     }
 
-    if best is some(rival) and rival.placements.size >= thinned.placements.size { continue }
+    if best is some(rival) and not thinned.is_better_than(rival) { continue }
     best = thinned
   }
 

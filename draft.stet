@@ -1,12 +1,15 @@
 // One remedy applied to the names, before it's known which of them there's room for.
 
+import ./ambiguity
 import ./axis { Axis }
 import ./board { Board, Placement, Seat, is_legible }
+import ./cutting { Cuts }
 import ./frame { Frame }
 import ./layout { Label, Layout, Stride }
 import ./names { Name }
-import ./remedy { Count, Remedy }
+import ./remedy { Attempt, Count, Remedy, Shortening }
 import ./rules
+import ./spelling { Spelling }
 import ./wrapping { Block }
 
 // A name, in the lines that the remedy gives it.
@@ -16,8 +19,17 @@ pub data Shape {
   position: F64,
   is_required: Bool,
   block: Block,
+  // How it may be cut, if at all. Its `min_kept` is raised to rule out the cuts that are ambiguous.
+  shortening: Shortening?,
   // If it's required and names are skipped, it leaves the rows before this one to others.
   first_row: Size = 0,
+}
+
+// The name, or the cut of it that's in the block.
+pub fn Shape.shown_text(self) -> Text {
+  kept = @block.kept else return @text
+  shortening = @shortening else panic("a name is only cut if it may be")
+  Spelling(@text).shortened(shortening.cut, kept) else panic("a block's cut is an allowed one")
 }
 
 // The shapes are in order along the axis, so a rank is an index into them. The offsets are where
@@ -27,29 +39,44 @@ pub data Draft { remedy: Remedy, frame: Frame, offsets: List<F64>, shapes: List<
 
 pub fn Draft.rows(self) -> Size { @offsets.size }
 
+pub fn Draft.may_cut(self) -> Bool { @shapes.any(shape => shape.shortening is not none) }
+
 pub fn Draft.new<E>(
   names: [Name],
   axis: Axis,
-  remedy: Remedy,
+  attempt: Attempt,
   measure: fn(Str) -> F64 fails E,
 ) -> Draft fails E {
   claim if succeeds {
-    identical(result.remedy, remedy) and identical(result.frame, Frame(axis, remedy.angle))
+    identical(result.remedy, attempt.remedy)
+      and identical(result.frame, Frame(axis, attempt.remedy.angle))
   }
 
   claim if succeeds { result.has_names(names) }
 
-  // A row that no name could reach shouldn't take a share of the depth.
+  remedy = attempt.remedy
   frame = Frame(axis, remedy.angle)
+  shortenings = shortening_of_each(names, attempt)
+
+  // A row that no name could reach shouldn't take a share of the depth.
   offsets = equal_offsets(frame, min(remedy.rows, max(names.size, 1)))
   var draft = Draft { remedy, frame, offsets, shapes: [] }
-  for name in names {
+  for rank, name in names {
     Name { index, text, position, is_required, .. } = name
-    block = draft.tightest(text, position, name.unwrapped, measure)
-    draft.shapes.push(Shape { index, text, position, is_required, block })
+    shortening = shortenings[rank]
+    block = draft.tightest(text, shortening, position, name.unwrapped, measure)
+    draft.shapes.push(Shape { index, text, position, is_required, block, shortening })
   }
 
   draft
+}
+
+fn shortening_of_each(names: [Name], attempt: Attempt) -> List<Shortening?> {
+  if not attempt.may_cut { return List.filled(names.size, none) }
+
+  Shortening { cut, min_kept } = attempt.remedy.shortening else panic("the remedy permits cuts")
+  ambiguity.fewest_to_keep(names.map(name => name.text), cut)
+    .map(fewest => some(Shortening { cut, min_kept: max(min_kept, fewest) }))
 }
 
 // Shares the depth equally among another number of rows, and wraps the names to suit.
@@ -58,8 +85,9 @@ pub fn Draft.set_rows<E>(edit self, rows: Count, measure: fn(Str) -> F64 fails E
 
   @offsets = equal_offsets(@frame, rows)
   for rank in 0..@shapes.size {
-    Shape { text, position, .. } = @shapes[rank]
-    @shapes[rank].block = @tightest(text, position, wrapping.unwrapped(text, measure), measure)
+    Shape { text, shortening, position, .. } = @shapes[rank]
+    unwrapped = wrapping.unwrapped(text, measure)
+    @shapes[rank].block = @tightest(text, shortening, position, unwrapped, measure)
   }
 }
 
@@ -67,9 +95,50 @@ fn equal_offsets(frame: Frame, rows: Count) -> List<F64> {
   List.filled_by(rows, row => F64(row) * (frame.axis.depth + frame.row_gap()) / F64(rows))
 }
 
-// Wraps a name to take up as little of the axis as it can in any row, whatever its neighbors are.
-// A name that can't fit at all is returned anyway, for the board to refuse.
+// Cuts and wraps a name to take up as little of the axis as it can in any row, whatever its
+// neighbors are. A name that can't fit at all is returned anyway, for the board to refuse.
 fn Draft.tightest<E>(
+  self,
+  text: Str,
+  shortening: Shortening?,
+  position: F64,
+  unwrapped: Block,
+  measure: fn(Str) -> F64 fails E,
+) -> Block fails E {
+  permitted = shortening else return @wrapped(text, position, unwrapped, measure)
+  cuts = Cuts(text, permitted, @remedy.max_lines)
+  var best = copy unwrapped, least = @bulk(position, best.width, best.lines.size)
+  var next: Size? = cuts.fewest()
+  while next is some(kept) {
+    tighter = cuts.fitting(kept, (width, count) => @bulk(position, width, count) < least, measure)
+    if tighter is some(form) {
+      block = @wrapped(form, position, wrapping.unwrapped(form, measure), measure)
+      bulk = @bulk(position, block.width, block.lines.size)
+      if bulk < least {
+        best = cuts.marked(block, kept)
+        least = bulk
+      }
+    }
+
+    next = cuts.after(kept, (width, count) => @bulk(position, width, count) < least, measure)
+  }
+
+  best
+}
+
+// Of two blocks, the one with the lesser bulk is the tighter. Those that fit in any row come first,
+// and then those that fit in the nearest.
+fn Draft.bulk(self, position: F64, width: F64, line_count: Int) -> (Int, F64, F64) {
+  height = @frame.axis.height_of(line_count)
+  if @frame.contains(@frame.outline_at(position, @offsets[@rows() - 1], width, height)) {
+    return if @frame.is_parallel() { (0, width, height) } else { (0, height, width) }
+  }
+
+  fits_nearest = @frame.contains(@frame.outline_at(position, 0.0, width, height))
+  (if fits_nearest { 1 } else { 2 }, height, width)
+}
+
+fn Draft.wrapped<E>(
   self,
   text: Str,
   position: F64,
@@ -179,6 +248,7 @@ fn Draft.label(self, placement: Placement) -> Label {
     angle: @frame.angle,
     width: placement.outline.width,
     height: placement.outline.height,
+    is_shortened: shape.block.kept is not none,
   }
 }
 

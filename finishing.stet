@@ -6,7 +6,7 @@ import ./draft { Draft }
 import ./layout { Layout, Stride }
 import ./rules
 import ./thinning { has_hole, is_thinned_by }
-import ./wrapping
+import ./wrapping { Block }
 
 // What becomes of the draft's rows, in order of preference.
 type Rows = closed_up | left_in_place
@@ -66,13 +66,13 @@ fn loosened<E>(
   for i, room in widths_available(draft, placements, rows) {
     edit shape = loose.shapes[placements[i].seat.rank]
     shorter = wrapping.shortest(
-      shape.text,
+      shape.shown_text(),
       (width, count) => width <= room
         and count <= shape.block.lines.size
         and draft.allows(shape.position, 0.0, width, count),
       measure,
     )
-    if shorter is some(block) { shape.block = block }
+    if shorter is some(block) { shape.block = Block { ..block, kept: shape.block.kept } }
   }
 
   loose

@@ -30,6 +30,8 @@ pub data Label {
   // The size of the lines together, before they're turned.
   width: F64,
   height: F64,
+  // Whether an ellipsis replaces part of the name. If so, offer the whole name in a tooltip.
+  is_shortened: Bool = false,
 }
 
 // How far the middle of a line is below the anchor, before the label is turned.

@@ -68,7 +68,7 @@ fn pieces_of(text: Str) -> List<Piece> {
 // Whether a line may end between `previous` and `next`, which have no space between them.
 fn may_break(earlier: Char, previous: Char, next: Char) -> Bool {
   // With a letter on each side, this is neither a minus sign nor part of a date or a fraction.
-  if previous == soft_hyphen or previous is '-' | '‐' | '–' | '—' | '/' {
+  if joins_words(previous) {
     return unicode.is_letter(earlier) and unicode.is_letter(next)
   }
 
@@ -79,6 +79,8 @@ fn may_break(earlier: Char, previous: Char, next: Char) -> Bool {
     and unicode.category(next) is :other_letter | :open_punctuation
     and unicode.script(next) != :hangul
 }
+
+pub fn joins_words(c: Char) -> Bool { c == soft_hyphen or c is '-' | '‐' | '–' | '—' | '/' }
 
 fn is_line_break(c: Char) -> Bool {
   c is '\r' | '\u{b}' | '\u{c}' | '\u{85}' | '\u{2028}' | '\u{2029}'

@@ -8,6 +8,9 @@ pub type Count = Int where it >= 1
 // Where a shortened name has its ellipsis.
 pub type Cut = end | start | middle
 
+// A cut keeps at least `min_kept` characters, not counting the ellipsis.
+pub data Shortening { cut: Cut = :end, min_kept: Count = 4 }
+
 // Set several fields to combine remedies, as in `Remedy { angle: -45.0, max_lines: 2 }`.
 pub data Remedy {
   // The most lines that a name may be wrapped into. Its own line breaks are kept in any case.
@@ -15,6 +18,8 @@ pub data Remedy {
   // Names take turns among this many rows, which beside a left or right axis are columns.
   rows: Count = 1,
   angle: Angle = 0.0,
+  // Permits names to be shortened, if they can't all be shown whole.
+  shortening: Shortening? = none,
 }
 
 // Level text, as it's drawn when there's room for it.
@@ -27,3 +32,20 @@ pub fn Remedy.stagger(rows: Count = 2) -> Remedy { Remedy { rows } }
 
 // Text at a negative angle rises to the right.
 pub fn Remedy.tilt(angle: Angle) -> Remedy { Remedy { angle } }
+
+pub fn Remedy.shorten(cut: Cut = :end, min_kept: Count = 4) -> Remedy {
+  Remedy { shortening: Shortening { cut, min_kept } }
+}
+
+// A remedy that permits shortening is tried with whole names, and then with cuts.
+pub data Attempt { remedy: Remedy, may_cut: Bool }
+
+pub fn attempts_at(remedies: [Remedy]) -> List<Attempt> {
+  var attempts = List<Attempt>()
+  for remedy in remedies {
+    attempts.push(Attempt { remedy, may_cut: false })
+    if remedy.shortening is not none { attempts.push(Attempt { remedy, may_cut: true }) }
+  }
+
+  attempts
+}

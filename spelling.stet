@@ -51,6 +51,19 @@ pub fn Spelling.shortened(self, cut: Cut, kept: Int) -> Text? {
   "{@beginning(front)}…{@ending(back)}"
 }
 
+// The beginning and ending that every cut has if it keeps at least this many characters. They can
+// be broken into lines wherever they could in those cuts.
+pub fn Spelling.ends(self, cut: Cut, kept: Int) -> (Str, Str) {
+  require 0 <= kept <= @length()
+
+  front = kept_in_front(cut, kept)
+  var back = kept - front
+
+  // A line may only break after a hyphen if the letter before it is there too.
+  if back > 0 and @character(@length() - back).chars.any(paragraph.joins_words) { back -= 1 }
+  (@beginning(front), @ending(back))
+}
+
 fn kept_in_front(cut: Cut, kept: Int) -> Int {
   match cut {
     :end => kept
@@ -69,8 +82,9 @@ fn Spelling.ending(self, count: Int) -> Str {
 
 fn is_space(character: Str) -> Bool { character.chars.any(c => c.is_space()) }
 
-// Lists the characters in the order that ever longer cuts keep them, each with `separator` after it.
-// Those that are drawn alike, such as the two ways to write an accented letter, are written alike.
+// Lists the characters in the order that ever longer cuts keep them, each with `separator` after
+// it. Those that are drawn alike, such as the two ways to write an accented letter, are written
+// alike.
 pub fn Spelling.key(self, cut: Cut, separator: u8) -> List<u8> {
   var key = List<u8>()
   for kept in 0..@length() {

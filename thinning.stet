@@ -14,6 +14,15 @@ const starts_to_try = 16
 // The placements are in order along the axis.
 pub data Thinned { draft: Draft, placements: List<Placement>, stride: Stride? }
 
+// A tie goes to the earlier remedy. But one remedy's attempt with cuts beats its attempt without,
+// which may have passed over an earlier stride just to keep its names whole.
+pub fn Thinned.is_better_than(self, earlier: Thinned) -> Bool {
+  @placements.size > earlier.placements.size
+    or (@placements.size == earlier.placements.size
+      and @draft.remedy == earlier.draft.remedy
+      and @draft.may_cut())
+}
+
 // Returns none if the required names don't fit.
 pub fn thin<E>(take draft: Draft, measure: fn(Str) -> F64 fails E) -> Thinned? fails E {
   claim if succeeds and result is some(thinned) { thinned.comes_from(old draft) }

@@ -5,8 +5,9 @@
 
 import ./paragraph { Paragraph, split }
 
-// A name's lines, and the width of the widest.
-pub data Block { lines: List<Text>, width: F64 }
+// A name's lines, and the width of the widest. If it's shortened, `kept` is how many characters
+// remain.
+pub data Block { lines: List<Text>, width: F64, kept: Size? = none }
 
 // Breaks a name only where it has line breaks of its own. A blank name is one empty line.
 pub fn unwrapped<E>(name: Str, measure: fn(Str) -> F64 fails E) -> Block fails E {
@@ -47,14 +48,41 @@ pub fn narrowest<E>(
 // width and a number of lines, and mustn't accept more of either once it has refused.
 pub fn shortest<E>(name: Str, fits: fn(F64, Int) -> Bool, measure: fn(Str) -> F64 fails E) -> Block?
     fails E {
+  block = try in_fewest_lines(split(name), fits, measure)
+  line_count = block.lines.size
+  narrowest(name, block, count => count <= line_count, measure)
+}
+
+// Whether a name fits in at most `max_lines`, or unwrapped. `fits` is as for `shortest`.
+pub fn can_fit<E>(
+  name: Str,
+  max_lines: Int,
+  fits: fn(F64, Int) -> Bool,
+  measure: fn(Str) -> F64 fails E,
+) -> Bool fails E {
   paragraphs = split(name)
+  if paragraphs.size < max_lines {
+    block = in_fewest_lines(
+      paragraphs,
+      (width, count) => count <= max_lines and fits(width, count),
+      measure,
+    )
+    return block is not none
+  }
+
+  paragraphs.all(part => fits(measure(part.line(0, part.piece_count())), paragraphs.size))
+}
+
+fn in_fewest_lines<E>(
+  paragraphs: [Paragraph],
+  fits: fn(F64, Int) -> Bool,
+  measure: fn(Str) -> F64 fails E,
+) -> Block? fails E {
   var fewest = 1
   loop {
     // Another line can leave less width for those above it, as it does when text is tilted.
     block = try fill(paragraphs, (width, count) => fits(width, max(count, fewest)), measure)
-    if block.lines.size <= fewest {
-      return narrowest(name, block, count => count <= fewest, measure)
-    }
+    if block.lines.size <= fewest { return block }
 
     fewest = block.lines.size
   }

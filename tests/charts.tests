@@ -1,10 +1,20 @@
 // Small charts whose numbers are easy to follow: each letter is 10 wide, and each line 10 high.
-import axislabels { Axis, Category, Layout }
+import axislabels { Axis, Category, Layout, Remedy }
 
 pub fn ten_each(line: Str) -> F64 { 10.0 * F64(line.char_count()) }
 
 // The names share the chart between 100 and 400, which leaves a margin at each end.
 pub const below = Axis { start: 0.0, end: 500.0, depth: 100.0, line_height: 10.0, gap: 2.0 }
+
+pub fn left(end: F64, depth: F64) -> Axis { Axis { ..below, side: :left, end, depth } }
+
+// Level text in one line and one row, which is cut at the end and keeps at least 3 characters.
+pub const shorten = Remedy.shorten(:end, 3)
+
+// At 10, 30, 50 and so on.
+pub fn down_the_left(names: [Text]) -> List<Category> {
+  axislabels.even_bands(names, 0.0, 20.0 * F64(names.size))
+}
 
 pub fn bands(names: [Text]) -> List<Category> { axislabels.even_bands(names, 100.0, 400.0) }
 
@@ -18,6 +28,8 @@ pub fn indexes(layout: Layout) -> List<Size> { layout.labels.map(label => label.
 
 // Each label's lines, with a | between them.
 pub fn texts(layout: Layout) -> List<Text> { layout.labels.map(label => label.lines.join("|")) }
+
+pub fn marks(layout: Layout) -> List<Bool> { layout.labels.map(label => label.is_shortened) }
 
 pub fn requiring(take categories: List<Category>, required: [Int]) -> List<Category> {
   for index in required { categories[index].is_required = true }

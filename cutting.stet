@@ -1,0 +1,86 @@
+// The forms that a name may be shown in, which are its allowed cuts and the whole name. Each is
+// known by how many characters it keeps.
+//
+// Keeping more doesn't always take more room, since it can give a line somewhere new to break, and
+// an ellipsis can be wider than what it replaces. So the forms are tried one by one. A search only
+// gives up on the longer cuts once there's no room for the characters that they all have.
+
+import ./paragraph
+import ./remedy { Count, Shortening }
+import ./spelling { Spelling }
+import ./wrapping { Block }
+
+// Kerning or a ligature can make a line narrower as it gets longer. So the last few characters
+// aren't counted against the longer cuts, and nor is the ellipsis.
+const leeway = 2
+
+pub type Cuts {
+  name: Str,
+  spelling: Spelling,
+  shortening: Shortening,
+  max_lines: Count,
+  // No form could be given more lines than this.
+  pub readonly most_lines: Int,
+}
+
+pub fn Cuts.new(name: Str, shortening: Shortening, max_lines: Count) -> Cuts {
+  paragraphs = paragraph.split(name)
+  most_lines = max(paragraphs.size, min(max_lines, paragraphs.sum(part => part.piece_count())))
+  Cuts { name, spelling: Spelling(name), shortening, max_lines, most_lines }
+}
+
+// What the whole name keeps.
+pub fn Cuts.length(self) -> Size { @spelling.length() }
+
+pub fn Cuts.fewest(self) -> Size { min(@shortening.min_kept, @length()) }
+
+// Returns a form's text, if it's allowed and fits in some lines. Here and below, `fits` is given a
+// width and a number of lines, and mustn't accept more of either once it has refused.
+pub fn Cuts.fitting<E>(
+  self,
+  kept: Size,
+  fits: fn(F64, Int) -> Bool,
+  measure: fn(Str) -> F64 fails E,
+) -> Text? fails E {
+  require @fewest() <= kept <= @length()
+
+  text: Text = if kept == @length() {
+    @name
+  } else {
+    try @spelling.shortened(@shortening.cut, kept)
+  }
+
+  if wrapping.can_fit(text, @max_lines, fits, measure) { text } else { none }
+}
+
+// Records which form a block's lines were made from.
+pub fn Cuts.marked(self, take block: Block, kept: Size) -> Block {
+  Block { ..block, kept: if kept == @length() { none } else { kept } }
+}
+
+// The next form that's worth trying. The whole name always is, and is the last.
+pub fn Cuts.after<E>(
+  self,
+  kept: Size,
+  fits: fn(F64, Int) -> Bool,
+  measure: fn(Str) -> F64 fails E,
+) -> Size? fails E {
+  if kept == @length() { return none }
+  if @could_fit(kept + 1, fits, measure) { kept + 1 } else { @length() }
+}
+
+// If this is false, no cut fits that keeps at least this many characters.
+fn Cuts.could_fit<E>(
+  self,
+  kept: Int,
+  fits: fn(F64, Int) -> Bool,
+  measure: fn(Str) -> F64 fails E,
+) -> Bool fails E {
+  (front, back) = @spelling.ends(@shortening.cut, max(kept - leeway, 0))
+  if wrapping.can_fit(front + back, @max_lines, fits, measure) { return true }
+
+  // In a longer cut, the beginning and the ending may be on different lines.
+  @shortening.cut == :middle
+    and @most_lines > 1
+    and wrapping.can_fit("{front}\n{back}", @max_lines, fits, measure)
+}

@@ -1,0 +1,110 @@
+// Which names are shown, and by which remedy, once shortening is permitted.
+import axislabels { Axis, Problem, Remedy, Shortening, arrange }
+import ./charts {
+  at, below, down_the_left, indexes, left, marks, requiring, shorten, ten_each, texts,
+}
+
+test "a long name is shortened, and its neighbors keep their labels" {
+  categories = down_the_left(["France", "United Kingdom", "Spain"])
+  layout = arrange(categories, left(60.0, 70.0), [Remedy.shorten(min_kept: 6)], ten_each)
+  expect texts(layout) == ["France", "United…", "Spain"] and marks(layout) == [false, true, false]
+}
+
+test "no name is cut if they can all be shown whole" {
+  categories = down_the_left(["France", "United Kingdom", "Spain"])
+  layout = arrange(categories, left(60.0, 140.0), [shorten], ten_each)
+  expect texts(layout) == ["France", "United Kingdom", "Spain"] and layout.remedy == Remedy.plain()
+  expect marks(layout) == [false, false, false]
+
+  wrapping = Remedy { ..shorten, max_lines: 2 }
+  wrapped = arrange(categories, left(60.0, 80.0), [wrapping], ten_each)
+  expect texts(wrapped) == ["France", "United|Kingdom", "Spain"] and wrapped.remedy == wrapping
+}
+
+test "a remedy that shortens takes its place in the caller's order" {
+  categories = down_the_left(["France", "United Kingdom", "Spain"])
+  remedies = each([shorten, Remedy.wrap()], [Remedy.wrap(), shorten])
+  layout = arrange(categories, left(60.0, 80.0), remedies, ten_each)
+  expect layout.labels.size == 3 and layout.remedy == remedies[0]
+}
+
+test "the usual remedies don't shorten" {
+  expect axislabels.usual_remedies.all(remedy => remedy.shortening is none)
+}
+
+test "a cut keeps at least as many characters as it's told to, and otherwise four" {
+  categories = down_the_left(["Massachusetts"])
+  expect arrange(categories, left(20.0, 80.0), [Remedy.shorten(min_kept: 8)], ten_each).labels == []
+
+  remedy = each(Remedy.shorten(), Remedy { shortening: Shortening {} })
+  expect texts(arrange(categories, left(20.0, 50.0), [remedy], ten_each)) == ["Mass…"]
+  expect arrange(categories, left(20.0, 49.0), [remedy], ten_each).labels == []
+}
+
+test "a cut that could stand for a different name isn't used" {
+  categories = down_the_left(["North Carolina", "North Dakota", "Texas"])
+  expect texts(arrange(categories, left(60.0, 70.0), [shorten], ten_each)) == ["Texas"]
+  expect arrange(
+    requiring(categories, [1]),
+    left(60.0, 70.0),
+    [shorten],
+    ten_each,
+  ) fails Problem.no_room_for_required
+
+  // It's only the other name that gets it refused.
+  alone = requiring(categories[1..], [0])
+  expect indexes(arrange(alone, left(60.0, 70.0), [shorten], ten_each)) == [0, 1]
+}
+
+test "identical names may be cut alike, and an ellipsis stands for at least one character" {
+  categories = down_the_left(["Virginia", "Virginia Beach", "Virginia Beach"])
+  layout = arrange(categories, left(60.0, 90.0), [shorten], ten_each)
+  expect texts(layout) == ["Virginia", "Virginia…", "Virginia…"]
+  expect marks(layout) == [false, true, true]
+  expect texts(arrange(categories, left(60.0, 80.0), [shorten], ten_each)) == ["Virginia"]
+}
+
+test "a cut can't be taken for a name that has an ellipsis of its own" {
+  categories = down_the_left(["Oth…", "Otherworld"])
+  expect texts(arrange(categories, left(40.0, 40.0), [shorten], ten_each)) == ["Oth…"]
+}
+
+test "a longer cut is used if only that can be wrapped to fit" {
+  layout = arrange(
+    down_the_left(["Saint-Barthélemy"]),
+    left(20.0, 60.0),
+    [Remedy { ..Remedy.shorten(min_kept: 6), max_lines: 2 }],
+    ten_each,
+  )
+  expect layout.labels.map(label => label.lines[0]) == ["Saint-"]
+}
+
+test "a name stays whole if an ellipsis would only make it wider" {
+  layout = arrange(
+    down_the_left(["Fiji", "Samoa and Tonga"]),
+    left(40.0, 55.0),
+    [Remedy.shorten(min_kept: 2)],
+    line => ten_each(line) + 20.0 * F64(line.count("…")),
+  )
+  expect texts(layout) == ["Fiji", "Sa…"]
+}
+
+test "a cut can leave out a name's own line breaks, if there's no depth for them" {
+  layout = arrange([at(100.0, "Net\n$m")], Axis { ..below, depth: 10.0 }, [shorten], ten_each)
+  expect texts(layout) == ["Net…"]
+}
+
+test "cuts let a stride show more names" {
+  names = ["Argentina", "Botswana", "Cambodia", "Dominica", "Ethiopia", "Finland"]
+  categories = List.filled_by(6, i => at(50.0 + 26.0 * F64(i), names[i]))
+  axis = Axis { ..below, end: 230.0, depth: 10.0 }
+  expect indexes(arrange(categories, axis, [shorten], ten_each)) == [0, 2, 4]
+  expect indexes(arrange(requiring(categories, [1]), axis, [shorten], ten_each)) == [1, 3, 5]
+}
+
+test "a later stride isn't used just because its names could be whole" {
+  names = ["Hornbeam", "Alder", "Whitebeam", "Hazel"]
+  categories = List.filled_by(4, i => at(100.0 + 8.0 * F64(i), names[i]))
+  upright = Remedy { ..shorten, angle: -90.0 }
+  expect indexes(arrange(categories, Axis { ..below, depth: 50.0 }, [upright], ten_each)) == [0, 2]
+}
