@@ -69,6 +69,58 @@ pub fn Cuts.after<E>(
   if @could_fit(kept + 1, fits, measure) { kept + 1 } else { @length() }
 }
 
+// Lists the blocks that are worth choosing among, from the fewest lines to the most. Each is the
+// narrowest of any form in that many lines, and is narrower than the one before.
+pub fn Cuts.ever_narrower<E>(
+  self,
+  fits: fn(F64, Int) -> Bool,
+  measure: fn(Str) -> F64 fails E,
+) -> List<Block> fails E {
+  var blocks = List<Block>(), next: Size? = @fewest()
+  while next is some(kept) {
+    if @fitting(
+      kept,
+      (width, count) => is_unbeaten(width, count, blocks) and fits(width, count),
+      measure,
+    ) is some(form) {
+      for block in @wrappings(form, fits, measure) {
+        if not is_unbeaten(block.width, block.lines.size, blocks) { continue }
+
+        blocks.retain(other => other.width < block.width or other.lines.size < block.lines.size)
+        blocks.push(@marked(block, kept))
+      }
+    }
+
+    next = @after(
+      kept,
+      (width, count) => is_unbeaten(width, count, blocks) and fits(width, count),
+      measure,
+    )
+  }
+
+  blocks.sorted_by(block => block.lines.size)
+}
+
+fn is_unbeaten(width: F64, line_count: Int, blocks: [Block]) -> Bool {
+  blocks.all(block => width < block.width or line_count < block.lines.size)
+}
+
+// The wrappings of one form that fit and are worth choosing among, from the fewest lines.
+fn Cuts.wrappings<E>(
+  self,
+  form: Str,
+  fits: fn(F64, Int) -> Bool,
+  measure: fn(Str) -> F64 fails E,
+) -> List<Block> fails E {
+  blocks = wrapping.ever_narrower(
+    form,
+    wrapping.unwrapped(form, measure),
+    count => count <= @max_lines and fits(0.0, count),
+    measure,
+  )
+  blocks.filter(block => fits(block.width, block.lines.size))
+}
+
 // If this is false, no cut fits that keeps at least this many characters.
 fn Cuts.could_fit<E>(
   self,

@@ -130,12 +130,11 @@ fn Draft.tightest<E>(
 // and then those that fit in the nearest.
 fn Draft.bulk(self, position: F64, width: F64, line_count: Int) -> (Int, F64, F64) {
   height = @frame.axis.height_of(line_count)
-  if @frame.contains(@frame.outline_at(position, @offsets[@rows() - 1], width, height)) {
+  if @holds(position, @offsets[@rows() - 1], width, line_count) {
     return if @frame.is_parallel() { (0, width, height) } else { (0, height, width) }
   }
 
-  fits_nearest = @frame.contains(@frame.outline_at(position, 0.0, width, height))
-  (if fits_nearest { 1 } else { 2 }, height, width)
+  (if @holds(position, 0.0, width, line_count) { 1 } else { 2 }, height, width)
 }
 
 fn Draft.wrapped<E>(
@@ -165,9 +164,12 @@ fn Draft.wrapped<E>(
 
 // Whether a block of this size may stand at this position and offset, if there's nothing near it.
 pub fn Draft.allows(self, position: F64, offset: F64, width: F64, line_count: Int) -> Bool {
-  height = @frame.axis.height_of(line_count)
-  outline = @frame.outline_at(position, offset, width, height)
-  line_count <= @remedy.max_lines and @frame.contains(outline)
+  line_count <= @remedy.max_lines and @holds(position, offset, width, line_count)
+}
+
+// The same, however few lines the remedy permits, as for a name's own line breaks.
+pub fn Draft.holds(self, position: F64, offset: F64, width: F64, line_count: Int) -> Bool {
+  @frame.contains(@frame.outline_at(position, offset, width, @frame.axis.height_of(line_count)))
 }
 
 // Places every name in rows that are closed up, or returns none if there's no room for one of them.

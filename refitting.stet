@@ -3,6 +3,7 @@
 // neighbor by more lines or by fewer. This is the slower search that's made then.
 
 import ./board { Placement }
+import ./cutting { Cuts }
 import ./draft { Draft, Shape }
 import ./occupied { Occupied }
 import ./packing { Footprint, Pick }
@@ -21,7 +22,7 @@ pub fn place_all<E>(edit draft: Draft, measure: fn(Str) -> F64 fails E) -> List<
   claim if succeeds and result is some(placements) { draft.is_all_placed(placements) }
 
   if draft.place_all() is some(placements) { return placements }
-  if draft.remedy.max_lines == 1 or is_best_already(draft) { return none }
+  if not has_choice_of_lines(draft) or is_best_already(draft) { return none }
 
   var choices = List<Choice>()
   for rank in 0..draft.shapes.size { choices.push(choice_for(draft, rank, measure)) }
@@ -82,8 +83,11 @@ fn spread_offsets(rows: [Row], spare: F64) -> List<F64> {
 
 // In one row of level or upright text, the block that takes the least of the axis is the best.
 fn is_best_already(draft: Draft) -> Bool {
-  draft.rows() == 1 and (draft.remedy.max_lines == 1 or not draft.frame.is_slanted())
+  draft.rows() == 1 and (not has_choice_of_lines(draft) or not draft.frame.is_slanted())
 }
+
+// Even without wrapping, a cut may leave out some of a name's own line breaks.
+fn has_choice_of_lines(draft: Draft) -> Bool { draft.remedy.max_lines > 1 or draft.may_cut() }
 
 // What the rows' pitches may add up to. The last row needs no gap after it.
 fn room_in(draft: Draft) -> F64 {
@@ -92,14 +96,19 @@ fn room_in(draft: Draft) -> F64 {
 
 // It has no blocks if the name fits nowhere.
 fn choice_for<E>(draft: Draft, rank: Size, measure: fn(Str) -> F64 fails E) -> Choice fails E {
-  Shape { text, position, .. } = draft.shapes[rank]
+  Shape { text, position, shortening, .. } = draft.shapes[rank]
   frame = draft.frame
-  blocks = wrapping.ever_narrower(
-    text,
-    wrapping.unwrapped(text, measure),
-    count => draft.allows(position, 0.0, 0.0, count),
-    measure,
-  )
+  blocks = if shortening is some(permitted) {
+    cuts = Cuts(text, permitted, draft.remedy.max_lines)
+    cuts.ever_narrower((width, count) => draft.holds(position, 0.0, width, count), measure)
+  } else {
+    wrapping.ever_narrower(
+      text,
+      wrapping.unwrapped(text, measure),
+      count => draft.allows(position, 0.0, 0.0, count),
+      measure,
+    )
+  }
 
   var choice = Choice { rank, blocks: [], footprints: [] }
   for block in take blocks {

@@ -108,3 +108,35 @@ test "a later stride isn't used just because its names could be whole" {
   upright = Remedy { ..shorten, angle: -90.0 }
   expect indexes(arrange(categories, Axis { ..below, depth: 50.0 }, [upright], ten_each)) == [0, 2]
 }
+
+test "cuts are wrapped for unequal rows, if only those hold every name" {
+  // The first two have to keep 7 characters, and can only be narrow enough in two lines.
+  categories = [at(100.0, "North Carolina"), at(160.0, "North Dakota"), at(130.0, "Massachusetts")]
+  remedy = Remedy { ..shorten, rows: 2, max_lines: 2 }
+  layout = arrange(categories, Axis { ..below, depth: 32.0 }, [remedy], ten_each)
+  expect layout.labels.map(label => label.lines.size) == [2, 1, 2]
+}
+
+test "a cut keeps a line break of the name's own, if it takes that to clear a neighbor" {
+  // The only cut in one line is too wide, and an equal share of the depth holds no second line.
+  categories = [at(100.0, "Net\n$m"), at(115.0, "Tax"), at(135.0, "Pay\n$m")]
+  remedy = Remedy { ..shorten, rows: 2 }
+  layout = arrange(
+    categories + [at(300.0, "x".repeat(60))],
+    Axis { ..below, depth: 32.0 },
+    [remedy],
+    ten_each,
+  )
+  expect layout.labels.map(label => label.lines[0])[..3] == ["Net", "Tax", "Pay"]
+}
+
+test "required names are cut to fit unequal columns" {
+  categories = [at(5.0, "Services East"), at(15.0, "Legal"), at(25.0, "Services Europe")]
+  layout = arrange(
+    requiring(categories, [0, 1]),
+    left(30.0, 162.0),
+    [Remedy { ..shorten, rows: 2 }],
+    ten_each,
+  )
+  expect texts(layout) == ["Services Ea…", "Leg…", "Services Eu…"]
+}
