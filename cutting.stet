@@ -69,6 +69,60 @@ pub fn Cuts.after<E>(
   if @could_fit(kept + 1, fits, measure) { kept + 1 } else { @length() }
 }
 
+// Finds the form that keeps the most, and at least `fewest`, in the fewest lines that `is_accepted`
+// takes. That may be any test, so long as it only takes blocks that fit.
+pub fn Cuts.longest<E>(
+  self,
+  fewest: Size,
+  fits: fn(F64, Int) -> Bool,
+  is_accepted: fn(Block) -> Bool,
+  measure: fn(Str) -> F64 fails E,
+) -> Block? fails E {
+  if @accepted(@length(), fits, is_accepted, measure) is some(whole) { return whole }
+
+  for kept in reverse fewest..@end_of_search(fewest, fits, measure) {
+    if @accepted(kept, fits, is_accepted, measure) is some(cut) { return cut }
+  }
+
+  none
+}
+
+fn Cuts.accepted<E>(
+  self,
+  kept: Size,
+  fits: fn(F64, Int) -> Bool,
+  is_accepted: fn(Block) -> Bool,
+  measure: fn(Str) -> F64 fails E,
+) -> Block? fails E {
+  form = try @fitting(kept, fits, measure)
+  first =
+    wrapping.shortest(form, (width, count) => count <= @max_lines and fits(width, count), measure)
+  if first is some(block) and is_accepted(block) { return @marked(block, kept) }
+
+  @marked(try @wrappings(form, fits, measure).first_where(is_accepted), kept)
+}
+
+// No cut fits that keeps this many characters or more. The steps double, since trying each cut of a
+// long name would take quadratic time.
+fn Cuts.end_of_search<E>(
+  self,
+  start: Size,
+  fits: fn(F64, Int) -> Bool,
+  measure: fn(Str) -> F64 fails E,
+) -> Size fails E {
+  var end = start, step = 1
+  while step > 0 {
+    if step <= @length() - end and @could_fit(end + step - 1, fits, measure) {
+      end += step
+      step *= 2
+    } else {
+      step /= 2
+    }
+  }
+
+  end
+}
+
 // Lists the blocks that are worth choosing among, from the fewest lines to the most. Each is the
 // narrowest of any form in that many lines, and is narrower than the one before.
 pub fn Cuts.ever_narrower<E>(

@@ -4,7 +4,7 @@ import ./ambiguity
 import ./axis { Axis }
 import ./board { Board, Placement, Seat, is_legible }
 import ./cutting { Cuts }
-import ./frame { Frame }
+import ./frame { Frame, Outline }
 import ./layout { Label, Layout, Stride }
 import ./names { Name }
 import ./remedy { Attempt, Count, Remedy, Shortening }
@@ -40,6 +40,10 @@ pub data Draft { remedy: Remedy, frame: Frame, offsets: List<F64>, shapes: List<
 pub fn Draft.rows(self) -> Size { @offsets.size }
 
 pub fn Draft.may_cut(self) -> Bool { @shapes.any(shape => shape.shortening is not none) }
+
+pub fn Draft.has_cuts(self, seats: [Seat]) -> Bool {
+  seats.any(seat => @shapes[seat.rank].block.kept is not none)
+}
 
 pub fn Draft.new<E>(
   names: [Name],
@@ -220,9 +224,14 @@ pub fn Draft.close_up(edit self, seats: [Seat]) {
 
 // Where a name would go in a row.
 pub fn Draft.placement(self, seat: Seat) -> Placement {
-  Shape { position, block, .. } = @shapes[seat.rank]
-  height = @frame.axis.height_of(block.lines.size)
-  Placement { seat, outline: @frame.outline_at(position, @offsets[seat.row], block.width, height) }
+  block = @shapes[seat.rank].block
+  Placement { seat, outline: @outline(seat, block.width, block.lines.size) }
+}
+
+// The same, for a block of any size.
+pub fn Draft.outline(self, seat: Seat, width: F64, line_count: Int) -> Outline {
+  height = @frame.axis.height_of(line_count)
+  @frame.outline_at(@shapes[seat.rank].position, @offsets[seat.row], width, height)
 }
 
 pub fn Draft.layout(self, placements: [Placement], stride: Stride?) -> Layout {

@@ -1,9 +1,10 @@
 // A draft wraps each name as tightly as it can. Once it's known which names are shown, this undoes
-// the wrapping that they turn out not to need, and closes up their rows.
+// the wrapping and cutting that they turn out not to need, and closes up their rows.
 
 import ./board { Placement, is_legible }
 import ./draft { Draft }
 import ./layout { Layout, Stride }
+import ./lengthening
 import ./rules
 import ./thinning { has_hole, is_thinned_by }
 import ./wrapping { Block }
@@ -46,11 +47,28 @@ pub fn finish<E>(
     var loose = loosened(draft, placements, rows, measure)
     if rows == :closed_up { loose.close_up(seats) }
     if loose.place(seats) is some(roomy) and not has_hole(loose, roomy, stride) {
-      return loose.layout(roomy, stride)
+      return lengthened(loose, roomy, stride, measure)
     }
   }
 
-  draft.layout(placements, stride)
+  lengthened(draft, placements, stride, measure)
+}
+
+fn lengthened<E>(
+  draft: Draft,
+  placements: [Placement],
+  stride: Stride?,
+  measure: fn(Str) -> F64 fails E,
+) -> Layout fails E {
+  seats = placements.map(placement => placement.seat)
+  if not draft.has_cuts(seats) { return draft.layout(placements, stride) }
+
+  var long = copy draft
+  lengthening.lengthen(edit long, seats, stride, measure)
+  placed = long.place(seats) else panic("a label only grows into room that's free")
+  if has_hole(long, placed, stride) { panic("a required name stays where it displaced others") }
+
+  long.layout(placed, stride)
 }
 
 // Gives each name the fewest lines that fit between its neighbors.

@@ -37,6 +37,8 @@ pub fn Obstacles.find(self, bounds: Bounds, except: Size? = none) -> Size? {
 }
 
 fn Obstacles.find_below(self, node: Size, bounds: Bounds, except: Size?) -> Size? {
+  claim terminates
+
   if @nodes[node].is_clear_of(bounds) { return none }
   if node < @count() {
     return @find_below(2 * node, bounds, except) else @find_below(2 * node + 1, bounds, except)

@@ -43,6 +43,8 @@ test "a cut keeps at least as many characters as it's told to, and otherwise fou
 
 test "a cut that could stand for a different name isn't used" {
   categories = down_the_left(["North Carolina", "North Dakota", "Texas"])
+  expect texts(arrange(categories, left(60.0, 80.0), [shorten], ten_each))
+    == ["North C…", "North D…", "Texas"]
   expect texts(arrange(categories, left(60.0, 70.0), [shorten], ten_each)) == ["Texas"]
   expect arrange(
     requiring(categories, [1]),
@@ -54,6 +56,13 @@ test "a cut that could stand for a different name isn't used" {
   // It's only the other name that gets it refused.
   alone = requiring(categories[1..], [0])
   expect indexes(arrange(alone, left(60.0, 70.0), [shorten], ten_each)) == [0, 1]
+}
+
+test "a later remedy is used if its cuts tell the names apart" {
+  categories = down_the_left(["North Carolina", "North Dakota", "Texas"])
+  remedies = [shorten, Remedy.shorten(:start, 3)]
+  layout = arrange(categories, left(60.0, 70.0), remedies, ten_each)
+  expect texts(layout) == ["…rolina", "…Dakota", "Texas"] and layout.remedy == remedies[1]
 }
 
 test "identical names may be cut alike, and an ellipsis stands for at least one character" {
@@ -127,7 +136,7 @@ test "a cut keeps a line break of the name's own, if it takes that to clear a ne
     [remedy],
     ten_each,
   )
-  expect layout.labels.map(label => label.lines[0])[..3] == ["Net", "Tax", "Pay"]
+  expect texts(layout)[..3] == ["Net|$m", "Tax", "Pay|$m"]
 }
 
 test "required names are cut to fit unequal columns" {
