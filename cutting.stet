@@ -19,13 +19,11 @@ pub type Cuts {
   spelling: Spelling,
   shortening: Shortening,
   max_lines: Count,
-  // No form could be given more lines than this.
   pub readonly most_lines: Int,
 }
 
 pub fn Cuts.new(name: Str, shortening: Shortening, max_lines: Count) -> Cuts {
-  paragraphs = paragraph.split(name)
-  most_lines = max(paragraphs.size, min(max_lines, paragraphs.sum(part => part.piece_count())))
+  most_lines = paragraph.most_lines(name, max_lines)
   Cuts { name, spelling: Spelling(name), shortening, max_lines, most_lines }
 }
 

@@ -7,6 +7,7 @@ import ./draft { Draft }
 import ./frame { Bounds }
 import ./layout { Stride }
 import ./obstacles { Obstacles }
+import ./rivals { Rivals }
 
 // The labels that are shown, each of which has the same index in all three lists.
 type Crowd {
@@ -27,6 +28,7 @@ pub fn lengthen<E>(
   claim draft.is_rewrapping_of(old draft)
 
   var crowd = Crowd(draft, seats, stride)
+  crowd.share(edit draft, measure)
   crowd.fill(edit draft, measure)
 }
 
@@ -64,25 +66,67 @@ fn Crowd.fill<E>(edit self, edit draft: Draft, measure: fn(Str) -> F64 fails E) 
   while has_freed_room {
     has_freed_room = false
     for i in 0..@seats.size {
-      if @grow(edit draft, i, measure) { has_freed_room = true }
+      if @grow(edit draft, i, none, measure) { has_freed_room = true }
     }
   }
 }
 
-// Gives a label the longest form that there's room for. Returns true if that may have freed some
-// of the room that it had, as when a longer cut can be wrapped more narrowly.
-fn Crowd.grow<E>(edit self, edit draft: Draft, i: Size, measure: fn(Str) -> F64 fails E) -> Bool
-    fails E {
+// Lets each pair of rivals grow to halfway. The closest go first, so a label only passes halfway to
+// a neighbor once that has had its chance.
+fn Crowd.share<E>(edit self, edit draft: Draft, measure: fn(Str) -> F64 fails E) fails E {
+  claim draft.is_rewrapping_of(old draft)
+
+  for pair in rivals.closest_first(draft, @seats) {
+    Rivals { first, second, distance } = pair
+
+    // One that's past halfway already may be able to give way, so it goes before the other.
+    order = if @is_past_halfway(draft, second, distance) {
+      [second, first]
+    } else {
+      [first, second]
+    }
+
+    for i in order { _ = @grow(edit draft, i, distance, measure) }
+  }
+}
+
+// This only counts for text that runs along the axis. It may start out that wide if its row has
+// turned out to hold more lines than it was wrapped for.
+fn Crowd.is_past_halfway(self, draft: Draft, i: Size, distance: F64?) -> Bool {
+  block = draft.shapes[@seats[i].rank].block
+  draft.frame.is_parallel() and not is_fair(draft, distance, block.width, block.lines.size)
+}
+
+fn is_fair(draft: Draft, distance: F64?, width: F64, line_count: Int) -> Bool {
+  to_rival = distance else return true
+  rivals.is_within_halfway(draft, to_rival, width, line_count)
+}
+
+// Gives a label the longest form that there's room for, within halfway of any rival at `distance`.
+// Returns true if that may have freed some room, as when a longer cut can be wrapped more narrowly.
+fn Crowd.grow<E>(
+  edit self,
+  edit draft: Draft,
+  i: Size,
+  distance: F64?,
+  measure: fn(Str) -> F64 fails E,
+) -> Bool fails E {
   claim draft.is_rewrapping_of(old draft)
 
   seat = @seats[i]
   shape = draft.shapes[seat.rank]
-  kept = shape.block.kept else return false
-  shortening = shape.shortening else panic("a name is only cut if it may be")
+  fewest = if @is_past_halfway(draft, i, distance) {
+    0
+  } else {
+    (shape.block.kept else return false) + 1
+  }
+
+  shortening = shape.shortening else panic("a draft with cuts lets every name be cut")
   cuts = Cuts(shape.text, shortening, draft.remedy.max_lines)
   longer = cuts.longest(
-    kept + 1,
-    (width, count) => @might_hold(draft, i, width, count, cuts.most_lines),
+    max(fewest, cuts.fewest()),
+    (width, count) => is_fair(draft, distance, width, count)
+      and @might_hold(draft, i, width, count, cuts.most_lines),
     block => @holds(draft, i, block.width, block.lines.size),
     measure,
   ) else return false

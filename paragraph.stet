@@ -22,6 +22,13 @@ pub fn split(name: Str) -> List<Paragraph> {
   paragraphs
 }
 
+// The most lines that a name, or any cut of it, could be given. Its own line breaks are always
+// kept.
+pub fn most_lines(name: Str, max_lines: Int) -> Int {
+  paragraphs = split(name)
+  max(paragraphs.size, min(max_lines, paragraphs.sum(part => part.piece_count())))
+}
+
 pub fn Paragraph.piece_count(self) -> Size { @pieces.size }
 
 // Without the spaces at its ends, but with its soft hyphens.

@@ -67,3 +67,33 @@ test "a name may use the room that its neighbor doesn't need" {
   layout = arrange(categories, Axis { ..below, end: 300.0, depth: 10.0 }, [shorten], ten_each)
   expect texts(layout) == ["Telecommunica…", "IT"]
 }
+
+test "neighbors that compete for room each get up to halfway" {
+  categories = [at(100.0, "Telecommunications"), at(182.0, "Construction")]
+  layout = arrange(categories, Axis { ..below, end: 300.0, depth: 10.0 }, [shorten], ten_each)
+  expect texts(layout) == ["Telecom…", "Constru…"]
+}
+
+test "neither passes halfway while the other is only held back by a third" {
+  // Each long name is closer to the short one beside it than to the other long one.
+  categories = [
+    at(100.0, "IT"),
+    at(162.0, "Telecommunications"),
+    at(244.0, "Construction"),
+    at(306.0, "HR"),
+  ]
+  layout = arrange(categories, Axis { ..below, depth: 10.0 }, [shorten], ten_each)
+  expect texts(layout) == ["IT", "Telecom…", "Constru…", "HR"]
+}
+
+test "a name passes halfway if it would otherwise be lost" {
+  categories = [at(100.0, "North Dakota"), at(162.0, "Texas Hills"), at(224.0, "North Carolina")]
+  layout = arrange(categories, Axis { ..below, depth: 10.0 }, [shorten], ten_each)
+  expect texts(layout) == ["North D…", "Tex…", "North C…"]
+}
+
+test "names that point away from the axis share its length too, for their lines" {
+  categories = [at(38.0, "Isle of Man and Calf of Man"), at(62.0, "Isle of Lewis and Harris")]
+  layout = arrange(categories, left(100.0, 70.0), [Remedy { ..shorten, max_lines: 3 }], ten_each)
+  expect texts(layout) == ["Isle of|Man an…", "Isle of|Lewis…"]
+}

@@ -107,8 +107,9 @@ test "cuts let a stride show more names" {
   names = ["Argentina", "Botswana", "Cambodia", "Dominica", "Ethiopia", "Finland"]
   categories = List.filled_by(6, i => at(50.0 + 26.0 * F64(i), names[i]))
   axis = Axis { ..below, end: 230.0, depth: 10.0 }
-  expect indexes(arrange(categories, axis, [shorten], ten_each)) == [0, 2, 4]
-  expect indexes(arrange(requiring(categories, [1]), axis, [shorten], ten_each)) == [1, 3, 5]
+  expect texts(arrange(categories, axis, [shorten], ten_each)) == ["Arge…", "Camb…", "Ethi…"]
+  expect texts(arrange(requiring(categories, [1]), axis, [shorten], ten_each))
+    == ["Bots…", "Domi…", "Finl…"]
 }
 
 test "a later stride isn't used just because its names could be whole" {
