@@ -208,12 +208,23 @@ pub fn Draft.place(self, seats: [Seat]) -> List<Placement>? {
 pub fn Draft.close_up(edit self, seats: [Seat]) {
   claim @is_rewrapping_of(old self)
 
+  @stack_rows(@pitches(seats))
+}
+
+// The depth of each row's deepest name, with the gap after it.
+pub fn Draft.pitches(self, seats: [Seat]) -> List<F64> {
   var pitches = List.filled(@rows(), 0.0)
   for seat in seats {
     block = @shapes[seat.rank].block
     depth = @frame.depth_of(block.width, @frame.axis.height_of(block.lines.size))
     pitches[seat.row] = max(pitches[seat.row], depth + @frame.row_gap())
   }
+
+  pitches
+}
+
+pub fn Draft.stack_rows(edit self, pitches: [F64]) {
+  claim @is_rewrapping_of(old self)
 
   var offset = 0.0
   for row, pitch in pitches {

@@ -2,6 +2,7 @@
 // the wrapping and cutting that they turn out not to need, and closes up their rows.
 
 import ./board { Placement, is_legible }
+import ./deepening
 import ./draft { Draft }
 import ./layout { Layout, Stride }
 import ./lengthening
@@ -45,7 +46,11 @@ pub fn finish<E>(
   seats = placements.map(placement => placement.seat)
   for rows in Rows.all {
     var loose = loosened(draft, placements, rows, measure)
-    if rows == :closed_up { loose.close_up(seats) }
+    if rows == :closed_up {
+      loose.close_up(seats)
+      deepening.spread_rows(edit loose, seats, measure)
+    }
+
     if loose.place(seats) is some(roomy) and not has_hole(loose, roomy, stride) {
       return lengthened(loose, roomy, stride, measure)
     }

@@ -97,3 +97,30 @@ test "names that point away from the axis share its length too, for their lines"
   layout = arrange(categories, left(100.0, 70.0), [Remedy { ..shorten, max_lines: 3 }], ten_each)
   expect texts(layout) == ["Isle of|Man an…", "Isle of|Lewis…"]
 }
+
+fn in_columns(first: Str, second: Str, depth: F64) -> Text {
+  categories = [at(10.0, first), at(15.0, second)]
+  layout = arrange(categories, left(30.0, depth), [Remedy { ..shorten, rows: 2 }], ten_each)
+  texts(layout).join(" ")
+}
+
+test "columns share the spare depth, and one may have what the other doesn't need" {
+  expect in_columns("Telecommunications", "Construction", 162.0) == "Telecom… Constru…"
+  expect in_columns("Telecommunications", "Trade", 162.0) == "Telecommun… Trade"
+  expect in_columns("Trade", "Telecommunications", 162.0) == "Trade Telecommun…"
+  expect in_columns("Telecommunications", "Construction", 172.0) == "Telecomm… Constru…"
+}
+
+test "a row gets another line for its shortened names, if there's depth for it" {
+  names = ["Isle of Man and Calf of Man", "Elba", "Isle of Lewis and Harris"]
+  categories = List.filled_by(3, i => at(100.0 + 41.0 * F64(i), names[i]))
+  remedy = Remedy { ..shorten, rows: 2, max_lines: 2 }
+  layout = arrange(categories, Axis { ..below, depth: 32.0 }, [remedy], ten_each)
+  expect texts(layout) == ["Isle of|Man and…", "Elba", "Isle of|Lewis a…"] and layout.depth == 32.0
+}
+
+test "a name grows into a free part of the next column" {
+  categories = [at(10.0, "Telecommunications"), at(50.0, "Construction"), at(55.0, "Trade")]
+  layout = arrange(categories, left(70.0, 132.0), [Remedy { ..shorten, rows: 2 }], ten_each)
+  expect texts(layout)[0] == "Telecommunic…"
+}
