@@ -215,7 +215,7 @@ fn arrange_in_order<E>(
     best = thinned
   }
 
-  winner = best else fail Problem.no_room_for_required
+  winner = finishing.reconsidered(best else fail Problem.no_room_for_required, measure)
   finishing.finish(winner.draft, winner.placements, winner.stride, measure)
 }
 

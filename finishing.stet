@@ -1,13 +1,13 @@
 // A draft wraps each name as tightly as it can. Once it's known which names are shown, this undoes
 // the wrapping and cutting that they turn out not to need, and closes up their rows.
 
-import ./board { Placement, is_legible }
+import ./board { Placement, Seat, is_legible }
 import ./deepening
 import ./draft { Draft }
 import ./layout { Layout, Stride }
 import ./lengthening
 import ./rules
-import ./thinning { has_hole, is_thinned_by }
+import ./thinning { Thinned, has_hole, is_thinned_by }
 import ./wrapping { Block }
 
 // What becomes of the draft's rows, in order of preference.
@@ -41,6 +41,47 @@ pub fn finish<E>(
     last Draft.layout(_, _, _) returned made and identical(made, result)
   }
 
+  final = relaxed(draft, placements, stride, measure)
+  final.draft.layout(final.placements, stride)
+}
+
+// A longer form of a required name can be narrower or shallower, and so out of the way of a name
+// that its cut displaced. If so, this looks for a stride that suits the longer form.
+pub fn reconsidered<E>(take thinned: Thinned, measure: fn(Str) -> F64 fails E) -> Thinned fails E {
+  claim if succeeds and (old thinned).comes_from((old thinned).draft) {
+    result.comes_from((old thinned).draft)
+  }
+
+  claim if succeeds { result.placements.size >= (old thinned).placements.size }
+
+  tight = thinned.draft
+  required = thinned.placements
+    .map(placement => placement.seat)
+    .filter(seat => tight.shapes[seat.rank].is_required)
+  if not tight.has_cuts(required) { return thinned }
+
+  // With no stride, nothing holds the required names back.
+  free = relaxed(tight, thinned.placements, none, measure)
+  has_freed_room = required.any(
+    seat => lengthening.frees_room(
+      tight.frame,
+      tight.shapes[seat.rank].block,
+      free.draft.shapes[seat.rank].block,
+    )
+  )
+  if not has_freed_room or not has_hole(free.draft, free.placements, thinned.stride) {
+    return thinned
+  }
+
+  thinning.rethinned(thinned, free.draft)
+}
+
+fn relaxed<E>(
+  draft: Draft,
+  placements: [Placement],
+  stride: Stride?,
+  measure: fn(Str) -> F64 fails E,
+) -> Thinned fails E {
   // Each of these only proposes. It's turned down if there's no room for it, or if it would leave
   // an empty place where a name was displaced.
   seats = placements.map(placement => placement.seat)
@@ -60,20 +101,39 @@ pub fn finish<E>(
 }
 
 fn lengthened<E>(
-  draft: Draft,
+  take draft: Draft,
   placements: [Placement],
   stride: Stride?,
   measure: fn(Str) -> F64 fails E,
-) -> Layout fails E {
+) -> Thinned fails E {
   seats = placements.map(placement => placement.seat)
-  if not draft.has_cuts(seats) { return draft.layout(placements, stride) }
+  if not draft.has_cuts(seats) { return Thinned { draft, placements, stride } }
 
-  var long = copy draft
-  lengthening.lengthen(edit long, seats, stride, measure)
-  placed = long.place(seats) else panic("a label only grows into room that's free")
-  if has_hole(long, placed, stride) { panic("a required name stays where it displaced others") }
+  lengthening.lengthen(edit draft, seats, stride, measure)
 
-  long.layout(placed, stride)
+  // A longer form can be shallower. If a row closes up behind it, the next may have room for more.
+  for _ in 1..draft.rows() {
+    draft.offsets = closed_offsets(draft, seats, stride) else break
+    lengthening.lengthen(edit draft, seats, stride, measure)
+  }
+
+  placed = draft.place(seats) else panic("a label only grows into room that's free")
+  if has_hole(draft, placed, stride) { panic("a required name stays where it displaced others") }
+
+  Thinned { draft, placements: placed, stride }
+}
+
+// Returns none if the rows are closed up already, or can't be.
+fn closed_offsets(draft: Draft, seats: [Seat], stride: Stride?) -> List<F64>? {
+  var closed = copy draft
+  closed.close_up(seats)
+
+  tolerance = draft.frame.axis.tolerance()
+  if seats.all(seat => closed.offsets[seat.row].is_near(draft.offsets[seat.row], tolerance)) {
+    return none
+  }
+
+  if has_hole(closed, try closed.place(seats), stride) { none } else { closed.offsets }
 }
 
 // Gives each name the fewest lines that fit between its neighbors.

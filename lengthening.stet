@@ -4,10 +4,11 @@
 import ./board { Seat }
 import ./cutting { Cuts }
 import ./draft { Draft }
-import ./frame { Bounds }
+import ./frame { Bounds, Frame }
 import ./layout { Stride }
 import ./obstacles { Obstacles }
 import ./rivals { Rivals }
+import ./wrapping { Block }
 
 // The labels that are shown, each of which has the same index in all three lists.
 type Crowd {
@@ -28,8 +29,15 @@ pub fn lengthen<E>(
   claim draft.is_rewrapping_of(old draft)
 
   var crowd = Crowd(draft, seats, stride)
-  crowd.share(edit draft, measure)
-  crowd.fill(edit draft, measure)
+  pairs = rivals.closest_first(draft, seats)
+  was_freed_early = crowd.share(edit draft, pairs, measure)
+  has_freed_room = crowd.fill(edit draft, measure) or was_freed_early
+
+  // A label may have missed its half while one from another row was briefly in its way.
+  if has_freed_room and draft.rows() > 1 and draft.frame.is_parallel() {
+    _ = crowd.share(edit draft, pairs, measure)
+    _ = crowd.fill(edit draft, measure)
+  }
 }
 
 fn Crowd.new(draft: Draft, seats: [Seat], stride: Stride?) -> Crowd {
@@ -59,42 +67,59 @@ fn displaced_by_each(draft: Draft, seats: [Seat], stride: Stride?) -> List<Bound
 }
 
 // Lengthens each label as far as the others allow, until none of them could keep more.
-fn Crowd.fill<E>(edit self, edit draft: Draft, measure: fn(Str) -> F64 fails E) fails E {
+// Returns true if that freed any room.
+fn Crowd.fill<E>(edit self, edit draft: Draft, measure: fn(Str) -> F64 fails E) -> Bool fails E {
   claim draft.is_rewrapping_of(old draft)
 
-  var has_freed_room = true
-  while has_freed_room {
-    has_freed_room = false
+  var is_first_pass = true
+  loop {
+    var has_freed_room = false
     for i in 0..@seats.size {
-      if @grow(edit draft, i, none, measure) { has_freed_room = true }
+      fewest = @one_more(draft, i) else continue
+      if @grow(edit draft, i, fewest, none, measure) { has_freed_room = true }
     }
+
+    if not has_freed_room { return not is_first_pass }
+    is_first_pass = false
   }
 }
 
 // Lets each pair of rivals grow to halfway. The closest go first, so a label only passes halfway to
-// a neighbor once that has had its chance.
-fn Crowd.share<E>(edit self, edit draft: Draft, measure: fn(Str) -> F64 fails E) fails E {
+// a neighbor once that has had its chance. Returns true if that freed any room.
+fn Crowd.share<E>(
+  edit self,
+  edit draft: Draft,
+  pairs: [Rivals],
+  measure: fn(Str) -> F64 fails E,
+) -> Bool fails E {
   claim draft.is_rewrapping_of(old draft)
 
-  for pair in rivals.closest_first(draft, @seats) {
+  var has_freed_room = false
+  for pair in pairs {
     Rivals { first, second, distance } = pair
 
-    // One that's past halfway already may be able to give way, so it goes before the other.
-    order = if @is_past_halfway(draft, second, distance) {
-      [second, first]
-    } else {
-      [first, second]
+    // One that's past halfway already gives way if it can, and so goes before the other.
+    for i in if @should_give_way(draft, second, pair) { [second, first] } else { [first, second] } {
+      fewest = if @should_give_way(draft, i, pair) { 0 } else { @one_more(draft, i) else continue }
+      if @grow(edit draft, i, fewest, distance, measure) { has_freed_room = true }
     }
-
-    for i in order { _ = @grow(edit draft, i, distance, measure) }
   }
+
+  has_freed_room
 }
 
-// This only counts for text that runs along the axis. It may start out that wide if its row has
-// turned out to hold more lines than it was wrapped for.
-fn Crowd.is_past_halfway(self, draft: Draft, i: Size, distance: F64?) -> Bool {
+// Text that runs along the axis may start out past halfway, if its row has turned out to hold more
+// lines than it was wrapped for.
+fn Crowd.should_give_way(self, draft: Draft, i: Size, pair: Rivals) -> Bool {
   block = draft.shapes[@seats[i].rank].block
-  draft.frame.is_parallel() and not is_fair(draft, distance, block.width, block.lines.size)
+  draft.frame.is_parallel()
+    and not is_fair(draft, pair.distance, block.width, block.lines.size)
+    and rivals.are_side_by_side(draft, @seats[pair.first], @seats[pair.second])
+}
+
+// How many characters a longer form would keep, or none if the label is whole.
+fn Crowd.one_more(self, draft: Draft, i: Size) -> Size? {
+  draft.shapes[@seats[i].rank].block.kept.map(kept => kept + 1)
 }
 
 fn is_fair(draft: Draft, distance: F64?, width: F64, line_count: Int) -> Bool {
@@ -102,12 +127,14 @@ fn is_fair(draft: Draft, distance: F64?, width: F64, line_count: Int) -> Bool {
   rivals.is_within_halfway(draft, to_rival, width, line_count)
 }
 
-// Gives a label the longest form that there's room for, within halfway of any rival at `distance`.
-// Returns true if that may have freed some room, as when a longer cut can be wrapped more narrowly.
+// Gives a label the longest form that keeps at least `fewest` characters and has room, within
+// halfway of any rival at `distance`. Returns true if that freed some room, as when a longer cut
+// can be wrapped more narrowly.
 fn Crowd.grow<E>(
   edit self,
   edit draft: Draft,
   i: Size,
+  fewest: Size,
   distance: F64?,
   measure: fn(Str) -> F64 fails E,
 ) -> Bool fails E {
@@ -115,12 +142,6 @@ fn Crowd.grow<E>(
 
   seat = @seats[i]
   shape = draft.shapes[seat.rank]
-  fewest = if @is_past_halfway(draft, i, distance) {
-    0
-  } else {
-    (shape.block.kept else return false) + 1
-  }
-
   shortening = shape.shortening else panic("a draft with cuts lets every name be cut")
   cuts = Cuts(shape.text, shortening, draft.remedy.max_lines)
   longer = cuts.longest(
@@ -131,10 +152,17 @@ fn Crowd.grow<E>(
     measure,
   ) else return false
 
-  has_freed_room = longer.width < shape.block.width or longer.lines.size != shape.block.lines.size
+  has_freed_room = frees_room(draft.frame, shape.block, longer)
   draft.shapes[seat.rank].block = longer
   @clearances.replace(i, clearance_of(draft, seat))
   has_freed_room
+}
+
+// Whether a label gives up any of its room, if it changes from one block to the other.
+pub fn frees_room(frame: Frame, from: Block, to: Block) -> Bool {
+  to.width < from.width
+    or to.lines.size < from.lines.size
+    or (to.lines.size > from.lines.size and frame.is_slanted())
 }
 
 // Whether a label could be this size, with the others left as they are.

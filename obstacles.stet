@@ -36,6 +36,7 @@ pub fn Obstacles.find(self, bounds: Bounds, except: Size? = none) -> Size? {
   if @nodes.is_empty() { none } else { @find_below(1, bounds, except) }
 }
 
+// allow(deep-input): the node doubles at each level, so there are fewer than 64.
 fn Obstacles.find_below(self, node: Size, bounds: Bounds, except: Size?) -> Size? {
   claim terminates
 

@@ -44,6 +44,13 @@ fn rows_in_reach(draft: Draft, seat: Seat) -> Size {
   draft.offsets.partition_point(offset => offset < reach)
 }
 
+// Whether either label reaches the other's row, as they are now.
+pub fn are_side_by_side(draft: Draft, a: Seat, b: Seat) -> Bool {
+  (a_near, a_far) = draft.frame.extent_outward(draft.placement(a).outline)
+  (b_near, b_far) = draft.frame.extent_outward(draft.placement(b).outline)
+  max(a_near, b_near) < min(a_far, b_far) + draft.frame.axis.gap - draft.frame.axis.tolerance()
+}
+
 // A label is within halfway of a rival if that could be just as large, in the same row.
 pub fn is_within_halfway(draft: Draft, distance: F64, width: F64, line_count: Int) -> Bool {
   frame = draft.frame

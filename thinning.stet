@@ -102,6 +102,28 @@ fn improved(take thinned: Thinned) -> Thinned {
   if again.placements.size > thinned.placements.size { again } else { thinned }
 }
 
+// Chooses the stride again, with the required names in the rows and blocks that they have in
+// `other`. That's only used if it shows as many names.
+pub fn rethinned(take thinned: Thinned, other: Draft) -> Thinned {
+  from thinned
+  claim if (old thinned).comes_from((old thinned).draft) { result.comes_from((old thinned).draft) }
+  claim result.placements.size >= (old thinned).placements.size
+
+  var draft = copy thinned.draft
+  draft.offsets = other.offsets
+  for placement in thinned.placements {
+    edit shape = draft.shapes[placement.seat.rank]
+    if not shape.is_required { continue }
+
+    shape.block = other.shapes[placement.seat.rank].block
+    shape.first_row = placement.seat.row
+  }
+
+  board = with_required(draft) else return thinned
+  again = thin_around(board, draft)
+  if again.placements.size >= thinned.placements.size { again } else { thinned }
+}
+
 // Whether there's more than one way to seat the required names.
 fn has_choice_of_rows(draft: Draft) -> Bool {
   draft.rows() > 1 and draft.shapes.any(shape => shape.is_required)
@@ -268,7 +290,7 @@ pub fn has_hole(draft: Draft, placements: [Placement], stride: Stride?) -> Bool 
 fn in_row(draft: Draft, rank: Size, row: Size) -> Placement { draft.placement(Seat { rank, row }) }
 
 // It's a legible thinning of this draft's names, by the same remedy.
-spec fn Thinned.comes_from(self, original: Draft) -> Bool {
+pub spec fn Thinned.comes_from(self, original: Draft) -> Bool {
   @draft.is_rewrapping_of(original)
     and is_legible(@draft.frame, @placements)
     and is_thinned_by(@draft, @placements, @stride)

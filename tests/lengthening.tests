@@ -1,6 +1,7 @@
 // How much of each shortened name is shown.
 import axislabels { Axis, Cut, Remedy, arrange }
-import ./charts { at, below, down_the_left, left, marks, shorten, ten_each, texts }
+import ./charts { at, below, down_the_left, left, marks, requiring, shorten, ten_each, texts }
+import ./samples { proportional }
 
 test "a name keeps as much as there's depth for" {
   categories = down_the_left(["France", "United Kingdom", "Spain"])
@@ -123,4 +124,68 @@ test "a name grows into a free part of the next column" {
   categories = [at(10.0, "Telecommunications"), at(50.0, "Construction"), at(55.0, "Trade")]
   layout = arrange(categories, left(70.0, 132.0), [Remedy { ..shorten, rows: 2 }], ten_each)
   expect texts(layout)[0] == "Telecommunic…"
+}
+
+// The rest were found by cuts.tests. With `proportional`, an ellipsis is as wide as three letters.
+
+test "a row closes up behind a name that's shallower whole than it was cut" {
+  layout = arrange(
+    [at(11.0, "aiiii\nwiwiwi"), at(44.0, "ii ww w wwiia")],
+    Axis { start: -34.0, end: 94.0, depth: 75.0, line_height: 14.4, gap: 0.3 },
+    [Remedy { ..Remedy.shorten(:start, 3), rows: 2, angle: 90.0 }],
+    proportional,
+  )
+  expect texts(layout) == ["aiiii|wiwiwi", "…wiia"] and layout.depth.is_near(74.7, 1e-9)
+}
+
+test "a name gets its half, though one from another row was briefly in its way" {
+  categories = [
+    at(-12.0, "bbwwiwiwi wiwi iwac"),
+    at(40.0, "ii wiwiwiwi wwww iiw"),
+    at(86.0, "iwaiii www i wiwiwiwi"),
+    at(123.0, "ii iiii wiwiwiwi"),
+  ]
+  layout = arrange(
+    categories,
+    Axis { start: -60.0, end: 228.0, depth: 34.0, line_height: 14.4, gap: 0.3 },
+    [Remedy { ..Remedy.shorten(:end, 1), rows: 2, max_lines: 3 }],
+    proportional,
+  )
+  expect texts(layout)[3] == "ii iiii wiwiwiwi"
+}
+
+test "a required name isn't left cut just to displace a name that another stride misses" {
+  categories = [
+    at(-19.0, "icwiiwc"),
+    at(3.0, "wwww wwww"),
+    at(35.0, "bwwwww iii wiwiwiwi wc"),
+    at(65.0, "iii i wiwiwiwi"),
+  ]
+  layout = arrange(
+    requiring(categories, [1]),
+    Axis { side: :left, start: -46.0, end: 142.0, depth: 51.0, line_height: 14.4 },
+    [Remedy { ..Remedy.shorten(:start), rows: 3, max_lines: 9, angle: -45.0 }],
+    proportional,
+  )
+  expect texts(layout) == ["wwww|wwww", "…iwi wc"]
+}
+
+test "a required name stays cut if every stride would otherwise show fewer names" {
+  // Whole, it would be narrower, and would leave an empty place where the first name belongs.
+  categories = [
+    at(22.0, "wbwwica"),
+    at(48.0, "www\niiiw"),
+    at(62.0, "ii"),
+    at(75.0, "iwiwibbi"),
+    at(99.0, "acwiacw"),
+    at(117.0, "w wi"),
+    at(138.0, "awi wiii"),
+  ]
+  layout = arrange(
+    requiring(categories, [1]),
+    Axis { start: -14.0, end: 232.0, depth: 135.0, line_height: 10.0, gap: 0.0 },
+    [Remedy { ..Remedy.shorten(:end, 1), max_lines: 9, angle: -5.0 }],
+    proportional,
+  )
+  expect texts(layout) == ["www|iii…", "ii", "ac…", "awi|wiii"]
 }

@@ -8,12 +8,12 @@ import ./samples {
   Chart, crowded_chart, most_lines, own_lines, proportional, random_angle, random_chart,
 }
 
-fn width_of(lines: [Text]) -> F64 {
+pub fn width_of(lines: [Text]) -> F64 {
   lines.map(proportional).max() else panic("a label has a line")
 }
 
 // Turns the lines, points their near end at the band, and slides them out to `offset`.
-fn outline(axis: Axis, position: F64, lines: [Text], angle: F64, offset: F64) -> Corners {
+pub fn outline(axis: Axis, position: F64, lines: [Text], angle: F64, offset: F64) -> Corners {
   corners = rectangle(width_of(lines), F64(lines.size) * axis.line_height, angle)
   left_end = Point {
     x: (corners[0].x + corners[3].x) / 2.0,
@@ -37,7 +37,7 @@ fn unwrapped(axis: Axis, category: Category, angle: F64, offset: F64) -> Corners
   outline(axis, category.position, own_lines(category.name), angle, offset)
 }
 
-fn row_gap(axis: Axis, remedy: Remedy) -> F64 {
+pub fn row_gap(axis: Axis, remedy: Remedy) -> F64 {
   radians = remedy.angle.to_radians()
   axis.gap * (radians.sin().abs() + radians.cos().abs())
 }
@@ -161,7 +161,7 @@ fn check_no_needless_lines(chart: Chart) {
 }
 
 // This leaves out a wrapping if another is as narrow in fewer lines, or narrower in as many.
-fn sensible_wrappings(name: Str, remedy: Remedy) -> List<List<Text>> {
+pub fn sensible_wrappings(name: Str, remedy: Remedy) -> List<List<Text>> {
   all = every_wrapping(name).filter(lines => lines.size <= most_lines(name, remedy))
   all.filter(lines => all.all(other => {
     (own, rival) = (width_of(lines), width_of(other))
@@ -170,7 +170,7 @@ fn sensible_wrappings(name: Str, remedy: Remedy) -> List<List<Text>> {
 }
 
 // Each row's outlines are at the axis, so this stacks them to see if they fit.
-fn rows_fit(axis: Axis, remedy: Remedy, rows: [List<Corners>]) -> Bool {
+pub fn rows_fit(axis: Axis, remedy: Remedy, rows: [List<Corners>]) -> Bool {
   depths = rows.filter_map(row => row.map(label => most(label, at => outward(axis, at))).max())
   rows.all(row => is_legible(axis, row))
     and depths.sum() + F64(depths.size - 1) * row_gap(axis, remedy) <= axis.depth + slack(axis)

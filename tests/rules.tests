@@ -128,7 +128,7 @@ fn check_layout(chart: Chart, layout: Layout) {
   check_skipping(chart, layout)
 }
 
-fn check_outlines(chart: Chart, layout: Layout) {
+pub fn check_outlines(chart: Chart, layout: Layout) {
   outlines = layout.labels.map(label => copy label.corners()[..])
   expect is_legible(chart.axis, outlines)
   expect layout.labels.all(label => label.angle == layout.remedy.angle)
@@ -156,7 +156,7 @@ fn check_texts(chart: Chart, layout: Layout) {
   }
 }
 
-fn check_skipping(chart: Chart, layout: Layout) {
+pub fn check_skipping(chart: Chart, layout: Layout) {
   in_order =
     List.filled_by(chart.categories.size, i => i).sorted_by(i => chart.categories[i].position)
   shown = layout.labels.map(label => label.index)

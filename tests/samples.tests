@@ -1,5 +1,5 @@
 // Random charts, which range from roomy to hopeless.
-import axislabels { Angle, Axis, Category, Layout, Remedy, Side }
+import axislabels { Angle, Axis, Category, Cut, Layout, Remedy, Shortening, Side }
 import random { Rng }
 
 pub data Chart { categories: List<Category>, axis: Axis, remedies: List<Remedy> }
@@ -66,6 +66,27 @@ pub fn crowded_chart(edit rng: Rng, max_names: Int) -> Chart {
 
   chart.axis.end = position + F64(rng.below(100))
   chart
+}
+
+// A crowded chart whose one remedy may shorten. Its names are longer, and often begin or end alike.
+pub fn shortened_chart(edit rng: Rng, max_names: Int) -> Chart {
+  var chart = crowded_chart(edit rng, max_names)
+  chart.remedies[0].shortening = Shortening {
+    cut: pick(edit rng, Cut.all),
+    min_kept: 1 + rng.below(4),
+  }
+
+  for edit category in chart.categories {
+    (front, back) = (random_word(edit rng), random_word(edit rng))
+    if rng.below(4) > 0 { category.name = "{front}{category.name}{back}" }
+  }
+
+  if rng.below(4) == 0 { chart.categories[0].name = chart.categories[1].name }
+  chart
+}
+
+fn random_word(edit rng: Rng) -> Text {
+  List.filled_by(rng.below(4), _ => pick(edit rng, ["w", "i", "a", "b", "c"])).join("")
 }
 
 // Names that fit by taking turns among rows of different depths, on an axis with depth to spare.

@@ -1,0 +1,292 @@
+// Checks the rules of shortening on random charts, against a slow search of every cut. The names
+// here are ASCII, so a byte is a character.
+import axislabels { Axis, Label, Layout, Problem, Remedy, Shortening }
+import random
+import ./charts { indexes }
+import ./model { outline, row_gap, rows_fit, sensible_wrappings, width_of }
+import ./polygons { Corners, along, are_apart, is_inside, least, most, outward, slack }
+import ./rules { check_outlines, check_skipping }
+import ./samples { Chart, most_lines, own_lines, shortened_chart }
+
+// The cuts of a name that the remedy allows, from the shortest, and then the whole name.
+fn forms_of(chart: Chart, index: Int) -> List<Text> {
+  name = chart.categories[index].name
+  Shortening { cut, min_kept } = chart.remedies[0].shortening else panic("the remedy shortens")
+  var forms = List<Text>()
+  for kept in min_kept..name.size {
+    in_front = match cut {
+      :end => kept
+      :start => 0
+      :middle => (kept + 1) / 2
+    }
+
+    (front, back) = (name.first_bytes(in_front), name.last_bytes(kept - in_front))
+    is_ambiguous = chart.categories.any(
+      other => other.name != name
+        and other.name.starts_with(front)
+        and other.name.ends_with(back)
+        and other.name.size > kept
+    )
+    if not is_ambiguous and front == front.trim_end() and back == back.trim_start() {
+      forms.push("{front}…{back}")
+    }
+  }
+
+  forms + [name]
+}
+
+// The forms that keep more than the label does.
+fn longer_forms(chart: Chart, label: Label) -> List<Text> {
+  forms = forms_of(chart, label.index)
+  at = forms.find_where(form => own_lines(form).join(" ") == label.lines.join(" "))
+  forms[(at else panic("{label.lines} isn't an allowed cut")) + 1..]
+}
+
+fn corners_of(label: Label) -> Corners { copy label.corners()[..] }
+
+fn offset_of(axis: Axis, label: Label) -> F64 {
+  least(corners_of(label), corner => outward(axis, corner))
+}
+
+// Where other lines would be, at the label's band and in its row.
+fn in_place_of(axis: Axis, label: Label, lines: [Text]) -> Corners {
+  outline(axis, along(axis, label.anchor), lines, label.angle, offset_of(axis, label))
+}
+
+fn has_room(axis: Axis, corners: Corners, others: [Corners]) -> Bool {
+  is_inside(axis, corners) and others.all(other => are_apart(axis, other, corners))
+}
+
+fn others_than(layout: Layout, left_out: [Size]) -> List<Corners> {
+  layout.labels.filter(label => not left_out.has(label.index)).map(corners_of)
+}
+
+fn check_texts(chart: Chart, layout: Layout) {
+  for label in layout.labels {
+    expect label.is_shortened == not longer_forms(chart, label).is_empty()
+    expect not label.is_shortened or layout.remedy.shortening is not none
+    expect label.width == width_of(label.lines)
+
+    form = forms_of(chart, label.index).reversed()[longer_forms(chart, label).size]
+    expect label.lines.size <= most_lines(form, layout.remedy)
+    expect label.lines.all(line => form.contains(line) and not line.has('\n'))
+  }
+}
+
+// A required name may have to stay where it displaced another, so it needn't take a form that would
+// give up some of its room.
+fn may_be_held_back(chart: Chart, layout: Layout, label: Label, lines: [Text]) -> Bool {
+  stride = layout.stride else return false
+  on_stride = (chart.categories.size - stride.first).ceil_div(stride.step)
+  in_order =
+    List.filled_by(chart.categories.size, i => i).sorted_by(i => chart.categories[i].position)
+  chart.categories[label.index].is_required
+    and (width_of(lines) < label.width or lines.size != label.lines.size)
+    and List
+      .filled_by(on_stride, turn => in_order[stride.first + turn * stride.step])
+      .any(index => not indexes(layout).has(index))
+}
+
+fn check_nothing_is_cut_needlessly(chart: Chart, layout: Layout) {
+  for label in layout.labels {
+    others = others_than(layout, [label.index])
+    for form in longer_forms(chart, label) {
+      for lines in sensible_wrappings(form, layout.remedy) {
+        if may_be_held_back(chart, layout, label, lines) { continue }
+        expect not has_room(chart.axis, in_place_of(chart.axis, label, lines), others)
+      }
+    }
+  }
+}
+
+// Labels in different rows only compete for room along the axis if one reaches the other's row.
+fn are_side_by_side(axis: Axis, a: Label, b: Label) -> Bool {
+  (near, far) = if offset_of(axis, a) < offset_of(axis, b) { (a, b) } else { (b, a) }
+  offset_of(axis, far) < offset_of(axis, near) + near.height + axis.gap - slack(axis)
+}
+
+// If one label were held to halfway, another couldn't keep more within its own half.
+fn check_halfway(chart: Chart, layout: Layout) {
+  axis = chart.axis
+  for wide in layout.labels {
+    for label in layout.labels {
+      half = (along(axis, wide.anchor) - along(axis, label.anchor)).abs() - axis.gap + slack(axis)
+      if wide.index == label.index or wide.width <= half { continue }
+      if not are_side_by_side(axis, wide, label) { continue }
+
+      others = others_than(layout, [wide.index, label.index])
+      narrower = forms_of(chart, wide.index)
+        .flat_map(form => sensible_wrappings(form, layout.remedy))
+        .filter(lines => width_of(lines) <= half)
+        .map(lines => in_place_of(axis, wide, lines))
+      if not narrower.any(corners => has_room(axis, corners, others)) { continue }
+
+      for lines in longer_forms(chart, label)
+          .flat_map(form => sensible_wrappings(form, layout.remedy)) {
+        expect width_of(lines) > half or not has_room(axis, in_place_of(axis, label, lines), others)
+      }
+    }
+  }
+}
+
+// No row begins further out than one gap beyond the labels before it, unless the rows only fit by
+// reaching in between each other.
+fn check_closed_up(chart: Chart, layout: Layout) {
+  axis = chart.axis
+  var rows = Map<Text, List<Corners>>()
+  for label in layout.labels {
+    at_axis = outline(axis, along(axis, label.anchor), label.lines, label.angle, 0.0)
+    rows.get_or_insert(offset_of(axis, label).abs().to_fixed(4), []).push(at_axis)
+  }
+
+  if not rows_fit(axis, layout.remedy, rows.values()) { return }
+
+  for label in layout.labels {
+    offset = offset_of(axis, label)
+    ends = layout.labels
+      .filter(other => offset_of(axis, other) < offset - slack(axis))
+      .map(
+        other => most(corners_of(other), corner => outward(axis, corner))
+          + row_gap(axis, layout.remedy)
+      )
+    expect offset <= (ends.max() else 0.0) + slack(axis)
+  }
+}
+
+test "every layout with cuts keeps the rules" (seed: u64) {
+  var rng = random.new(seed)
+  for _ in 0..10 {
+    var chart = shortened_chart(edit rng, 10)
+    rng.shuffle(edit chart.categories)
+    if rng.below(2) == 0 {
+      for edit category in chart.categories { category.is_required = rng.below(4) == 0 }
+    }
+
+    layout = chart.arranged() catch Problem(:no_room_for_required) { continue }
+    check_outlines(chart, layout)
+    check_skipping(chart, layout)
+    check_texts(chart, layout)
+    check_nothing_is_cut_needlessly(chart, layout)
+    if not chart.categories.any(category => category.is_required) { check_closed_up(chart, layout) }
+  }
+}
+
+test "neighbors along the axis each get up to halfway before either gets more" (seed: u64) {
+  var rng = random.new(seed)
+  for _ in 0..10 {
+    var chart = shortened_chart(edit rng, 7)
+    chart.remedies[0].angle = if chart.axis.side is :bottom | :top { 0.0 } else { -90.0 }
+    layout = chart.arranged()
+    if layout.remedy == chart.remedies[0] { check_halfway(chart, layout) }
+  }
+}
+
+test "shortening changes nothing if every name can be whole, and never leaves fewer" (seed: u64) {
+  var rng = random.new(seed)
+  for _ in 0..20 {
+    var chart = shortened_chart(edit rng, 7)
+    for edit category in chart.categories { category.is_required = rng.below(6) == 0 }
+
+    whole = Chart {
+      ..chart,
+      remedies: [Remedy { ..chart.remedies[0], shortening: none }],
+    }.arranged() catch Problem(:no_room_for_required) {
+      continue
+    }
+
+    layout = chart.arranged()
+    expect layout.labels.size >= whole.labels.size
+    if whole.labels.size == chart.categories.size { expect layout.labels == whole.labels }
+  }
+}
+
+// This leaves out a block if any form is as narrow in fewer lines, or narrower in as many.
+fn tightest_blocks(chart: Chart, index: Int) -> List<List<Text>> {
+  all = forms_of(chart, index).flat_map(form => sensible_wrappings(form, chart.remedies[0]))
+  var blocks = List<List<Text>>()
+  for lines in all.sorted_by(lines => (lines.size, width_of(lines))) {
+    if blocks.all(other => width_of(lines) < width_of(other)) { blocks.push(lines) }
+  }
+
+  blocks
+}
+
+// Whether the rest of these names can be cut and wrapped so that all fit, in turn or in any rows.
+fn can_seat(chart: Chart, names: [Int], rows: [List<Corners>], is_in_turn: Bool) -> Bool {
+  count = rows.sum(row => row.size)
+  index = names.get(count) else return true
+  remedy = chart.remedies[0]
+  for lines in tightest_blocks(chart, index) {
+    for row in 0..rows.size {
+      if is_in_turn and row != count % rows.size { continue }
+
+      var extended = copy rows
+      extended[row].push(
+        outline(chart.axis, chart.categories[index].position, lines, remedy.angle, 0.0)
+      )
+      if rows_fit(chart.axis, remedy, extended) and can_seat(chart, names, extended, is_in_turn) {
+        return true
+      }
+    }
+  }
+
+  false
+}
+
+fn empty_rows(chart: Chart) -> List<List<Corners>> {
+  List.filled(chart.remedies[0].rows, List<Corners>())
+}
+
+test "a remedy that shortens works whenever allowed cuts make room" (seed: u64) {
+  var rng = random.new(seed)
+  for _ in 0..10 {
+    chart = shortened_chart(edit rng, 6)
+    names = List.filled_by(chart.categories.size, i => i)
+    if can_seat(chart, names, empty_rows(chart), is_in_turn: true) {
+      expect chart.arranged().labels.size == names.size
+    }
+  }
+}
+
+test "required names are only refused if no allowed cuts would hold them" (seed: u64) {
+  var rng = random.new(seed)
+  for _ in 0..10 {
+    var chart = shortened_chart(edit rng, 6)
+    for edit category in chart.categories { category.is_required = rng.below(3) > 0 }
+
+    names =
+      List.filled_by(chart.categories.size, i => i).filter(i => chart.categories[i].is_required)
+    if can_seat(chart, names, empty_rows(chart), is_in_turn: false) {
+      expect chart.arranged().labels.count(label => names.has(label.index)) == names.size
+    }
+  }
+}
+
+test "no name is skipped so that another can be longer" (seed: u64) {
+  var rng = random.new(seed)
+  for _ in 0..10 {
+    var chart = shortened_chart(edit rng, 16)
+    chart.remedies[0].max_lines = 1
+    for edit category in chart.categories {
+      category.name = category.name.replace("\n", " ")
+      category.is_required = rng.below(10) == 0
+    }
+
+    // The caller cuts each name as far as is allowed, and doesn't permit shortening.
+    var by_hand = Chart { ..chart, remedies: [Remedy { ..chart.remedies[0], shortening: none }] }
+    for index, edit category in by_hand.categories {
+      category.name = tightest_blocks(chart, index)[0][0]
+    }
+
+    rival = by_hand.arranged() catch Problem(:no_room_for_required) { continue }
+    if rival.remedy == by_hand.remedies[0] {
+      layout = chart.arranged()
+      expect layout.labels.size >= rival.labels.size
+
+      // Plain text wins a tie, since it comes first.
+      if layout.labels.size == rival.labels.size and layout.remedy != Remedy.plain() {
+        expect indexes(layout) == indexes(rival)
+      }
+    }
+  }
+}
