@@ -108,7 +108,7 @@ fn Cuts.end_of_search<E>(
   fits: fn(F64, Int) -> Bool,
   measure: fn(Str) -> F64 fails E,
 ) -> Size fails E {
-  var end = start, step = 1
+  var end = min(start + leeway, @length()), step = 1
   while step > 0 {
     if step <= @length() - end and @could_fit(end + step - 1, fits, measure) {
       end += step

@@ -19,11 +19,14 @@ pub fn spread_rows<E>(edit draft: Draft, seats: [Seat], measure: fn(Str) -> F64 
   var pitches = draft.pitches(seats)
   var spare = draft.frame.axis.depth + draft.frame.row_gap() - pitches.sum()
   wanting = List.filled_by(rows.size, row => row).filter(row => draft.has_cuts(rows[row]))
+  var offered = copy pitches
   for offer in [spare / F64(wanting.size), spare] {
     for row in wanting {
-      if spare <= 0.0 { break }
+      max_pitch = pitches[row] + min(offer, spare)
+      if max_pitch <= offered[row] { continue }
 
-      needed = pitch_needed(draft, rows[row], pitches[row] + min(offer, spare), measure)
+      offered[row] = max_pitch
+      needed = pitch_needed(draft, rows[row], max_pitch, measure)
       extra = max(needed - pitches[row], 0.0)
       pitches[row] += extra
       spare -= extra

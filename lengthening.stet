@@ -17,7 +17,13 @@ type Crowd {
   // A required name has to stay in the way of the names that it displaced, or their places would be
   // empty. It does so if it isn't clear of their common core.
   displaced: List<Bounds?>,
+  last_tries: List<Try?>,
+  // How many times a label has given up some room. Until one does, the room only shrinks.
+  times_freed: Int = 0,
 }
+
+// A label has grown as far as it could within halfway of a rival at this distance.
+data Try { distance: F64, times_freed: Int }
 
 // The seats are in order along the axis, and their names have room as they are.
 pub fn lengthen<E>(
@@ -30,19 +36,24 @@ pub fn lengthen<E>(
 
   var crowd = Crowd(draft, seats, stride)
   pairs = rivals.closest_first(draft, seats)
-  was_freed_early = crowd.share(edit draft, pairs, measure)
-  has_freed_room = crowd.fill(edit draft, measure) or was_freed_early
+  crowd.share(edit draft, pairs, measure)
+  crowd.fill(edit draft, measure)
 
   // A label may have missed its half while one from another row was briefly in its way.
-  if has_freed_room and draft.rows() > 1 and draft.frame.is_parallel() {
-    _ = crowd.share(edit draft, pairs, measure)
-    _ = crowd.fill(edit draft, measure)
+  if crowd.times_freed > 0 and draft.rows() > 1 and draft.frame.is_parallel() {
+    crowd.share(edit draft, pairs, measure)
+    crowd.fill(edit draft, measure)
   }
 }
 
 fn Crowd.new(draft: Draft, seats: [Seat], stride: Stride?) -> Crowd {
   clearances = Obstacles(seats.map(seat => clearance_of(draft, seat)))
-  Crowd { seats, clearances, displaced: displaced_by_each(draft, seats, stride) }
+  Crowd {
+    seats,
+    clearances,
+    displaced: displaced_by_each(draft, seats, stride),
+    last_tries: List.filled(seats.size, none),
+  }
 }
 
 fn clearance_of(draft: Draft, seat: Seat) -> Bounds {
@@ -66,46 +77,35 @@ fn displaced_by_each(draft: Draft, seats: [Seat], stride: Stride?) -> List<Bound
   cores
 }
 
-// Lengthens each label as far as the others allow, until none of them could keep more.
-// Returns true if that freed any room.
-fn Crowd.fill<E>(edit self, edit draft: Draft, measure: fn(Str) -> F64 fails E) -> Bool fails E {
-  claim draft.is_rewrapping_of(old draft)
-
-  var is_first_pass = true
-  loop {
-    var has_freed_room = false
-    for i in 0..@seats.size {
-      fewest = @one_more(draft, i) else continue
-      if @grow(edit draft, i, fewest, none, measure) { has_freed_room = true }
-    }
-
-    if not has_freed_room { return not is_first_pass }
-    is_first_pass = false
-  }
-}
-
 // Lets each pair of rivals grow to halfway. The closest go first, so a label only passes halfway to
-// a neighbor once that has had its chance. Returns true if that freed any room.
-fn Crowd.share<E>(
-  edit self,
-  edit draft: Draft,
-  pairs: [Rivals],
-  measure: fn(Str) -> F64 fails E,
-) -> Bool fails E {
+// a neighbor once that has had its chance.
+fn Crowd.share<E>(edit self, edit draft: Draft, pairs: [Rivals], measure: fn(Str) -> F64 fails E)
+    fails E {
   claim draft.is_rewrapping_of(old draft)
 
-  var has_freed_room = false
   for pair in pairs {
     Rivals { first, second, distance } = pair
 
     // One that's past halfway already gives way if it can, and so goes before the other.
     for i in if @should_give_way(draft, second, pair) { [second, first] } else { [first, second] } {
-      fewest = if @should_give_way(draft, i, pair) { 0 } else { @one_more(draft, i) else continue }
-      if @grow(edit draft, i, fewest, distance, measure) { has_freed_room = true }
+      if @should_give_way(draft, i, pair) {
+        @refit(edit draft, i, 0, distance, measure)
+      } else {
+        @grow(edit draft, i, distance, measure)
+      }
     }
   }
+}
 
-  has_freed_room
+// Lengthens each label as far as the others allow, until none of them could keep more.
+fn Crowd.fill<E>(edit self, edit draft: Draft, measure: fn(Str) -> F64 fails E) fails E {
+  claim draft.is_rewrapping_of(old draft)
+
+  loop {
+    times_freed = @times_freed
+    for i in 0..@seats.size { @grow(edit draft, i, F64.infinity(), measure) }
+    if @times_freed == times_freed { return }
+  }
 }
 
 // Text that runs along the axis may start out past halfway, if its row has turned out to hold more
@@ -113,49 +113,62 @@ fn Crowd.share<E>(
 fn Crowd.should_give_way(self, draft: Draft, i: Size, pair: Rivals) -> Bool {
   block = draft.shapes[@seats[i].rank].block
   draft.frame.is_parallel()
-    and not is_fair(draft, pair.distance, block.width, block.lines.size)
+    and not rivals.is_within_halfway(draft, pair.distance, block.width, block.lines.size)
     and rivals.are_side_by_side(draft, @seats[pair.first], @seats[pair.second])
 }
 
-// How many characters a longer form would keep, or none if the label is whole.
-fn Crowd.one_more(self, draft: Draft, i: Size) -> Size? {
-  draft.shapes[@seats[i].rank].block.kept.map(kept => kept + 1)
-}
-
-fn is_fair(draft: Draft, distance: F64?, width: F64, line_count: Int) -> Bool {
-  to_rival = distance else return true
-  rivals.is_within_halfway(draft, to_rival, width, line_count)
-}
-
-// Gives a label the longest form that keeps at least `fewest` characters and has room, within
-// halfway of any rival at `distance`. Returns true if that freed some room, as when a longer cut
-// can be wrapped more narrowly.
+// Lengthens a label, unless it's whole or has already tried with this much room.
 fn Crowd.grow<E>(
   edit self,
   edit draft: Draft,
   i: Size,
-  fewest: Size,
-  distance: F64?,
+  distance: F64,
   measure: fn(Str) -> F64 fails E,
-) -> Bool fails E {
+) fails E {
+  claim draft.is_rewrapping_of(old draft)
+
+  kept = draft.shapes[@seats[i].rank].block.kept else return
+
+  // Equal bands differ by rounding errors.
+  if @last_tries[i] is some(last)
+      and last.times_freed == @times_freed
+      and distance <= last.distance + draft.frame.axis.tolerance() / 4.0 {
+    return
+  }
+
+  @refit(edit draft, i, kept + 1, distance, measure)
+}
+
+// Gives a label the longest form that has room within halfway of a rival at `distance`, which may
+// be infinite. If none keeps at least `fewest` characters, the label is left as it is.
+fn Crowd.refit<E>(
+  edit self,
+  edit draft: Draft,
+  i: Size,
+  fewest: Size,
+  distance: F64,
+  measure: fn(Str) -> F64 fails E,
+) fails E {
   claim draft.is_rewrapping_of(old draft)
 
   seat = @seats[i]
   shape = draft.shapes[seat.rank]
   shortening = shape.shortening else panic("a draft with cuts lets every name be cut")
   cuts = Cuts(shape.text, shortening, draft.remedy.max_lines)
-  longer = cuts.longest(
+  longest = cuts.longest(
     max(fewest, cuts.fewest()),
-    (width, count) => is_fair(draft, distance, width, count)
+    (width, count) => rivals.is_within_halfway(draft, distance, width, count)
       and @might_hold(draft, i, width, count, cuts.most_lines),
     block => @holds(draft, i, block.width, block.lines.size),
     measure,
-  ) else return false
+  )
+  if longest is some(block) {
+    if frees_room(draft.frame, shape.block, block) { @times_freed += 1 }
+    draft.shapes[seat.rank].block = block
+    @clearances.replace(i, clearance_of(draft, seat))
+  }
 
-  has_freed_room = frees_room(draft.frame, shape.block, longer)
-  draft.shapes[seat.rank].block = longer
-  @clearances.replace(i, clearance_of(draft, seat))
-  has_freed_room
+  @last_tries[i] = Try { distance, times_freed: @times_freed }
 }
 
 // Whether a label gives up any of its room, if it changes from one block to the other.
@@ -170,7 +183,7 @@ fn Crowd.holds(self, draft: Draft, i: Size, width: F64, line_count: Int) -> Bool
   outline = draft.outline(@seats[i], width, line_count)
   clearance = draft.frame.clearance(outline)
   draft.frame.contains(outline)
-    and @clearances.find(clearance, except: i) is none
+    and @clearances.is_clear_of_others(i, clearance)
     and not (@displaced[i] is some(core) and clearance.is_clear_of(core))
 }
 
@@ -187,7 +200,7 @@ fn Crowd.might_hold(
   for count in line_count..=most_lines {
     outline = draft.outline(@seats[i], width, count)
     if not draft.frame.contains(outline) { return false }
-    if @clearances.find(draft.frame.clearance(outline), except: i) is none { return true }
+    if @clearances.is_clear_of_others(i, draft.frame.clearance(outline)) { return true }
     if not draft.frame.is_slanted() { return false }
   }
 

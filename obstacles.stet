@@ -31,20 +31,33 @@ pub fn Obstacles.replace(edit self, index: Size, bounds: Bounds) {
   }
 }
 
+// Whether `bounds` is clear of every box but one. The search spreads outward from that one.
+pub fn Obstacles.is_clear_of_others(self, index: Size, bounds: Bounds) -> Bool {
+  require index < @count()
+
+  var node = @count() + index
+  while node > 1 {
+    sibling = if node % 2 == 0 { node + 1 } else { node - 1 }
+    if not @nodes[sibling].is_clear_of(bounds) and @find_below(sibling, bounds) is not none {
+      return false
+    }
+
+    node /= 2
+  }
+
+  true
+}
+
 // Returns the index of any box that `bounds` isn't clear of.
-pub fn Obstacles.find(self, bounds: Bounds, except: Size? = none) -> Size? {
-  if @nodes.is_empty() { none } else { @find_below(1, bounds, except) }
+pub fn Obstacles.find(self, bounds: Bounds) -> Size? {
+  if @nodes.is_empty() { none } else { @find_below(1, bounds) }
 }
 
 // allow(deep-input): the node doubles at each level, so there are fewer than 64.
-fn Obstacles.find_below(self, node: Size, bounds: Bounds, except: Size?) -> Size? {
+fn Obstacles.find_below(self, node: Size, bounds: Bounds) -> Size? {
   claim terminates
 
   if @nodes[node].is_clear_of(bounds) { return none }
-  if node < @count() {
-    return @find_below(2 * node, bounds, except) else @find_below(2 * node + 1, bounds, except)
-  }
-
-  index = node - @count()
-  if except == index { none } else { index }
+  if node >= @count() { return node - @count() }
+  @find_below(2 * node, bounds) else @find_below(2 * node + 1, bounds)
 }

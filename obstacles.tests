@@ -12,10 +12,12 @@ test "a box is found just when one is in the way" (seed: u64) {
   for _ in 0..50 {
     own = rng.below(boxes.size)
     bounds = random_box(edit rng)
-    if obstacles.find(bounds, except: own) is some(found) {
-      expect found != own and not boxes[found].is_clear_of(bounds)
+    in_the_way = List.filled_by(boxes.size, i => i).filter(i => not boxes[i].is_clear_of(bounds))
+    expect obstacles.is_clear_of_others(own, bounds) == in_the_way.all(i => i == own)
+    if obstacles.find(bounds) is some(found) {
+      expect in_the_way.has(found)
     } else {
-      for i, box in boxes { expect i == own or box.is_clear_of(bounds) }
+      expect in_the_way.is_empty()
     }
 
     boxes[own] = bounds

@@ -62,7 +62,7 @@ fn pieces_of(text: Str) -> List<Piece> {
     end = at + next.utf8_size()
 
     // An accent or a vowel sign counts as part of the letter that it's on.
-    if unicode.category(next) is not :nonspacing_mark | :spacing_mark | :enclosing_mark {
+    if not is_mark(next) {
       earlier = previous
       previous = next
     }
@@ -80,7 +80,8 @@ fn may_break(earlier: Char, previous: Char, next: Char) -> Bool {
   }
 
   // Chinese and Japanese have no spaces, but Korean does. Punctuation stays with its text.
-  unicode.char_width(previous) == 2
+  not is_ascii(next)
+    and unicode.char_width(previous) == 2
     and unicode.category(previous) != :open_punctuation
     and unicode.char_width(next) == 2
     and unicode.category(next) is :other_letter | :open_punctuation
@@ -88,6 +89,13 @@ fn may_break(earlier: Char, previous: Char, next: Char) -> Bool {
 }
 
 pub fn joins_words(c: Char) -> Bool { c == soft_hyphen or c is '-' | '‐' | '–' | '—' | '/' }
+
+fn is_mark(c: Char) -> Bool {
+  not is_ascii(c) and unicode.category(c) is :nonspacing_mark | :spacing_mark | :enclosing_mark
+}
+
+// Most text is, and then needn't be looked up in Unicode's tables.
+fn is_ascii(c: Char) -> Bool { Int(c) < 0x80 }
 
 fn is_line_break(c: Char) -> Bool {
   c is '\r' | '\u{b}' | '\u{c}' | '\u{85}' | '\u{2028}' | '\u{2029}'

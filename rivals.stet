@@ -53,6 +53,8 @@ pub fn are_side_by_side(draft: Draft, a: Seat, b: Seat) -> Bool {
 
 // A label is within halfway of a rival if that could be just as large, in the same row.
 pub fn is_within_halfway(draft: Draft, distance: F64, width: F64, line_count: Int) -> Bool {
+  if not distance.is_finite() { return true }
+
   frame = draft.frame
   height = frame.axis.height_of(line_count)
   own = frame.clearance(frame.outline_at(0.0, 0.0, width, height))
