@@ -1,6 +1,6 @@
 // Checks the rules of shortening on random charts, against a slow search of every cut. The names
 // here are ASCII, so a byte is a character.
-import axislabels { Axis, Label, Layout, Problem, Remedy, Shortening }
+import axislabels { Axis, Label, Layout, Problem, Remedy, Shortening, arrange }
 import random
 import ./charts { indexes }
 import ./model { outline, row_gap, rows_fit, sensible_wrappings, width_of }
@@ -287,6 +287,43 @@ test "no name is skipped so that another can be longer" (seed: u64) {
       if layout.labels.size == rival.labels.size and layout.remedy != Remedy.plain() {
         expect indexes(layout) == indexes(rival)
       }
+    }
+  }
+}
+
+// A longer line can be narrower, and this is the extreme.
+fn erratic(line: Str, seed: u64) -> F64 {
+  var state = seed
+  for byte in line.bytes { state = state *% 31 +% u64(byte) }
+  var rng = random.new(state)
+  F64(rng.below(100))
+}
+
+test "labels are legible, whatever the names say and the lines measure" (
+  seed: u64,
+  names: List<Text>,
+) {
+  var rng = random.new(seed)
+  for _ in 0..5 {
+    var chart = shortened_chart(edit rng, 10)
+    for i, edit category in chart.categories {
+      if names.get(i) is some(name) { category.name += name }
+      category.is_required = rng.below(6) == 0
+    }
+
+    layout = arrange(
+      chart.categories,
+      chart.axis,
+      chart.remedies,
+      line => erratic(line, seed),
+    ) catch Problem(:no_room_for_required) {
+      continue
+    }
+
+    check_outlines(chart, layout)
+    check_skipping(chart, layout)
+    for label in layout.labels {
+      expect label.lines.map(line => erratic(line, seed)).max() == label.width
     }
   }
 }

@@ -1,0 +1,74 @@
+// The searches here skip most cuts of a long name, so they're compared with trying every one.
+import random { Rng }
+import ./remedy { Cut }
+
+fn letters(line: Str) -> F64 { F64(line.char_count()) }
+
+fn random_cuts(edit rng: Rng, name: Str) -> Cuts {
+  shortening = Shortening { cut: Cut.all[rng.below(3)], min_kept: 1 + rng.below(6) }
+  Cuts(name, shortening, 1 + rng.below(5))
+}
+
+// It has several kinds of place where a line may break.
+fn random_name(edit rng: Rng) -> Text {
+  parts: List<Text> = [
+    "a",
+    "bc",
+    "defg",
+    "hijkl",
+    " ",
+    " ",
+    "-",
+    "/",
+    "\n",
+    "東京",
+    "、",
+    "\u{200b}",
+  ]
+  List.filled_by(rng.below(16), _ => parts[rng.below(parts.size)]).join("")
+}
+
+// The size of each wrapping that fits, of each form, from the one that keeps the fewest.
+fn every_block(cuts: Cuts, fits: fn(F64, Int) -> Bool) -> List<(Size, Int, F64)> {
+  var blocks = List<(Size, Int, F64)>()
+  for kept in cuts.fewest()..=cuts.length() {
+    form = cuts.fitting(kept, (_, _) => true, letters) else continue
+    for block in cuts.wrappings(form, fits, letters) {
+      blocks.push((kept, block.lines.size, block.width))
+    }
+  }
+
+  blocks
+}
+
+test "no form that fits keeps more than the longest" (seed: u64) {
+  var rng = random.new(seed)
+  for _ in 0..20 {
+    name = random_name(edit rng)
+    cuts = random_cuts(edit rng, name)
+    (room, line_cost) = (F64(rng.below(14)), F64(rng.below(2)))
+    fitting = every_block(cuts, (width, count) => width <= room - line_cost * F64(count))
+    longest = cuts.longest(
+      cuts.fewest(),
+      (width, count) => width <= room - line_cost * F64(count),
+      _ => true,
+      letters,
+    )
+    expect longest.map(block => (block.kept else cuts.length(), block.lines.size, block.width))
+      == fitting.min_by(((kept, count, _)) => (-kept, count))
+  }
+}
+
+test "the blocks to choose among are those that no form beats" (seed: u64) {
+  var rng = random.new(seed)
+  for _ in 0..20 {
+    name = random_name(edit rng)
+    cuts = random_cuts(edit rng, name)
+    sizes = every_block(cuts, (_, _) => true).map(((_, count, width)) => (count, width))
+    var unbeaten =
+      sizes.filter(a => sizes.all(b => a == b or a.0 < b.0 or a.1 < b.1)).sorted_by(size => size.0)
+    unbeaten.dedup()
+    expect cuts.ever_narrower((_, _) => true, letters).map(block => (block.lines.size, block.width))
+      == unbeaten
+  }
+}
