@@ -208,7 +208,9 @@ fn arrange_in_order<E>(
     // may have to skip nothing. It gets the fresh draft, which the search hasn't rewrapped.
     thinned = thinning.thin(fresh, measure) else continue
     if thinned.placements.size == ordered.size {
-      return finishing.finish(thinned.draft, thinned.placements, thinned.stride, measure)
+      finished = finishing.finish(thinned.draft, thinned.placements, thinned.stride, measure)
+      proof labels_keep_stride(thinned, ordered, finished)
+      return finished
     }
 
     if best is some(rival) and not thinned.is_better_than(rival) { continue }
@@ -216,7 +218,17 @@ fn arrange_in_order<E>(
   }
 
   winner = finishing.reconsidered(best else fail Problem.no_room_for_required, measure)
-  finishing.finish(winner.draft, winner.placements, winner.stride, measure)
+  finished = finishing.finish(winner.draft, winner.placements, winner.stride, measure)
+  proof labels_keep_stride(winner, ordered, finished)
+  finished
+}
+
+proof fn labels_keep_stride(thinned: Thinned, ordered: [names.Name], finished: Layout) {
+  require thinned.draft.has_names(ordered)
+  require thinning.is_thinned_by(thinned.draft, thinned.placements, thinned.stride)
+  require thinned.draft.is_labeled_by(finished, thinned.placements)
+    and finished.stride == thinned.stride
+  claim rules.keeps_stride(finished, ordered)
 }
 
 // Makes a category of each name, in equal bands that run from `start` to `end`.

@@ -82,6 +82,8 @@ fn relaxed<E>(
   stride: Stride?,
   measure: fn(Str) -> F64 fails E,
 ) -> Thinned fails E {
+  claim if succeeds { stands_in_for(result, draft, placements, stride) }
+
   // Each of these only proposes. It's turned down if there's no room for it, or if it would leave
   // an empty place where a name was displaced.
   seats = placements.map(placement => placement.seat)
@@ -92,7 +94,9 @@ fn relaxed<E>(
       deepening.spread_rows(edit loose, seats, measure)
     }
 
+    prove loose.is_rewrapping_of(draft)
     if loose.place(seats) is some(roomy) and not has_hole(loose, roomy, stride) {
+      prove if is_thinned_by(draft, placements, stride) { is_thinned_by(loose, roomy, stride) }
       return lengthened(loose, roomy, stride, measure)
     }
   }
@@ -106,6 +110,8 @@ fn lengthened<E>(
   stride: Stride?,
   measure: fn(Str) -> F64 fails E,
 ) -> Thinned fails E {
+  claim if succeeds { stands_in_for(result, old draft, placements, stride) }
+
   seats = placements.map(placement => placement.seat)
   if not draft.has_cuts(seats) { return Thinned { draft, placements, stride } }
 
@@ -121,6 +127,23 @@ fn lengthened<E>(
   if has_hole(draft, placed, stride) { panic("a required name stays where it displaced others") }
 
   Thinned { draft, placements: placed, stride }
+}
+
+// It has the same names in the same seats, and keeps whichever rules they kept before.
+spec fn stands_in_for(
+  new: Thinned,
+  draft: Draft,
+  placements: [Placement],
+  stride: Stride?,
+) -> Bool {
+  new.draft.is_rewrapping_of(draft)
+    and new.placements.size == placements.size
+    and (every i, placement in placements { new.placements[i].seat == placement.seat })
+    and (if is_legible(draft.frame, placements) { is_legible(draft.frame, new.placements) })
+    and (if draft.is_drawn_by(placements) { new.draft.is_drawn_by(new.placements) })
+    and if is_thinned_by(draft, placements, stride) {
+      is_thinned_by(new.draft, new.placements, stride)
+    }
 }
 
 // Returns none if the rows are closed up already, or can't be.
@@ -143,6 +166,8 @@ fn loosened<E>(
   rows: Rows,
   measure: fn(Str) -> F64 fails E,
 ) -> Draft fails E {
+  claim if succeeds { result.is_rewrapping_of(draft) }
+
   if draft.remedy.max_lines == 1 or not draft.frame.is_parallel() { return draft }
 
   var loose = copy draft

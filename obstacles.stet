@@ -55,7 +55,8 @@ pub fn Obstacles.find(self, bounds: Bounds) -> Size? {
 
 // allow(deep-input): the node doubles at each level, so there are fewer than 64.
 fn Obstacles.find_below(self, node: Size, bounds: Bounds) -> Size? {
-  claim terminates
+  require node >= 1
+  decreases @nodes.size - node
 
   if @nodes[node].is_clear_of(bounds) { return none }
   if node >= @count() { return node - @count() }
