@@ -68,6 +68,8 @@ pub fn arrange<E>(
     }
   }
 
+  claim if succeeds { rules.shortens_as_permitted(result) }
+
   // Plain text comes first, and then the caller's remedies in the caller's order.
   claim before arrange_in_order(_, _, permitted, _) {
     identical(permitted, remedy.attempts_at([Remedy.plain()] + remedies))
@@ -114,6 +116,7 @@ fn arrange_in_order<E>(
   }
 
   claim if succeeds { rules.keeps_stride(result, ordered) }
+  claim if succeeds { rules.shortens_as_permitted(result) }
   claim if succeeds {
     every label in result.labels {
       any name in ordered {
@@ -126,6 +129,7 @@ fn arrange_in_order<E>(
   claim before refitting.place_all(tried, _) {
     refitting.place_all.calls.size < permitted.size
       and identical(tried.remedy, permitted[refitting.place_all.calls.size].remedy)
+      and tried.cuts_only_if(permitted[refitting.place_all.calls.size].may_cut)
       and tried.has_names(ordered)
       and every refitting.place_all(_, _) returned placed { placed is none }
   }
@@ -157,6 +161,7 @@ fn arrange_in_order<E>(
   claim before thinning.thin(tried, _) {
     thinning.thin.calls.size < permitted.size
       and identical(tried.remedy, permitted[thinning.thin.calls.size].remedy)
+      and tried.cuts_only_if(permitted[thinning.thin.calls.size].may_cut)
       and tried.has_names(ordered)
   }
 
@@ -195,6 +200,7 @@ fn arrange_in_order<E>(
       identical(found.draft.frame, frame.Frame.new(axis, found.draft.remedy.angle))
         and board.is_legible(found.draft.frame, found.placements)
         and found.draft.has_names(ordered)
+        and found.draft.cuts_as_permitted()
         and thinning.is_thinned_by(found.draft, found.placements, found.stride)
     }
 

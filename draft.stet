@@ -23,7 +23,7 @@ pub data Shape {
   shortening: Shortening?,
   // If it's required and names are skipped, it leaves the rows before this one to others.
   first_row: Size = 0,
-}
+} where block.kept is none or shortening is not none
 
 // The name, or the cut of it that's in the block.
 pub fn Shape.shown_text(self) -> Text {
@@ -57,6 +57,9 @@ pub fn Draft.new<E>(
   }
 
   claim if succeeds { result.has_names(names) }
+  claim if succeeds {
+    result.cuts_only_if(attempt.may_cut) and result.cuts_as_permitted()
+  }
 
   remedy = attempt.remedy
   frame = Frame(axis, remedy.angle)
@@ -282,6 +285,12 @@ pub spec fn Draft.has_names(self, names: [Name]) -> Bool {
   }
 }
 
+pub spec fn Draft.cuts_only_if(self, may_cut: Bool) -> Bool {
+  may_cut or every shape in @shapes { shape.shortening is none }
+}
+
+pub spec fn Draft.cuts_as_permitted(self) -> Bool { @cuts_only_if(@remedy.shortening is not none) }
+
 // The names are the same, and so is the remedy, though it may have been applied another way.
 pub spec fn Draft.is_rewrapping_of(self, other: Draft) -> Bool {
   identical(@remedy, other.remedy)
@@ -291,6 +300,7 @@ pub spec fn Draft.is_rewrapping_of(self, other: Draft) -> Bool {
       shape.index == other.shapes[rank].index
         and shape.is_required == other.shapes[rank].is_required
         and identical(shape.position, other.shapes[rank].position)
+        and shape.shortening == other.shapes[rank].shortening
     }
 }
 
@@ -319,6 +329,7 @@ pub spec fn Draft.is_all_placed(self, placements: [Placement]) -> Bool {
 pub spec fn Draft.is_labeled_by(self, layout: Layout, placements: [Placement]) -> Bool {
   layout.labels.size == placements.size and every i, placement in placements {
     placement.seat.rank < @shapes.size
+      and (not layout.labels[i].is_shortened or @shapes[placement.seat.rank].shortening is not none)
       and layout.labels[i].index == @shapes[placement.seat.rank].index
       and rules.stands_at(layout.labels[i], @frame.axis, @shapes[placement.seat.rank].position)
   }

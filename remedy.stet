@@ -41,6 +41,23 @@ pub fn Remedy.shorten(cut: Cut = :end, min_kept: Count = 4) -> Remedy {
 pub data Attempt { remedy: Remedy, may_cut: Bool }
 
 pub fn attempts_at(remedies: [Remedy]) -> List<Attempt> {
+  // Each remedy is tried with whole names, in order.
+  claim identical(
+    result.filter(attempt => not attempt.may_cut).map(attempt => attempt.remedy),
+    remedies,
+  )
+
+  // Just those that permit it are then tried with cuts, before the next remedy.
+  claim every i, attempt in result {
+    if attempt.may_cut {
+      attempt.remedy.shortening is not none
+        and i > 0
+        and identical(result[i - 1], Attempt { ..attempt, may_cut: false })
+    } else if attempt.remedy.shortening is not none {
+      i + 1 < result.size and result[i + 1].may_cut
+    }
+  }
+
   var attempts = List<Attempt>()
   for remedy in remedies {
     attempts.push(Attempt { remedy, may_cut: false })

@@ -34,6 +34,10 @@ pub spec fn stands_at(label: Label, axis: Axis, position: F64) -> Bool {
     and identical(label.height, F64(label.lines.size) * axis.line_height)
 }
 
+pub spec fn shortens_as_permitted(layout: Layout) -> Bool {
+  layout.remedy.shortening is not none or every label in layout.labels { not label.is_shortened }
+}
+
 pub spec fn is_on(stride: Stride?, rank: Int) -> Bool {
   stride is some(picked) and rank % picked.step == picked.first
 }
