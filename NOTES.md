@@ -1,7 +1,10 @@
 # Notes
 
 ## Open questions about the spec
-None.
+- **Should a required name be whole even if that costs another name its label?** With rows or a slant,
+  a longer form of it can be narrower than its cut, and so out of the way of a neighbor that it displaced.
+  If no stride then shows as many names, it stays cut: rules 4 and 5 win over rule 9. That happened in
+  about 1 of 10,000 random charts that were made to be hard.
 
 ## Rules that must always hold
 1. No label overlaps another.
@@ -17,10 +20,11 @@ None.
    allowed cut of it that's marked as shortened.
 8. A shortened label can never be taken for a different name on my axis.
 9. Nothing is cut that there's room to show. If a remedy can show every name whole, it cuts none.
-   Otherwise no label could keep more characters, with the others left as they are.
+   Otherwise no label could keep more characters, with the others left as they are, unless that would
+   break rule 5.
 
 ## Other rules that a user would notice
-- A name's own line breaks are kept under every remedy, and the spaces at each line's ends are dropped.
+- A name's own line breaks are kept unless they're cut out, and the spaces at each line's ends are dropped.
 - A line may break at a space other than a no-break one, at a hyphen, dash, slash or soft hyphen
   between two letters, and between Chinese or Japanese characters. A word is never split otherwise.
 - Text that runs along the axis gets the fewest lines that keep it within halfway of its neighbors, if
@@ -48,7 +52,14 @@ None.
 - One "…" replaces one or more characters, and never has a space or a line break beside it. A middle cut
   keeps equally many on each side, with any odd one in front.
 - A character is what a reader sees as one. Names are counted and compared as they're drawn unwrapped.
+  What's invisible, such as a zero-width space, isn't counted. An accented letter is the same however
+  it's encoded, and so is every kind of space, but a line break isn't a space.
 - A cut is ambiguous if a different name in the call, shown or skipped, has the same kept beginning and
   ending, with one or more characters between them. Identical names may be cut alike.
 - Where text runs along the axis, neighbors that compete for room each get up to halfway before either
-  gets more, unless that would lose a name.
+  gets more, unless that would lose a name. Labels in different rows only compete once one reaches the
+  other's row. Other text shares the room for its lines in the same way.
+- While it's decided which names are shown, each takes its tightest cut. A cut in more lines is only
+  considered then if it's narrower than any in fewer.
+- Rows with shortened names are each offered an equal share of the spare depth, and then what's left.
+  A shortened name may then also grow into a free part of the next row.

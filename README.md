@@ -1,6 +1,7 @@
 # axislabels
-Decides whether an axis's category names should be wrapped, staggered, tilted or thinned, using their
-true rotated outlines and a limited depth. It only computes, so you can draw the result with anything.
+Decides whether an axis's category names should be wrapped, staggered, tilted, shortened or thinned,
+using their true rotated outlines and a limited depth. It only computes, so you can draw the result
+with anything.
 
 Add it to your project with `stet add PATH/TO/THIS/FOLDER charts/axislabels`, and then:
 
@@ -31,7 +32,7 @@ New / Zealand at 140, 214, angle 0
 United / Kingdom at 220, 214, angle 0
 depth used: 28
 ```
-demo/main.stet draws six bar charts as SVG. Build it with `stet build demo/main.stet -o tmp/demo`, and
+demo/main.stet draws eight bar charts as SVG. Build it with `stet build demo/main.stet -o tmp/demo`, and
 run `tmp/demo > charts.svg`.
 
 ## What you pass
@@ -51,21 +52,51 @@ Lengths are in any one unit. As on a screen, y grows downward, and angles are in
 | `Remedy.wrap()`, `Remedy.wrap(2)` | Breaks names between words, into as many lines as fit or at most two. |
 | `Remedy.stagger()`, `Remedy.stagger(3)` | Alternates names among two or three rows. |
 | `Remedy.tilt(-45.0)` | Turns every name by one angle, from -90 to 90. A negative one rises to the right. |
-| `Remedy { angle: -90.0, max_lines: 2 }` | Combines them. You can set `rows` too. |
+| `Remedy.shorten()`, `Remedy.shorten(:middle, 6)` | Cuts names at the `:end`, `:start` or `:middle`, keeping at least four characters or six. |
+| `Remedy { angle: -90.0, max_lines: 2 }` | Combines them. You can set `rows` and `shortening` too. |
 
 The first remedy that shows every name is used. If none does, names are skipped by an even stride,
 under the remedy that shows the most. Required names are kept, and displace any neighbors in their way.
-A name is never cut short, so one that fits nowhere is skipped.
+A name that fits nowhere is skipped.
+
+## Shortening long names
+The usual remedies never cut a name. To permit it, add a remedy that shortens, at the place in your
+order where you'd rather have an ellipsis than the remedies after it:
+
+```stet
+categories = even_bands(["France", "United Kingdom of Great Britain", "Spain"], 0.0, 120.0)
+axis = Axis { side: :left, start: 0.0, end: 120.0, depth: 80.0, line_height: 14.0 }
+remedies = [Remedy { max_lines: 2, shortening: Shortening { cut: :end, min_kept: 4 } }]
+
+for label in arrange(categories, axis, remedies, measure).labels {
+  tooltip = if label.is_shortened { " ({categories[label.index].name})" } else { "" }
+  Console.print("{label.lines.join(" / ")}{tooltip}")
+}
+```
+```
+France
+United / Kingdom of… (United Kingdom of Great Britain)
+Spain
+```
+- A shortened name counts as shown, and may be a required one. If the remedy can show every name whole,
+  it cuts none. Otherwise each label keeps as much as there's room for, and no name is skipped so that
+  another can be longer.
+- One "…" replaces one or more characters, with no space or line break beside it. An accented letter or
+  an emoji is never split.
+- A cut is never used if it could stand for a different name in the call, even a skipped one. So there's
+  no "North…" with both "North Dakota" and "North Carolina". If your names begin alike, list a remedy
+  that cuts at the start or in the middle too.
 
 ## What you get
 A `Layout` has the `labels` in order along the axis, the `remedy`, the `depth` used and the `stride`.
 To draw a label, move to its `anchor`, turn by its `angle`, and write each of its `lines` with its
 vertical middle at `label.line_offset(i)`, aligned as `align` says (`:start`, `:middle` or `:end`).
-Its `index` is its category's place in your list, and `corners()` is its outline.
+Its `index` is its category's place in your list, and `corners()` is its outline. If `is_shortened`,
+offer the whole name in a tooltip.
 
 | `arrange` fails with | When |
 |-|-|
-| `Problem.no_room_for_required` | No remedy has room for the required names together. |
+| `Problem.no_room_for_required` | No remedy has room for the required names together, even with the cuts that it allows. |
 | `Problem.position_outside(index)` | A band isn't between `start` and `end`. Pass just those in view. |
 | `Problem.bad_width(line)` | Your function returned a negative number, an infinity or NaN. |
 | `Problem.bad_axis` | `end` is before `start`, the depth or gap is negative, the line height isn't between 1e-9 and 1e9, or another number isn't within a billion line heights of zero. |
@@ -73,7 +104,8 @@ Its `index` is its category's place in your list, and `corners()` is its outline
 The time is roughly proportional to the amount of text. 100,000 names take one or two seconds.
 If a remedy with rows, or with wrapping at a slant, doesn't work at once, there's a longer search. It
 can take 2 ms a name with a dozen rows, and half a second for a name of 10,000 words. It's made a
-second time before required names are refused.
+second time before required names are refused. Shortening 100,000 names of 60 characters takes about
+3 seconds, whatever they have in common, or 10 to 20 if they're wrapped too.
 
 ## What's proved, and what's tested
 So that labels which fit exactly aren't refused, an outline may cross a limit by a millionth of a
@@ -83,9 +115,11 @@ Proved, for calls that end without a panic:
 - All labels have one angle. Each passes the package's test for being inside the area, and every two
   pass its test for being a gap apart.
 - Each label is anchored at its category's position, and its outline is as high as its lines.
-- Remedies are tried in your order, each at placing every name and then at thinning. The trying stops
-  at the first try that shows every name. A name is skipped only after every remedy has had both
-  tries, and none of those shows more names than the one that's used.
+- Remedies are tried in your order, each at placing every name and then at thinning. One that shortens
+  has both tries with whole names before it has them with cuts. The trying stops at the first try that
+  shows every name. A name is skipped only after every remedy has had all its tries, and none of those
+  shows more names than the layout does.
+- A label is only marked as shortened if the layout's remedy permits shortening.
 - Every required name is in the layout. Every other name in it is on the stride, and if none is
   required, the whole stride is there.
 - When thinning leaves out a name of the stride, it would have come too close to a required name in
@@ -93,15 +127,21 @@ Proved, for calls that end without a panic:
 - Unless your function fails that way, the call only fails with `no_room_for_required` if a name is
   required, and the try at thinning has failed for every remedy.
 
-The first is proved because each label is checked as it's placed, on every call. No proof says that a
+The first is proved because each label is checked as it's placed, on every call. The mark is checked
+on every call too, and so are the displaced names once labels have been lengthened. No proof says that a
 try succeeds whenever it could. The proofs about skipping start from the names once they're sorted,
 and the row that a name would have had is worked out by the same code in the proof as in the package.
 
 Only tested:
 - That those two geometric tests match the rectangles on the chart, and that the depth is right. Random
   layouts are checked with separate geometry.
-- That a label has its whole name, its measured width and no more lines than it needs, and that the
-  labels are in order with none repeated.
+- That a label has its whole name, or an allowed cut of it and the mark, and that no cut could stand
+  for a different name. Random layouts are checked against a list of every allowed cut.
+- That a label has its measured width and no more lines than it needs, and that the labels are in order
+  with none repeated.
+- That no label could keep more characters, that neighbors each get up to halfway, and that a remedy
+  works whenever cuts make room. These are compared with a slow search of every cut and wrapping, for
+  6 to 10 ASCII names in up to three rows.
 - That a remedy doesn't fail when it could work. This is compared with a slow search of every wrapping,
   for up to 7 names in up to three rows, at level, slanted and upright angles. A list also has to give
   the layout of its first remedy that shows every name by itself.
@@ -120,3 +160,7 @@ Two searches are cut short to keep long axes fast, and so can miss a layout. A s
 name. Keeping 2,000 found room in no more of 50,000 random charts with up to six rows, but with eight
 or more, required names that fit out of turn may be refused. Rows that only fit by reaching in between
 each other aren't searched for (NOTES.md).
+
+The search among a name's cuts gives up on longer ones once there's no room for what they all keep,
+even without the ellipsis and two more characters. So it can miss a cut if kerning or ligatures make a
+line narrower by more than that as it gets longer. The whole name is always tried.

@@ -1,5 +1,5 @@
-// Decides whether an axis's category names should be wrapped, staggered, tilted or thinned, using
-// their true rotated outlines and a limited depth. Start at `arrange`.
+// Decides whether an axis's category names should be wrapped, staggered, tilted, shortened or
+// thinned, using their true rotated outlines and a limited depth. Start at `arrange`.
 
 pub module
 
