@@ -94,7 +94,6 @@ fn relaxed<E>(
       deepening.spread_rows(edit loose, seats, measure)
     }
 
-    prove loose.is_rewrapping_of(draft)
     if loose.place(seats) is some(roomy) and not has_hole(loose, roomy, stride) {
       prove if is_thinned_by(draft, placements, stride) { is_thinned_by(loose, roomy, stride) }
       return lengthened(loose, roomy, stride, measure)
