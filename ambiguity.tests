@@ -15,6 +15,7 @@ test "names are compared as they're drawn" {
   alike = each(
     " Café Nord\n",
     "Cafe\u{301} Nord",
+    "\u{200b}\nCafé Nord \u{200e}",
     "Ca\u{ad}fé Nord",
     "Ca\u{200b}fé Nord",
     "Café\u{a0}Nord",

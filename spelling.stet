@@ -21,7 +21,10 @@ pub fn Spelling.new(name: Str) -> Spelling {
     if is_visible(character) { characters.push(Span { start, end: at }) }
   }
 
-  Spelling { text, characters }
+  // Something invisible can keep a space at either end from being trimmed, but it's not seen there.
+  first = characters.find_where(span => not is_space(text[span.start..span.end])) else 0
+  last = characters.find_last_where(span => not is_space(text[span.start..span.end])) else -1
+  Spelling { characters: characters[first..last + 1], text }
 }
 
 fn after_soft_hyphens(text: Str, from: Size) -> Size {
