@@ -147,7 +147,7 @@ Only tested:
   the layout of its first remedy that shows every name by itself.
 - That required names are only refused when they don't fit. This is compared with a slow search of
   every row and wrapping for up to 8 names. A refusal also has to stand without the other names,
-  which is tested in up to 16 rows.
+  which is tested in up to 16 rows, unless they make a cut ambiguous.
 - That a required name displaces no more than it has to. For up to 16 names, requiring some that are
   shown anyway never leaves fewer.
 - That the stride shows the most names. This is compared with a slow search for up to 16 unwrapped

@@ -327,3 +327,24 @@ test "labels are legible, whatever the names say and the lines measure" (
     }
   }
 }
+
+test "names that make no cut ambiguous never get the required ones refused" (seed: u64) {
+  var rng = random.new(seed)
+  for _ in 0..10 {
+    var chart = shortened_chart(edit rng, 10)
+    for edit category in chart.categories {
+      category.is_required = rng.below(2) == 0
+
+      // No required name begins or ends with an x.
+      if not category.is_required { category.name = "x{category.name}x" }
+    }
+
+    required = chart.categories.filter(category => category.is_required)
+    _ = Chart { ..chart, categories: required }.arranged() catch Problem(:no_room_for_required) {
+      continue
+    }
+
+    shown = chart.arranged().labels.count(label => chart.categories[label.index].is_required)
+    expect shown == required.size
+  }
+}
