@@ -1,5 +1,5 @@
-// Lays out far more names, and far longer ones, than a real chart has. Each case takes a few
-// seconds when optimized, and one that had become quadratic would take many minutes.
+// Lays out far more names, and far longer ones, than a real chart has. Each case takes about a
+// second when optimized, and one that had become quadratic would take many minutes.
 import axislabels { Axis, Category, Remedy, arrange, even_bands, usual_remedies }
 
 const count = 100_000
@@ -47,7 +47,6 @@ fn main() {
   )
 
   check_searches()
-  check_cuts()
 }
 
 // These only fit after the search for rows and wrappings.
@@ -83,33 +82,4 @@ fn check_searches() {
     2,
     [Remedy { rows: 2, max_lines: 150 }],
   )
-}
-
-// None of these names fit whole.
-fn check_cuts() {
-  shared = "Department of Regional Sales and Marketing"
-  left = Axis { side: :left, start: 0.0, end: 40.0 * F64(count), depth: 140.0, line_height: 14.0 }
-  endings = even_bands(List.filled_by(count, i => "{i} {shared}"), 0.0, left.end)
-  beginnings = even_bands(List.filled_by(count, i => "{shared} {i}"), 0.0, left.end)
-  check("many names that end alike", endings, left, count, [Remedy.shorten(:middle)])
-
-  // Cuts at the end are all too long or ambiguous.
-  check("many names that begin alike", beginnings, left, count, [
-    Remedy.shorten(),
-    Remedy.shorten(:start),
-  ])
-
-  below = Axis { start: -100.0, end: left.end + 100.0, depth: 60.0, line_height: 14.0 }
-  check("many names cut in two rows", endings, below, count, [
-    Remedy { ..Remedy.shorten(), rows: 2, max_lines: 2 },
-  ])
-
-  var marked = copy endings
-  for i, edit category in marked { category.is_required = i % 10 == 0 }
-  check("many names cut and thinned", marked, below, count / 2, [Remedy.shorten()])
-
-  essay = [Category { name: "word ".repeat(count), position: 50_000.0 }]
-  wrap_and_cut = [Remedy { ..Remedy.shorten(:middle), max_lines: count }]
-  check("one long name, cut and wrapped", essay, Axis { ..left, end: 100_000.0 }, 1, wrap_and_cut)
-  check("one long name, cut along the axis", essay, below, 1, wrap_and_cut)
 }

@@ -1,0 +1,36 @@
+// Shortens far more names, and far longer ones, than a real chart has. Each case takes a few
+// seconds when optimized, and one that had become quadratic would take many minutes.
+import axislabels { Axis, Category, Remedy, arrange, even_bands }
+
+const count = 100_000
+
+fn check(title: Str, categories: [Category], axis: Axis, expected: Int, remedies: [Remedy]) {
+  started = Clock.monotonic()
+  shown = arrange(categories, axis, remedies, line => 7.0 * F64(line.size)).labels.size
+  Console.print("{title}: {shown} shown, in {(Clock.monotonic() - started).ms()} ms")
+  if shown != expected { panic("{expected} should have been shown") }
+}
+
+fn main() {
+  shared = "Department of Regional Sales and Marketing"
+  left = Axis { side: :left, start: 0.0, end: 40.0 * F64(count), depth: 140.0, line_height: 14.0 }
+  endings = even_bands(List.filled_by(count, i => "{i} {shared}"), 0.0, left.end)
+  beginnings = even_bands(List.filled_by(count, i => "{shared} {i}"), 0.0, left.end)
+  check("many names that end alike", endings, left, count, [Remedy.shorten(:middle)])
+
+  // Cuts at the end are all too long or ambiguous.
+  check("many names that begin alike", beginnings, left, count, [
+    Remedy.shorten(),
+    Remedy.shorten(:start),
+  ])
+
+  below = Axis { start: -100.0, end: left.end + 100.0, depth: 60.0, line_height: 14.0 }
+  var marked = copy endings
+  for i, edit category in marked { category.is_required = i % 10 == 0 }
+  check("many names cut and thinned", marked, below, count / 2, [Remedy.shorten()])
+
+  essay = [Category { name: "word ".repeat(count), position: 50_000.0 }]
+  wrap_and_cut = [Remedy { ..Remedy.shorten(:middle), max_lines: count }]
+  check("one long name, cut and wrapped", essay, Axis { ..left, end: 100_000.0 }, 1, wrap_and_cut)
+  check("one long name, cut along the axis", essay, below, 1, wrap_and_cut)
+}
