@@ -1,14 +1,14 @@
 # Notes
 
 ## Open questions about the spec
-- **Should a required name be whole even if that costs another name its label?** With rows or a slant,
-  a longer form of it can be narrower than its cut, and so out of the way of a neighbor that it displaced.
-  If no stride then shows as many names, it stays cut: rules 4 and 5 win over rule 9. That happened in
-  about 1 of 10,000 random charts that were made to be hard.
+- **May a label be wrapped just where its characters were taken out?** A cut leaves none of the name's
+  own spaces or line breaks there. But the label is then wrapped like any name, so if the remedy permits
+  two lines, "Mas-tts" may break after its mark "-", and Chinese may break at an empty mark. That never
+  happens with "…", "..." or ".".
 
 ## Rules that must always hold
 1. No label overlaps another.
-2. No label crosses the axis, goes past the chart's edges or is deeper than I allowed.
+2. No label crosses the axis, goes past the chart's edges or is deeper than I allowed, its mark included.
 3. All my labels have the same angle.
 4. I get the first remedy in my list that shows every name, and lose names only if none does. A
    shortened name counts as shown, and no name is skipped so that another can be longer.
@@ -17,11 +17,11 @@
 6. A name that I require is shown, or the call fails. The other names only cause that by making the
    cuts that would fit ambiguous.
 7. A label stands at its category's band. It says its whole name, or, only if its remedy permits, an
-   allowed cut of it that's marked as shortened.
-8. A shortened label can never be taken for a different name on my axis.
+   allowed cut of it. A label that has lost characters says that it was shortened, whatever its mark.
+8. A shortened label can never be taken for a different name on my axis, whatever its mark.
 9. Nothing is cut that there's room to show. If a remedy can show every name whole, it cuts none.
    Otherwise no label could keep more characters, with the others left as they are, unless that would
-   break rule 5.
+   break rule 5. A required name stays cut if showing more of it would cost another name its label.
 
 ## Other rules that a user would notice
 - A name's own line breaks are kept unless they're cut out, and the spaces at each line's ends are dropped.
@@ -49,13 +49,18 @@
 - A deep name may reach into a free part of the next row, but such rows aren't searched for. So a remedy
   may be passed over, or required names refused, though rows at other depths would hold them.
 - A stride is only tried from the first 16 names that it could start at.
-- One "…" replaces one or more characters, and never has a space or a line break beside it. A middle cut
-  keeps equally many on each side, with any odd one in front.
+- The remedy's mark, which is "…" unless it's set, replaces one or more characters and doesn't count among
+  those that are kept. A cut leaves no space or line break beside that place, even if the mark is empty. A
+  middle cut keeps equally many on each side, with any odd one in front.
+- A mark is any text without a space or a line break. A no-break space is a space, and a zero-width one
+  is just invisible.
 - A character is what a reader sees as one. Names are counted and compared as they're drawn unwrapped.
   What's invisible, such as a zero-width space, isn't counted. An accented letter is the same however
   it's encoded, and so is every kind of space, but a line break isn't a space.
 - A cut is ambiguous if a different name in the call, shown or skipped, has the same kept beginning and
   ending, with one or more characters between them. Identical names may be cut alike.
+- A cut is ambiguous too if it spells a different name, as "Virginia Beach" would be "Virginia" with an
+  empty or invisible mark. The label then has to keep more than that cut does.
 - Where text runs along the axis, neighbors that compete for room each get up to halfway before either
   gets more, unless that would lose a name. Labels in different rows only compete once one reaches the
   other's row. Other text shares the room for its lines in the same way.
