@@ -44,7 +44,7 @@ test "just the cuts that keep too few could stand for a different name" (seed: u
   )
   for i, fewest in fewest_to_keep(names.map(name => name[..]), cut) {
     for kept in 1..names[i].char_count() {
-      shortened = Spelling(names[i]).shortened(cut, kept) else panic("there are no spaces")
+      shortened = Spelling(names[i]).shortened(cut, kept, "…") else panic("there are no spaces")
       expect names.any(other => other != names[i] and could_stand_for(shortened, other))
         == (kept < fewest)
     }

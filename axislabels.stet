@@ -22,6 +22,7 @@ pub type Problem = names.Problem
 pub type Remedy = remedy.Remedy
 pub type Shortening = remedy.Shortening
 pub type Cut = remedy.Cut
+pub type Mark = remedy.Mark
 pub type Angle = remedy.Angle
 pub type Count = remedy.Count
 pub type Layout = layout.Layout

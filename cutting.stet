@@ -2,7 +2,7 @@
 // known by how many characters it keeps.
 //
 // Keeping more doesn't always take more room, since it can give a line somewhere new to break, and
-// an ellipsis can be wider than what it replaces. So the forms are tried one by one. A search only
+// a mark can be wider than what it replaces. So the forms are tried one by one. A search only
 // gives up on the longer cuts once there's no room for the characters that they all have.
 
 import ./paragraph
@@ -11,7 +11,7 @@ import ./spelling { Spelling }
 import ./wrapping { Block }
 
 // Kerning or a ligature can make a line narrower as it gets longer. So the last few characters
-// aren't counted against the longer cuts, and nor is the ellipsis.
+// aren't counted against the longer cuts, and nor is the mark.
 const leeway = 2
 
 pub type Cuts {
@@ -22,7 +22,7 @@ pub type Cuts {
   pub readonly most_lines: Int,
 }
 
-pub fn Cuts.new(name: Str, shortening: Shortening, max_lines: Count) -> Cuts {
+pub fn Cuts.new(name: Str, take shortening: Shortening, max_lines: Count) -> Cuts {
   most_lines = paragraph.most_lines(name, max_lines)
   Cuts { name, spelling: Spelling(name), shortening, max_lines, most_lines }
 }
@@ -45,7 +45,7 @@ pub fn Cuts.fitting<E>(
   text: Text = if kept == @length() {
     @name
   } else {
-    try @spelling.shortened(@shortening.cut, kept)
+    try @spelling.shortened(@shortening.cut, kept, @shortening.mark)
   }
 
   if wrapping.can_fit(text, @max_lines, fits, measure) { text } else { none }

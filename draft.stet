@@ -19,18 +19,11 @@ pub data Shape {
   position: F64,
   is_required: Bool,
   block: Block,
-  // How it may be cut, if at all. Its `min_kept` is raised to rule out the cuts that are ambiguous.
-  shortening: Shortening?,
+  // It's none if the name may not be cut, and otherwise the remedy's, raised to rule out ambiguity.
+  min_kept: Count?,
   // If it's required and names are skipped, it leaves the rows before this one to others.
   first_row: Size = 0,
-} where block.kept is none or shortening is not none
-
-// The name, or the cut of it that's in the block.
-pub fn Shape.shown_text(self) -> Text {
-  kept = @block.kept else return @text
-  shortening = @shortening else panic("a name is only cut if it may be")
-  Spelling(@text).shortened(shortening.cut, kept) else panic("a block's cut is an allowed one")
-}
+} where block.kept is none or min_kept is not none
 
 // The shapes are in order along the axis, so a rank is an index into them. The offsets are where
 // the rows begin, which is a guess until it's known which names are in them.
@@ -39,7 +32,22 @@ pub data Draft { remedy: Remedy, frame: Frame, offsets: List<F64>, shapes: List<
 
 pub fn Draft.rows(self) -> Size { @offsets.size }
 
-pub fn Draft.may_cut(self) -> Bool { @shapes.any(shape => shape.shortening is not none) }
+pub fn Draft.may_cut(self) -> Bool { @shapes.any(shape => shape.min_kept is not none) }
+
+// The forms that the remedy gives a name, whose cuts have to keep this many characters.
+pub fn Draft.cuts(self, text: Str, min_kept: Count) -> Cuts {
+  from text
+
+  shortening = @remedy.shortening else panic("a name is only cut if it may be")
+  Cuts(text, Shortening { ..shortening, min_kept }, @remedy.max_lines)
+}
+
+// The name, or the cut of it that's in its block.
+pub fn Draft.shown_text(self, shape: Shape) -> Text {
+  kept = shape.block.kept else return shape.text
+  Shortening { cut, mark, .. } = @remedy.shortening else panic("a name is only cut if it may be")
+  Spelling(shape.text).shortened(cut, kept, mark) else panic("a block's cut is an allowed one")
+}
 
 pub fn Draft.has_cuts(self, seats: [Seat]) -> Bool {
   seats.any(seat => @shapes[seat.rank].block.kept is not none)
@@ -63,27 +71,27 @@ pub fn Draft.new<E>(
 
   remedy = attempt.remedy
   frame = Frame(axis, remedy.angle)
-  shortenings = shortening_of_each(names, attempt)
+  minimums = min_kept_of_each(names, attempt)
 
   // A row that no name could reach shouldn't take a share of the depth.
   offsets = equal_offsets(frame, min(remedy.rows, max(names.size, 1)))
   var draft = Draft { remedy, frame, offsets, shapes: [] }
   for rank, name in names {
     Name { index, text, position, is_required, .. } = name
-    shortening = shortenings[rank]
-    block = draft.tightest(text, shortening, position, name.unwrapped, measure)
-    draft.shapes.push(Shape { index, text, position, is_required, block, shortening })
+    min_kept = minimums[rank]
+    block = draft.tightest(text, min_kept, position, name.unwrapped, measure)
+    draft.shapes.push(Shape { index, text, position, is_required, block, min_kept })
   }
 
   draft
 }
 
-fn shortening_of_each(names: [Name], attempt: Attempt) -> List<Shortening?> {
+fn min_kept_of_each(names: [Name], attempt: Attempt) -> List<Count?> {
   if not attempt.may_cut { return List.filled(names.size, none) }
 
-  Shortening { cut, min_kept } = attempt.remedy.shortening else panic("the remedy permits cuts")
+  Shortening { cut, min_kept, .. } = attempt.remedy.shortening else panic("the remedy permits cuts")
   ambiguity.fewest_to_keep(names.map(name => name.text), cut)
-    .map(fewest => some(Shortening { cut, min_kept: max(min_kept, fewest) }))
+    .map(fewest => some(Count(max(min_kept, fewest))))
 }
 
 // Shares the depth equally among another number of rows, and wraps the names to suit.
@@ -92,9 +100,9 @@ pub fn Draft.set_rows<E>(edit self, rows: Count, measure: fn(Str) -> F64 fails E
 
   @offsets = equal_offsets(@frame, rows)
   for rank in 0..@shapes.size {
-    Shape { text, shortening, position, .. } = @shapes[rank]
+    Shape { text, min_kept, position, .. } = @shapes[rank]
     unwrapped = wrapping.unwrapped(text, measure)
-    @shapes[rank].block = @tightest(text, shortening, position, unwrapped, measure)
+    @shapes[rank].block = @tightest(text, min_kept, position, unwrapped, measure)
   }
 }
 
@@ -107,13 +115,13 @@ fn equal_offsets(frame: Frame, rows: Count) -> List<F64> {
 fn Draft.tightest<E>(
   self,
   text: Str,
-  shortening: Shortening?,
+  min_kept: Count?,
   position: F64,
   unwrapped: Block,
   measure: fn(Str) -> F64 fails E,
 ) -> Block fails E {
-  permitted = shortening else return @wrapped(text, position, unwrapped, measure)
-  cuts = Cuts(text, permitted, @remedy.max_lines)
+  fewest = min_kept else return @wrapped(text, position, unwrapped, measure)
+  cuts = @cuts(text, fewest)
   var best = copy unwrapped, least = @bulk(position, best.width, best.lines.size)
   var next: Size? = cuts.fewest()
   while next is some(kept) {
@@ -286,7 +294,7 @@ pub spec fn Draft.has_names(self, names: [Name]) -> Bool {
 }
 
 pub spec fn Draft.cuts_only_if(self, may_cut: Bool) -> Bool {
-  may_cut or every shape in @shapes { shape.shortening is none }
+  may_cut or every shape in @shapes { shape.min_kept is none }
 }
 
 pub spec fn Draft.cuts_as_permitted(self) -> Bool { @cuts_only_if(@remedy.shortening is not none) }
@@ -300,7 +308,7 @@ pub spec fn Draft.is_rewrapping_of(self, other: Draft) -> Bool {
       shape.index == other.shapes[rank].index
         and shape.is_required == other.shapes[rank].is_required
         and identical(shape.position, other.shapes[rank].position)
-        and shape.shortening == other.shapes[rank].shortening
+        and shape.min_kept == other.shapes[rank].min_kept
     }
 }
 
@@ -329,7 +337,7 @@ pub spec fn Draft.is_all_placed(self, placements: [Placement]) -> Bool {
 pub spec fn Draft.is_labeled_by(self, layout: Layout, placements: [Placement]) -> Bool {
   layout.labels.size == placements.size and every i, placement in placements {
     placement.seat.rank < @shapes.size
-      and (not layout.labels[i].is_shortened or @shapes[placement.seat.rank].shortening is not none)
+      and (not layout.labels[i].is_shortened or @shapes[placement.seat.rank].min_kept is not none)
       and layout.labels[i].index == @shapes[placement.seat.rank].index
       and rules.stands_at(layout.labels[i], @frame.axis, @shapes[placement.seat.rank].position)
   }

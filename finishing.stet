@@ -173,7 +173,7 @@ fn loosened<E>(
   for i, room in widths_available(draft, placements, rows) {
     edit shape = loose.shapes[placements[i].seat.rank]
     shorter = wrapping.shortest(
-      shape.shown_text(),
+      draft.shown_text(shape),
       (width, count) => width <= room
         and count <= shape.block.lines.size
         and draft.allows(shape.position, 0.0, width, count),

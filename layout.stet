@@ -30,7 +30,7 @@ pub data Label {
   // The size of the lines together, before they're turned.
   width: F64,
   height: F64,
-  // Whether an ellipsis replaces part of the name. If so, offer the whole name in a tooltip.
+  // Whether part of the name is cut out, whatever the mark. If so, offer all of it in a tooltip.
   is_shortened: Bool = false,
 }
 

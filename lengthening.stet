@@ -2,7 +2,6 @@
 // them back every character that there's room for.
 
 import ./board { Seat }
-import ./cutting { Cuts }
 import ./draft { Draft }
 import ./frame { Bounds, Frame }
 import ./layout { Stride }
@@ -153,8 +152,8 @@ fn Crowd.refit<E>(
 
   seat = @seats[i]
   shape = draft.shapes[seat.rank]
-  shortening = shape.shortening else panic("a draft with cuts lets every name be cut")
-  cuts = Cuts(shape.text, shortening, draft.remedy.max_lines)
+  min_kept = shape.min_kept else panic("a draft with cuts lets every name be cut")
+  cuts = draft.cuts(shape.text, min_kept)
   longest = cuts.longest(
     max(fewest, cuts.fewest()),
     (width, count) => rivals.is_within_halfway(draft, distance, width, count)

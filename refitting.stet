@@ -3,7 +3,6 @@
 // neighbor by more lines or by fewer. This is the slower search that's made then.
 
 import ./board { Placement }
-import ./cutting { Cuts }
 import ./draft { Draft, Shape }
 import ./occupied { Occupied }
 import ./packing { Footprint, Pick }
@@ -96,10 +95,10 @@ fn room_in(draft: Draft) -> F64 {
 
 // It has no blocks if the name fits nowhere.
 fn choice_for<E>(draft: Draft, rank: Size, measure: fn(Str) -> F64 fails E) -> Choice fails E {
-  Shape { text, position, shortening, .. } = draft.shapes[rank]
+  Shape { text, position, min_kept, .. } = draft.shapes[rank]
   frame = draft.frame
-  blocks = if shortening is some(permitted) {
-    cuts = Cuts(text, permitted, draft.remedy.max_lines)
+  blocks = if min_kept is some(fewest) {
+    cuts = draft.cuts(text, fewest)
     cuts.ever_narrower((width, count) => draft.holds(position, 0.0, width, count), measure)
   } else {
     wrapping.ever_narrower(

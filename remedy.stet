@@ -5,11 +5,15 @@ pub type Angle = F64 where -90.0 <= it <= 90.0
 
 pub type Count = Int where it >= 1
 
-// Where a shortened name has its ellipsis.
+// Where a shortened name has its mark.
 pub type Cut = end | start | middle
 
-// A cut keeps at least `min_kept` characters, not counting the ellipsis.
-pub data Shortening { cut: Cut = :end, min_kept: Count = 4 }
+// What stands for the characters that a cut takes out, which may be nothing. To check text from
+// outside, use `Mark.of(text)`.
+pub type Mark = Text where not it.chars.any(c => c.is_space()), "can't have a space or a line break"
+
+// A cut keeps at least `min_kept` characters, not counting the mark.
+pub data Shortening { cut: Cut = :end, min_kept: Count = 4, mark: Mark = "…" }
 
 // Set several fields to combine remedies, as in `Remedy { angle: -45.0, max_lines: 2 }`.
 pub data Remedy {
@@ -33,8 +37,8 @@ pub fn Remedy.stagger(rows: Count = 2) -> Remedy { Remedy { rows } }
 // Text at a negative angle rises to the right.
 pub fn Remedy.tilt(angle: Angle) -> Remedy { Remedy { angle } }
 
-pub fn Remedy.shorten(cut: Cut = :end, min_kept: Count = 4) -> Remedy {
-  Remedy { shortening: Shortening { cut, min_kept } }
+pub fn Remedy.shorten(cut: Cut = :end, min_kept: Count = 4, take mark: Mark = "…") -> Remedy {
+  Remedy { shortening: Shortening { cut, min_kept, mark } }
 }
 
 // A remedy that permits shortening is tried with whole names, and then with cuts.

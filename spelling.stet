@@ -1,4 +1,4 @@
-// Finds the characters that a reader sees in a name, and replaces some of them with an ellipsis.
+// Finds the characters that a reader sees in a name, and replaces some of them with a mark.
 
 import unicode
 import ./paragraph { soft_hyphen }
@@ -43,15 +43,15 @@ fn Spelling.character(self, index: Int) -> Str {
   @text[@characters[index].start..@characters[index].end]
 }
 
-// Returns none if it would leave a space or a line break beside the ellipsis.
-pub fn Spelling.shortened(self, cut: Cut, kept: Int) -> Text? {
+// Returns none if it would leave a space or a line break beside the characters that it takes out.
+pub fn Spelling.shortened(self, cut: Cut, kept: Int, mark: Str) -> Text? {
   require 1 <= kept < @length()
 
   front = kept_in_front(cut, kept)
   back = kept - front
   if front > 0 and is_space(@character(front - 1)) { return none }
   if back > 0 and is_space(@character(@length() - back)) { return none }
-  "{@beginning(front)}…{@ending(back)}"
+  "{@beginning(front)}{mark}{@ending(back)}"
 }
 
 // The beginning and ending that every cut has if it keeps at least this many characters. They can

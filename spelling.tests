@@ -1,9 +1,11 @@
 // Every cut that leaves no space beside the ellipsis, from the shortest.
-fn cuts(name: Str, cut: Cut) -> Text {
+fn cuts(name: Str, cut: Cut) -> Text { cuts_with("…", name, cut) }
+
+fn cuts_with(mark: Str, name: Str, cut: Cut) -> Text {
   spelling = Spelling(name)
   var texts = List<Text>()
   for kept in 1..spelling.length() {
-    if spelling.shortened(cut, kept) is some(text) { texts.push(text) }
+    if spelling.shortened(cut, kept, mark) is some(text) { texts.push(text) }
   }
 
   texts.join("|")
@@ -22,6 +24,13 @@ test "a cut leaves no space or line break beside the ellipsis" {
   expect cuts("ab{space}cd", :end) == "a…|ab…|ab{space}c…"
   expect cuts("ab{space}cd", :start) == "…d|…cd|…b{space}cd"
   expect cuts("a{space}bcd{space}e", :middle) == "a…|a…e|a{space}b…d{space}e"
+}
+
+test "an empty mark leaves no space or line break where it stands either" {
+  space = each(" ", "\u{a0}", "\n")
+  expect cuts_with("", "ab{space}cd", :end) == "a|ab|ab{space}c"
+  expect cuts_with("", "ab{space}cd", :start) == "d|cd|b{space}cd"
+  expect cuts_with("", "a{space}bcd{space}e", :middle) == "a|ae|a{space}bd{space}e"
 }
 
 test "a character is never split" {

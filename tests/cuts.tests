@@ -11,7 +11,7 @@ import ./samples { Chart, most_lines, own_lines, shortened_chart }
 // The cuts of a name that the remedy allows, from the shortest, and then the whole name.
 fn forms_of(chart: Chart, index: Int) -> List<Text> {
   name = chart.categories[index].name
-  Shortening { cut, min_kept } = chart.remedies[0].shortening else panic("the remedy shortens")
+  Shortening { cut, min_kept, .. } = chart.remedies[0].shortening else panic("the remedy shortens")
   var forms = List<Text>()
   for kept in min_kept..name.size {
     in_front = match cut {
