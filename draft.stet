@@ -89,8 +89,9 @@ pub fn Draft.new<E>(
 fn min_kept_of_each(names: [Name], attempt: Attempt) -> List<Count?> {
   if not attempt.may_cut { return List.filled(names.size, none) }
 
-  Shortening { cut, min_kept, .. } = attempt.remedy.shortening else panic("the remedy permits cuts")
-  ambiguity.fewest_to_keep(names.map(name => name.text), cut)
+  Shortening { cut, min_kept, mark } =
+    attempt.remedy.shortening else panic("the remedy permits cuts")
+  ambiguity.fewest_to_keep(names.map(name => name.text), cut, mark)
     .map(fewest => some(Count(max(min_kept, fewest))))
 }
 

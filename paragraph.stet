@@ -90,6 +90,11 @@ fn may_break(earlier: Char, previous: Char, next: Char) -> Bool {
 
 pub fn joins_words(c: Char) -> Bool { c == soft_hyphen or c is '-' | '‐' | '–' | '—' | '/' }
 
+// Such a mark is always seen as characters of its own, as an ellipsis or a period is.
+pub fn is_plain_punctuation(mark: Str) -> Bool {
+  not mark.is_empty() and mark.chars.all(c => unicode.category(c) == :other_punctuation)
+}
+
 fn is_mark(c: Char) -> Bool {
   not is_ascii(c) and unicode.category(c) is :nonspacing_mark | :spacing_mark | :enclosing_mark
 }

@@ -102,6 +102,33 @@ test "a name that ends as its cut would is whole, and doesn't say that it was sh
   expect texts(layout)[0] == "Mass." and not layout.labels[0].is_shortened
 }
 
+test "a cut with no mark to be seen is never a different name" {
+  categories = down_the_left(["Virginia", "Virginia Beach"])
+  remedy = shorten_with(each("", "\u{200e}"))
+  for depth in [80.0, 90.0] {
+    layout = arrange(categories, left(40.0, depth), [remedy], visible_width)
+    expect texts(layout) == ["Virginia"] and shortened_indexes(layout) == []
+    expect arrange(
+      requiring(categories, [1]),
+      left(40.0, depth),
+      [remedy],
+      visible_width,
+    ) fails Problem.no_room_for_required
+  }
+
+  expect texts(arrange(categories, left(40.0, 100.0), [remedy], visible_width))[1]
+    .starts_with("Virginia B")
+}
+
+fn visible_width(line: Str) -> F64 { ten_each(line.replace("\u{200e}", "")) }
+
+test "a later remedy is used if its mark tells the names apart" {
+  categories = down_the_left(["Virginia", "Virginia Beach"])
+  remedies = [shorten_with(""), shorten_with(".")]
+  layout = arrange(categories, left(40.0, 90.0), remedies, ten_each)
+  expect texts(layout) == ["Virginia", "Virginia."] and layout.remedy == remedies[1]
+}
+
 test "a mark can't have a space or a line break" {
   expect Mark.of(each(" ...", ". . .", ". ", ".\t.", "\u{a0}…", "\u{3000}")) is none
   expect Mark.of(each("\n", ".\n.", "\r", "\u{b}", "\u{c}", "\u{85}", "\u{2028}", "\u{2029}"))
