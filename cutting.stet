@@ -23,7 +23,7 @@ pub type Cuts {
 }
 
 pub fn Cuts.new(name: Str, take shortening: Shortening, max_lines: Count) -> Cuts {
-  most_lines = paragraph.most_lines(name, max_lines)
+  most_lines = paragraph.most_lines(name, shortening.mark, max_lines)
   Cuts { name, spelling: Spelling(name), shortening, max_lines, most_lines }
 }
 

@@ -1,11 +1,18 @@
 // The searches here skip most cuts of a long name, so they're compared with trying every one.
 import random { Rng }
-import ./remedy { Cut }
+import ./remedy { Cut, Mark }
 
 fn letters(line: Str) -> F64 { F64(line.char_count()) }
 
 fn random_cuts(edit rng: Rng, name: Str) -> Cuts {
-  shortening = Shortening { cut: Cut.all[rng.below(3)], min_kept: 1 + rng.below(6) }
+  // A line may break in or beside the later ones.
+  marks: List<Mark> = ["…", "…", "...", "", "-", "etc", "等", "。", "a/b", "\u{200b}"]
+  shortening = Shortening {
+    cut: Cut.all[rng.below(3)],
+    min_kept: 1 + rng.below(6),
+    mark: marks[rng.below(marks.size)],
+  }
+
   Cuts(name, shortening, 1 + rng.below(5))
 }
 
@@ -56,6 +63,15 @@ test "no form that fits keeps more than the longest" (seed: u64) {
     )
     expect longest.map(block => (block.kept else cuts.length(), block.lines.size, block.width))
       == fitting.min_by(((kept, count, _)) => (-kept, count))
+  }
+}
+
+test "no form has more lines than were thought possible" (seed: u64) {
+  var rng = random.new(seed)
+  for _ in 0..20 {
+    name = random_name(edit rng)
+    cuts = random_cuts(edit rng, name)
+    expect every_block(cuts, (_, _) => true).all(((_, count, _)) => count <= cuts.most_lines)
   }
 }
 

@@ -22,11 +22,14 @@ pub fn split(name: Str) -> List<Paragraph> {
   paragraphs
 }
 
-// The most lines that a name, or any cut of it, could be given. Its own line breaks are always
-// kept.
-pub fn most_lines(name: Str, max_lines: Int) -> Int {
+// The most lines that a name, or any cut of it with this mark, could be given. Its own line breaks
+// are always kept.
+pub fn most_lines(name: Str, mark: Str, max_lines: Int) -> Int {
   paragraphs = split(name)
-  max(paragraphs.size, min(max_lines, paragraphs.sum(part => part.piece_count())))
+
+  // A line might break within the mark, and on each side of it.
+  added = if is_plain_punctuation(mark) { 0 } else { pieces_of(mark).size + 1 }
+  max(paragraphs.size, min(max_lines, paragraphs.sum(part => part.piece_count()) + added))
 }
 
 pub fn Paragraph.piece_count(self) -> Size { @pieces.size }
@@ -90,9 +93,15 @@ fn may_break(earlier: Char, previous: Char, next: Char) -> Bool {
 
 pub fn joins_words(c: Char) -> Bool { c == soft_hyphen or c is '-' | '‐' | '–' | '—' | '/' }
 
-// Such a mark is always seen as characters of its own, as an ellipsis or a period is.
+// Like an ellipsis, such a mark is seen as characters of its own, and gives a line nowhere to
+// break.
 pub fn is_plain_punctuation(mark: Str) -> Bool {
-  not mark.is_empty() and mark.chars.all(c => unicode.category(c) == :other_punctuation)
+  not mark.is_empty()
+    and mark.chars.all(
+      c => unicode.category(c) == :other_punctuation
+        and not joins_words(c)
+        and unicode.char_width(c) == 1
+    )
 }
 
 fn is_mark(c: Char) -> Bool {

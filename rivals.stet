@@ -39,7 +39,9 @@ fn rows_in_reach(draft: Draft, seat: Seat) -> Size {
   if draft.rows() == 1 or not draft.frame.is_parallel() { return seat.row + 1 }
 
   axis = draft.frame.axis
-  line_count = paragraph.most_lines(draft.shapes[seat.rank].text, draft.remedy.max_lines)
+  shortening = draft.remedy.shortening else panic("labels only compete if they may be cut")
+  line_count =
+    paragraph.most_lines(draft.shapes[seat.rank].text, shortening.mark, draft.remedy.max_lines)
   reach = draft.offsets[seat.row] + axis.height_of(line_count) + axis.gap - axis.tolerance()
   draft.offsets.partition_point(offset => offset < reach)
 }

@@ -95,6 +95,19 @@ test in_two_lines {
   ""    => "United|Kingdom of"
 }
 
+fn in_narrow_lines(name: Str, cut: Cut, mark: Mark) -> Text {
+  remedy = Remedy { ..Remedy.shorten(cut, 3, mark), max_lines: 2 }
+  texts(arrange([at(50.0, name)], left(100.0, 50.0), [remedy], ten_each)).join("")
+}
+
+// None of these names could be wrapped, but some of their cuts can.
+test in_narrow_lines {
+  "Massachusetts", :middle, "."   => "Ma.ts"
+  "Massachusetts", :middle, "-"   => "Mass-|etts"
+  "Massachusetts", :end, "/etc"   => "Mass/|etc"
+  "Area-51-Nevadans", :middle, "" => "Area-|adans"
+}
+
 test "a name that ends as its cut would is whole, and doesn't say that it was shortened" {
   categories = down_the_left(["Mass.", "Connecticut"])
   remedy = Remedy { ..Remedy.shorten(:end, 4, "."), rows: each(1, 2) }
