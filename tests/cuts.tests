@@ -1,6 +1,6 @@
 // Checks the rules of shortening on random charts, against a slow search of every cut. The names
 // here are ASCII, so a byte is a character.
-import axislabels { Axis, Label, Layout, Problem, Remedy, Shortening, arrange }
+import axislabels { Axis, Label, Layout, Mark, Problem, Remedy, Shortening, arrange }
 import random
 import ./charts { indexes }
 import ./model { outline, row_gap, rows_fit, sensible_wrappings, width_of }
@@ -11,7 +11,8 @@ import ./samples { Chart, most_lines, own_lines, shortened_chart }
 // The cuts of a name that the remedy allows, from the shortest, and then the whole name.
 fn forms_of(chart: Chart, index: Int) -> List<Text> {
   name = chart.categories[index].name
-  Shortening { cut, min_kept, .. } = chart.remedies[0].shortening else panic("the remedy shortens")
+  Shortening { cut, min_kept, mark } =
+    chart.remedies[0].shortening else panic("the remedy shortens")
   var forms = List<Text>()
   for kept in min_kept..name.size {
     in_front = match cut {
@@ -21,14 +22,15 @@ fn forms_of(chart: Chart, index: Int) -> List<Text> {
     }
 
     (front, back) = (name.first_bytes(in_front), name.last_bytes(kept - in_front))
+    form = "{front}{mark}{back}"
     is_ambiguous = chart.categories.any(
       other => other.name != name
         and other.name.starts_with(front)
         and other.name.ends_with(back)
-        and other.name.size > kept
+        and (other.name.size > kept or other.name == form)
     )
     if not is_ambiguous and front == front.trim_end() and back == back.trim_start() {
-      forms.push("{front}…{back}")
+      forms.push(form)
     }
   }
 
@@ -38,7 +40,8 @@ fn forms_of(chart: Chart, index: Int) -> List<Text> {
 // The forms that keep more than the label does.
 fn longer_forms(chart: Chart, label: Label) -> List<Text> {
   forms = forms_of(chart, label.index)
-  at = forms.find_where(form => own_lines(form).join(" ") == label.lines.join(" "))
+  shown = label.lines.join(" ").replace("- ", "-")
+  at = forms.find_where(form => own_lines(form).join(" ") == shown)
   forms[(at else panic("{label.lines} isn't an allowed cut")) + 1..]
 }
 
@@ -66,6 +69,11 @@ fn check_texts(chart: Chart, layout: Layout) {
     expect label.is_shortened == not longer_forms(chart, label).is_empty()
     expect not label.is_shortened or layout.remedy.shortening is not none
     expect label.width == width_of(label.lines)
+
+    // A cut never reads as another name, even one that's skipped.
+    name = chart.categories[label.index].name
+    expect not label.is_shortened
+      or chart.categories.all(other => other.name == name or other.name != label.lines.join(" "))
 
     form = forms_of(chart, label.index).reversed()[longer_forms(chart, label).size]
     expect label.lines.size <= most_lines(form, layout.remedy)
@@ -299,13 +307,15 @@ fn erratic(line: Str, seed: u64) -> F64 {
   F64(rng.below(100))
 }
 
-test "labels are legible, whatever the names say and the lines measure" (
+test "labels are legible, whatever the names and the mark say and the lines measure" (
   seed: u64,
   names: List<Text>,
+  mark: Mark?,
 ) {
   var rng = random.new(seed)
   for _ in 0..5 {
     var chart = shortened_chart(edit rng, 10)
+    if edit chart.remedies[0].shortening is some(shortening) { shortening.mark = mark else "…" }
     for i, edit category in chart.categories {
       if names.get(i) is some(name) { category.name += name }
       category.is_required = rng.below(6) == 0

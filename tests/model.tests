@@ -89,6 +89,14 @@ fn every_wrapping(name: Str) -> List<List<Text>> {
       .flat_map(upper => every_wrapping(below).map(lower => upper + lower))
   }
 
+  // The only hyphen in these names is the mark of a cut, which has no space beside it.
+  if name.cut('-') is (front, some(back)) and not front.is_empty() and not back.is_empty() {
+    return every_wrapping("{front}-").flat_map(upper => every_wrapping(back).flat_map(lower => {
+      last = upper.size - 1
+      [upper + lower, upper[..last] + [upper[last] + lower[0]] + lower[1..]]
+    }))
+  }
+
   (first, rest) = name.cut(' ')
   others = rest else return [["{name}"]]
   every_wrapping(others)

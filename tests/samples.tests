@@ -1,5 +1,5 @@
 // Random charts, which range from roomy to hopeless.
-import axislabels { Angle, Axis, Category, Cut, Layout, Remedy, Shortening, Side }
+import axislabels { Angle, Axis, Category, Cut, Layout, Mark, Remedy, Shortening, Side }
 import random { Rng }
 
 pub data Chart { categories: List<Category>, axis: Axis, remedies: List<Remedy> }
@@ -68,12 +68,16 @@ pub fn crowded_chart(edit rng: Rng, max_names: Int) -> Chart {
   chart
 }
 
+// They differ in width, and a line may break after the last.
+const marks: List<Mark> = ["…", "…", "", "", ".", "[...]", "-"]
+
 // A crowded chart whose one remedy may shorten. Its names are longer, and often begin or end alike.
 pub fn shortened_chart(edit rng: Rng, max_names: Int) -> Chart {
   var chart = crowded_chart(edit rng, max_names)
   chart.remedies[0].shortening = Shortening {
     cut: pick(edit rng, Cut.all),
     min_kept: 1 + rng.below(4),
+    mark: pick(edit rng, marks),
   }
 
   for edit category in chart.categories {
