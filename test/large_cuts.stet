@@ -24,6 +24,12 @@ fn main() {
     Remedy.shorten(:start),
   ])
 
+  // With no mark, each name's cuts are also looked up among the other names.
+  check("many names with an empty mark", beginnings, left, count, [
+    Remedy.shorten(:end, mark: ""),
+    Remedy.shorten(:start, mark: ""),
+  ])
+
   below = Axis { start: -100.0, end: left.end + 100.0, depth: 60.0, line_height: 14.0 }
   var marked = copy endings
   for i, edit category in marked { category.is_required = i % 10 == 0 }
@@ -33,4 +39,7 @@ fn main() {
   wrap_and_cut = [Remedy { ..Remedy.shorten(:middle), max_lines: count }]
   check("one long name, cut and wrapped", essay, Axis { ..left, end: 100_000.0 }, 1, wrap_and_cut)
   check("one long name, cut along the axis", essay, below, 1, wrap_and_cut)
+
+  at_a_hyphen = [Remedy { ..Remedy.shorten(:middle, mark: "-"), max_lines: count }]
+  check("one long name, with a mark that can be wrapped", essay, below, 1, at_a_hyphen)
 }
