@@ -85,7 +85,12 @@ pub fn shortened_chart(edit rng: Rng, max_names: Int) -> Chart {
     if rng.below(4) > 0 { category.name = "{front}{category.name}{back}" }
   }
 
-  if rng.below(4) == 0 { chart.categories[0].name = chart.categories[1].name }
+  // One name may be the same as another, or be that with more at one end.
+  twin = chart.categories[1].name
+  if rng.below(2) == 0 {
+    chart.categories[0].name = pick(edit rng, [twin, twin, "{twin}wwww", "wwww{twin}"])
+  }
+
   chart
 }
 
