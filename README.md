@@ -53,6 +53,7 @@ Lengths are in any one unit. As on a screen, y grows downward, and angles are in
 | `Remedy.stagger()`, `Remedy.stagger(3)` | Alternates names among two or three rows. |
 | `Remedy.tilt(-45.0)` | Turns every name by one angle, from -90 to 90. A negative one rises to the right. |
 | `Remedy.shorten()`, `Remedy.shorten(:middle, 6)` | Cuts names at the `:end`, `:start` or `:middle`, keeping at least four characters or six. |
+| `Remedy.shorten(mark: "...")` | Marks each cut with your own text in place of "…", or with none. |
 | `Remedy { angle: -90.0, max_lines: 2 }` | Combines them. You can set `rows` and `shortening` too. |
 
 The first remedy that shows every name is used. If none does, names are skipped by an even stride,
@@ -61,7 +62,7 @@ A name that fits nowhere is skipped.
 
 ## Shortening long names
 The usual remedies never cut a name. To permit it, add a remedy that shortens, at the place in your
-order where you'd rather have an ellipsis than the remedies after it:
+order where you'd rather have a cut than the remedies after it:
 
 ```stet
 categories = even_bands(["France", "United Kingdom of Great Britain", "Spain"], 0.0, 120.0)
@@ -81,11 +82,37 @@ Spain
 - A shortened name counts as shown, and may be a required one. If the remedy can show every name whole,
   it cuts none. Otherwise each label keeps as much as there's room for, and no name is skipped so that
   another can be longer.
-- One "…" replaces one or more characters, with no space or line break beside it. An accented letter or
-  an emoji is never split.
+- One mark replaces one or more characters, and the cut leaves no space or line break beside it. An
+  accented letter or an emoji is never split.
 - A cut is never used if it could stand for a different name in the call, even a skipped one. So there's
   no "North…" with both "North Dakota" and "North Carolina". If your names begin alike, list a remedy
   that cuts at the start or in the middle too.
+
+### Choosing the mark
+The mark is "…" unless you set `mark`, in `Remedy.shorten` or in a `Shortening`. Each remedy has its own:
+
+```stet
+categories = even_bands(["Ohio", "Massachusetts"], 0.0, 40.0)
+remedies = [Remedy.shorten(mark: "..."), Remedy.shorten(mark: "."), Remedy.shorten(mark: "")]
+
+for depth in [56.0, 35.0, 28.0] {
+  axis = Axis { side: :left, start: 0.0, end: 40.0, depth, line_height: 14.0 }
+  Console.print(arrange(categories, axis, remedies, measure).labels[1].lines[0])
+}
+```
+```
+Massa...
+Mass.
+Mass
+```
+- A `Mark` is any text without a space or a line break, and may be empty. One that has either doesn't
+  compile, or panics if it's only known at run time. So check a user's setting with `Mark.of(text)`,
+  which returns none for it.
+- It isn't counted in `min_kept`. It's measured, wrapped and placed as part of the label, so a narrower
+  mark leaves room for more of the name, and a line may break after a mark such as "-".
+- A label that has lost characters has `is_shortened`, even with an empty mark.
+- A cut is never used if it spells a different name. So with an empty mark, "Virginia Beach" isn't cut
+  to "Virginia" if that's a name too. It needs room for "Virginia B", or a later remedy with a mark.
 
 ## What you get
 A `Layout` has the `labels` in order along the axis, the `remedy`, the `depth` used and the `stride`.
@@ -105,7 +132,8 @@ The time is roughly proportional to the amount of text. 100,000 names take one o
 If a remedy with rows, or with wrapping at a slant, doesn't work at once, there's a longer search. It
 can take 2 ms a name with a dozen rows, and half a second for a name of 10,000 words. It's made a
 second time before required names are refused. Shortening 100,000 names of 60 characters takes about
-3 seconds, whatever they have in common, or 10 to 20 if they're wrapped too.
+3 seconds, whatever they have in common, or 10 to 20 if they're wrapped too. A mark that's wider than the
+whole area is slow to rule out for a huge name: 6 seconds for 100,000 words in up to 1,000 lines.
 
 ## What's proved, and what's tested
 So that labels which fit exactly aren't refused, an outline may cross a limit by a millionth of a
@@ -119,7 +147,7 @@ Proved, for calls that end without a panic:
   has both tries with whole names before it has them with cuts. The trying stops at the first try that
   shows every name. A name is skipped only after every remedy has had all its tries, and none of those
   shows more names than the layout does.
-- A label is only marked as shortened if the layout's remedy permits shortening.
+- A label only says that it's shortened if the layout's remedy permits shortening.
 - Every required name is in the layout. Every other name in it is on the stride, and if none is
   required, the whole stride is there.
 - When thinning leaves out a name of the stride, it would have come too close to a required name in
@@ -127,18 +155,20 @@ Proved, for calls that end without a panic:
 - Unless your function fails that way, the call only fails with `no_room_for_required` if a name is
   required, and the try at thinning has failed for every remedy.
 
-The first is proved because each label is checked as it's placed, on every call. The mark is checked
-on every call too, and so are the displaced names once labels have been lengthened. No proof says that a
-try succeeds whenever it could. The proofs about skipping start from the names once they're sorted,
-and the row that a name would have had is worked out by the same code in the proof as in the package.
+The first is proved because each label is checked as it's placed, on every call. That a shortened
+label was permitted is checked on every call too, and so are the displaced names once labels have been
+lengthened. All of them hold whatever the mark. No proof says that a try succeeds whenever it could.
+The proofs about skipping start from the names once they're sorted, and the row that a name would have
+had is worked out by the same code in the proof as in the package.
 
 Only tested:
 - That those two geometric tests match the rectangles on the chart, and that the depth is right. Random
   layouts are checked with separate geometry.
-- That a label has its whole name, or an allowed cut of it and the mark, and that no cut could stand
-  for a different name. Random layouts are checked against a list of every allowed cut.
-- That a label has its measured width and no more lines than it needs, and that the labels are in order
-  with none repeated.
+- That a label has its whole name, or an allowed cut of it with the remedy's mark and `is_shortened`,
+  and that no cut could stand for a different name. Random layouts are checked against a list of every
+  allowed cut, with five marks that include the empty one.
+- That a label has its measured width, its mark included, and no more lines than it needs, and that the
+  labels are in order with none repeated.
 - That no label could keep more characters, that neighbors each get up to halfway, and that a remedy
   works whenever cuts make room. These are compared with a slow search of every cut and wrapping, for
   6 to 10 ASCII names in up to three rows.
@@ -162,5 +192,5 @@ or more, required names that fit out of turn may be refused. Rows that only fit 
 each other aren't searched for (NOTES.md).
 
 The search among a name's cuts gives up on longer ones once there's no room for what they all keep,
-even without the ellipsis and two more characters. So it can miss a cut if kerning or ligatures make a
+even without the mark and two more characters. So it can miss a cut if kerning or ligatures make a
 line narrower by more than that as it gets longer. The whole name is always tried.
