@@ -139,47 +139,48 @@ whole area is slow to rule out for a huge name: 6 seconds for 100,000 words in u
 So that labels which fit exactly aren't refused, an outline may cross a limit by a millionth of a
 line's height.
 
-Proved, for calls that end without a panic:
-- All labels have one angle. Each passes the package's test for being inside the area, and every two
-  pass its test for being a gap apart.
+Proved, whatever the mark, for calls that end without a panic:
+- All labels have one angle, stay inside the area and are a gap apart, by the package's own geometry.
+  Each label is checked for room as it's placed, on every call.
 - Each label is anchored at its category's position, and its outline is as high as its lines.
-- Remedies are tried in your order, each at placing every name and then at thinning. One that shortens
-  has both tries with whole names before it has them with cuts. The trying stops at the first try that
-  shows every name. A name is skipped only after every remedy has had all its tries, and none of those
-  shows more names than the layout does.
-- A label only says that it's shortened if the layout's remedy permits shortening.
+- Remedies are tried in your order, and the trying stops as soon as one shows every name. One that
+  shortens is tried with whole names first.
+- A name is skipped only after every remedy has been tried, and none of those tries showed more names
+  than the layout does.
+- A label only has `is_shortened` if the layout's `remedy` permits shortening. This is checked on
+  every call.
 - Every required name is in the layout. Every other name in it is on the stride, and if none is
   required, the whole stride is there.
-- When thinning leaves out a name of the stride, it would have come too close to a required name in
-  the row whose turn it was, with the rows where they are in the layout.
-- Unless your function fails that way, the call only fails with `no_room_for_required` if a name is
-  required, and the try at thinning has failed for every remedy.
+- A name on the stride is only left out if, in the row whose turn it was, it would come too close to
+  a required name. That goes by the lines and the cut that the package chose for it, so others might
+  have fitted. Where labels are shortened, this is checked on every call.
+- The package only fails with `no_room_for_required` if a name is required, and it has tried every
+  remedy without finding room.
 
-The first is proved because each label is checked as it's placed, on every call. That a shortened
-label was permitted is checked on every call too, and so are the displaced names once labels have been
-lengthened. All of them hold whatever the mark. No proof says that a try succeeds whenever it could.
-The proofs about skipping start from the names once they're sorted, and the row that a name would have
-had is worked out by the same code in the proof as in the package.
+No proof says that a try finds room whenever there is some. So the proofs alone don't rule out an empty
+layout, or a needless refusal. The tests below look for those.
 
 Only tested:
-- That those two geometric tests match the rectangles on the chart, and that the depth is right. Random
+- That the package's geometry matches the rectangles on the chart, and that the depth is right. Random
   layouts are checked with separate geometry.
+- That the layout's `remedy` is plain text or one of yours, and is the first that shows every name. So
+  it's only tested that nothing is cut unless you permit it.
 - That a label has its whole name, or an allowed cut of it with the remedy's mark and `is_shortened`,
-  and that no cut could stand for a different name. Random layouts are checked against a list of every
-  allowed cut, with five marks that include the empty one.
+  and that no cut could stand for a different name. Random layouts of ASCII names are checked
+  against a list of every allowed cut, with five marks that include the empty one. Other text has only
+  examples, and an invisible character can let two names get the same label (REVIEWS.md).
 - That a label has its measured width, its mark included, and no more lines than it needs, and that the
   labels are in order with none repeated.
-- That no label could keep more characters, that neighbors each get up to halfway, and that a remedy
-  works whenever cuts make room. These are compared with a slow search of every cut and wrapping, for
-  6 to 10 ASCII names in up to three rows.
+- That no label could keep more characters in the row that it's in, that neighbors each get up to
+  halfway, and that a remedy works whenever cuts make room. These are compared with a slow search of
+  every cut and wrapping, for 6 to 10 ASCII names in up to three rows.
 - That a remedy doesn't fail when it could work. This is compared with a slow search of every wrapping,
-  for up to 7 names in up to three rows, at level, slanted and upright angles. A list also has to give
-  the layout of its first remedy that shows every name by itself.
+  for up to 7 names in up to three rows, at level, slanted and upright angles.
 - That required names are only refused when they don't fit. This is compared with a slow search of
   every row and wrapping for up to 8 names. A refusal also has to stand without the other names,
   which is tested in up to 16 rows, unless they make a cut ambiguous.
-- That a required name displaces no more than it has to. For up to 16 names, requiring some that are
-  shown anyway never leaves fewer.
+- That a required name displaces no more than it has to. For up to 16 names with none required,
+  requiring some that are shown anyway never leaves fewer. It can if others are required already.
 - That the stride shows the most names. This is compared with a slow search for up to 16 unwrapped
   names in up to three rows. Thinning wrapped names, or around unequal rows, has only examples.
 - That a call ends, doesn't panic, and fails only as the table says.
@@ -187,9 +188,9 @@ Only tested:
 Two searches are cut short to keep long axes fast, and so can miss a layout. A stride is tried from
 16 starting names. Of 3,000 random charts with up to 1,500 names, trying every start showed more in
 8%, usually by one name. The search for rows and wrappings keeps the 64 shallowest arrangements at each
-name. Keeping 2,000 found room in no more of 50,000 random charts with up to six rows, but with eight
-or more, required names that fit out of turn may be refused. Rows that only fit by reaching in between
-each other aren't searched for (NOTES.md).
+name, so it may refuse required names that only fit out of turn. That has been seen in six rows, and
+gets likelier with more. Rows that only fit by reaching in between each other aren't searched for
+(NOTES.md).
 
 The search among a name's cuts gives up on longer ones once there's no room for what they all keep,
 even without the mark and two more characters. So it can miss a cut if kerning or ligatures make a
