@@ -67,3 +67,60 @@ README.md or NOTES.md allows each of these, but they could hurt a user.
 - Two limits that you've settled still show. On a left axis to 80, of depth 100, `stagger(2)` refuses the
   required "Madagascar", "Germany" and "UK" at 10, 50 and 52, which fit if the rows reach in between each
   other. And trying just 16 starts lost names in 17 of 300 long axes, at worst showing 8 where 10 fit.
+
+## 2027-01-07, at 081b08b
+A second review of the same code, from a project that adds the package as README.md says. I compared lists
+of remedies with their remedies alone, in over three million small charts. I compared 350,000 more with
+themselves mirrored, moved, given more room, or with some of their shown names required.
+A third of those used Helvetica's widths. I also tried axes of up to 2,000 dates, ever longer names, 50,000
+names at one position, thousands of rows, Asian scripts, blank names and the demo. I saw no panic. I didn't
+check overlaps separately, or retry the bugs above. The measurements below are as in the review above.
+
+### Bugs
+**4. A name is skipped though a remedy in the list shows them all.** A bottom axis to 150, of depth 70, has
+"Construction" at 55, "Q2 2024" (required) at 70 and "Health and Social Care" at 100. Let `cutting` be
+`Remedy { angle: -90.0, rows: 2, max_lines: 2, shortening: Shortening {} }`.
+
+| Remedies | Labels |
+|-|-|
+| `[cutting]` | "Constr…", "Q2 2024" and "Health / and So…" |
+| `usual_remedies + [cutting]` | Only "Q2 2024" and "Health / and / Social / Care", by the last usual remedy |
+| `[cutting, Remedy { angle: -90.0, shortening: Shortening {} }]` | "Constr…", "Q2 2024" and "Health…", by the second remedy |
+
+All three should give the first answer. SPEC.md skips names only after every permitted remedy has failed,
+and rule 4 gives the first remedy that shows every name. The same happens where names have to be skipped,
+also in a single tilted row: a list shows fewer than one of its remedies does alone, or a tie goes to the
+later one. It's rare, at 149 of 2.6 million charts that were drawn to look for it. Every case had a
+required name, and a remedy that shortens with rows or a tilt.
+
+**5. One long name near the chart's edge takes minutes to skip.** A bottom axis to 200, of depth 100, has
+`"We " + "like ".repeat(n - 1)` at 5 and "Other" at 100. The remedy is
+`Remedy { max_lines: 2, shortening: Shortening {} }`. The answer, just "Other", is right, but in an
+optimized build it takes:
+
+| Words, n | 500 | 1,000 | 2,000 | 4,000 | 10,000 |
+|-|-|-|-|-|-|
+| Seconds | 0.4 | 1.4 | 6 | 26 | 165 |
+
+It should take milliseconds, as 10,000 words do if the name is at 15 or 50. README.md says that the time is
+roughly proportional to the amount of text, and its one exception, a mark wider than the whole area, doesn't
+apply. Chinese does it too: 4,000 characters at 6, in any number of lines, take 28 seconds.
+
+Long names can also be slow where they're shown. A bottom axis to 2,000, of depth 1,000, has
+`"like ".repeat(n) + "it"` at both 1,000 and 1,100, and the remedy cuts, tilts by -10 and permits any
+number of lines. It takes 0.3 seconds if n is 400, and 3 if it's 800.
+
+### For the owner to decide
+README.md or NOTES.md allows each of these, but they could hurt a user.
+- **Blank names can take every label,** since they count as shown. A bottom axis to 270, of depth 10, has
+  nine even bands: "January" to "April", with a blank before, between and after them. The usual remedies
+  show the five blanks and no text. Without the blanks they show "January" and "March".
+- **Requiring a name that's shown anyway can cost a long axis others,** as names that it displaces use up the
+  16 starts, even if they'd cross the edge. With 365 dates like "2024-01-01" in even bands from 0 to 730,
+  plain text shows seven, at indexes 25, 76, 127 and so on. Requiring 25 leaves six: 25, 106, 159 and so
+  on. The worst that I saw was 3 in place of 11, among 2,000 names.
+- **A cut can split a joined letter** in Sinhala or Kannada, whose conjuncts Unicode counts as two characters.
+  Keeping one character of "ශ්‍රී ලංකා" (Sri Lanka) gives "ශ්‍…".
+- **Invisible characters can upset the drawing.** `"\u{feff} France"` at depth 60 of a left axis, in two lines,
+  gets a first line that looks empty. A cut of a Hebrew name between U+2068 and U+2069 keeps the first and
+  loses the second, which matters if the caller puts other text after the label.
