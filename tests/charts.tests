@@ -1,8 +1,15 @@
 // Small charts whose numbers are easy to follow: each letter is 10 wide, and each line 10 high.
 // A combining acute accent adds nothing.
 import axislabels { Axis, Category, Layout, Remedy }
+import unicode
 
 pub fn ten_each(line: Str) -> F64 { 10.0 * F64(line.char_count() - line.count("\u{301}")) }
+
+pub fn without_invisibles(text: Str) -> Text {
+  unicode.split_where(text, unicode.is_default_ignorable).join("")
+}
+
+pub fn ten_if_seen(line: Str) -> F64 { ten_each(without_invisibles(line)) }
 
 // The names share the chart between 100 and 400, which leaves a margin at each end.
 pub const below = Axis { start: 0.0, end: 500.0, depth: 100.0, line_height: 10.0, gap: 2.0 }

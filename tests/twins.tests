@@ -1,0 +1,38 @@
+// Different names never get labels that look the same, if either is shortened.
+import axislabels { Remedy, arrange }
+import ./charts { at, left, ten_if_seen, texts }
+
+// The labels of two names, with a + between them.
+fn pair(first: Str, second: Str, depth: F64, remedy: Remedy) -> Text {
+  categories = [at(20.0, first), at(60.0, second)]
+  texts(arrange(categories, left(80.0, depth), [remedy], ten_if_seen)).join(" + ")
+}
+
+fn in_one_line(first: Str, second: Str, depth: F64) -> Text {
+  pair(first, second, depth, Remedy.shorten())
+}
+
+test in_one_line {
+  "⭐\u{fe0f} Premium annual", "⭐ Premium monthly", 100.0  => ""
+  "⭐\u{fe0f} Premium annual", "⭐ Premium monthly", 120.0  => "⭐\u{fe0f} Premium a… + ⭐ Premium m…"
+  "Auf\u{200c}lage Nord", "Auflage West", 80.0              => ""
+  "Total\u{a0}\nsales north", "Total\nsales south", 70.0    => ""
+  "Total \u{200e}\nsales north", "Total\nsales south", 70.0 => ""
+}
+
+fn in_two_lines(first: Str, second: Str, depth: F64) -> Text {
+  pair(first, second, depth, Remedy { ..Remedy.shorten(), max_lines: 2 })
+}
+
+test in_two_lines {
+  "New\nYork Mills", "New York City", 50.0       => ""
+  "New\nYork Mills", "New York City", 70.0       => "New|York M… + New|York C…"
+  "North-\nEast Asia", "North-East Africa", 70.0 => ""
+  "North-\nEast Asia", "North-East Africa", 80.0 => "North-|East As… + North-|East Af…"
+}
+
+test "a cut with an empty mark doesn't look like another name that's whole" {
+  bare = Remedy.shorten(mark: "")
+  expect pair("⭐\u{fe0f} Premium", "⭐ Premium Plus", 90.0, bare) == "⭐\u{fe0f} Premium"
+  expect pair("New\nYork", "New York City", 40.0, Remedy { ..bare, max_lines: 2 }) == "New|York"
+}
