@@ -135,4 +135,4 @@ pub fn random_angle(edit rng: Rng) -> Angle {
   pick(edit rng, [0.0, 0.0, 0.0, -90.0, 90.0, -45.0, 30.0, -5.0, 80.0])
 }
 
-fn pick<T: Copy>(edit rng: Rng, choices: [T]) -> T { choices[rng.below(choices.size)] }
+pub fn pick<T: Copy>(edit rng: Rng, choices: [T]) -> T { choices[rng.below(choices.size)] }
