@@ -18,7 +18,8 @@
    cuts that would fit ambiguous.
 7. A label stands at its category's band. It says its whole name, or, only if its remedy permits, an
    allowed cut of it. A label that has lost characters says that it was shortened, whatever its mark.
-8. A shortened label can never be taken for a different name on my axis, whatever its mark.
+8. A shortened label can never be taken for a different name on my axis, whatever its mark. Two labels
+   for different names never look the same if either is shortened, however they're wrapped.
 9. Nothing is cut that there's room to show. If a remedy can show every name whole, it cuts none.
    Otherwise no label could keep more characters, with the others left as they are, unless that would
    break rule 5. A required name stays cut if showing more of it would cost another name its label.
@@ -26,7 +27,8 @@
 ## Other rules that a user would notice
 - A name's own line breaks are kept unless they're cut out, and the spaces at each line's ends are dropped.
 - A line may break at a space other than a no-break one, at a hyphen, dash, slash or soft hyphen
-  between two letters, and between Chinese or Japanese characters. A word is never split otherwise.
+  between two visible letters, and between Chinese or Japanese characters. A word is never split
+  otherwise.
 - Text that runs along the axis gets the fewest lines that keep it within halfway of its neighbors, if
   its row is deep enough. Other text is wrapped only to fit the area, or to clear a neighbor if that
   shows every name or every required one. No name gets a line that doesn't make it narrower.
@@ -54,13 +56,23 @@
   middle cut keeps equally many on each side, with any odd one in front.
 - A mark is any text without a space or a line break. A no-break space is a space, and a zero-width one
   is just invisible.
-- A character is what a reader sees as one. Names are counted and compared as they're drawn unwrapped.
-  What's invisible, such as a zero-width space, isn't counted. An accented letter is the same however
-  it's encoded, and so is every kind of space, but a line break isn't a space.
+- A character is what a reader sees as one. Names are counted as they're drawn unwrapped. What's
+  invisible, such as a zero-width space, isn't counted.
+- When names are compared, whatever's invisible is ignored, even if it's attached to a letter or an emoji,
+  and so is any kind of space at either end of a line. A name's own line break matches a space, and any
+  other place where a line may break. An accented letter is the same however it's encoded, and so is
+  every kind of space. Names that differ only in those ways are identical. The tags that make one flag
+  England's and another Scotland's aren't invisible.
+- If the remedy permits wrapping, any two places where a line may break match too, as do a hyphen and a
+  soft one. "North- East" and "North-East" are still different names, so neither can then be cut.
+- If a name matches two others at a place where they differ, as "North-\nEast" does those two, that place
+  doesn't tell them apart either. If nothing else does, none of the three is cut.
 - A cut is ambiguous if a different name in the call, shown or skipped, has the same kept beginning and
   ending, with one or more characters between them. Identical names may be cut alike.
 - A cut is ambiguous too if it spells a different name, as "Virginia Beach" would be "Virginia" with an
-  empty or invisible mark. The label then has to keep more than that cut does.
+  empty or invisible mark. The label then has to keep more than that cut does. It also has to if the
+  mark would join the character that tells it from another name, as an accent would.
+- Where names match by gaps of different lengths, a middle cut may have to keep a little more.
 - Where text runs along the axis, neighbors that compete for room each get up to halfway before either
   gets more, unless that would lose a name. Labels in different rows only compete once one reaches the
   other's row. Other text shares the room for its lines in the same way.

@@ -87,6 +87,9 @@ Spain
 - A cut is never used if it could stand for a different name in the call, even a skipped one. So there's
   no "North…" with both "North Dakota" and "North Carolina". If your names begin alike, list a remedy
   that cuts at the start or in the middle too.
+- Names are compared as they're seen. What's invisible is ignored, as are spaces at a line's ends, and a
+  name's own line break matches any place where a line may break. So "New\nYork" and "New York" are
+  identical, and may be cut alike. A label still has its name's own characters and line breaks.
 
 ### Choosing the mark
 The mark is "…" unless you set `mark`, in `Remedy.shorten` or in a `Shortening`. Each remedy has its own:
@@ -167,8 +170,10 @@ Only tested:
   it's only tested that nothing is cut unless you permit it.
 - That a label has its whole name, or an allowed cut of it with the remedy's mark and `is_shortened`,
   and that no cut could stand for a different name. Random layouts of ASCII names are checked
-  against a list of every allowed cut, with five marks that include the empty one. Other text has only
-  examples, and an invisible character can let two names get the same label (REVIEWS.md).
+  against a list of every allowed cut, with five marks that include the empty one.
+- That a shortened label never looks like a label of a name with other letters. Every cut and wrapping is
+  compared, for random names with invisible characters, accents, emoji, hyphens and each kind of break.
+  Which of such names count as identical has only examples.
 - That a label has its measured width, its mark included, and no more lines than it needs, and that the
   labels are in order with none repeated.
 - That no label could keep more characters in the row that it's in, that neighbors each get up to

@@ -1,70 +1,189 @@
 // Finds how much of each name a cut has to keep, so that it couldn't stand for a different name.
 //
-// A cut could stand for a name if it keeps the same characters of that name, and leaves some out.
-// So each name gets a key, whose characters are in the order that cuts keep them. Once the keys are
-// sorted, the ones that share the longest beginning with a key are next to it.
+// All the names are read together, a glyph at a time, in the order that ever longer cuts keep them.
+// Those that still look alike form a group. When a group splits, each of its names has to keep all
+// that has been read of it. They can't just be sorted, since a gap may match two that differ.
 
 import unicode
+import ./glyphs { Alphabet, Gap, Glyph }
 import ./paragraph
 import ./remedy { Cut }
 import ./spelling { Spelling }
 
-// Ends each character of a key. No text has this byte.
-const separator: u8 = 0xff
+// `length` counts the name's characters.
+data Reading { glyphs: List<Glyph>, length: Size }
+
+// How many of a name's glyphs have been read from each end.
+data Cursor { name: Size, front: Size = 0, back: Size = 0 }
+
+// A gap and the glyph beyond it, which is none if they've all been read.
+data Step { from: Cursor, to: Cursor, gap: Gap, code: Int? }
+
+type Comparison { names: List<Reading>, cut: Cut, is_mark_seen: Bool, may_wrap: Bool }
 
 // Any cut that keeps more is unambiguous too. A count may be too high for the name to be cut at
 // all.
-pub fn fewest_to_keep(names: [Str], cut: Cut, mark: Str) -> List<Int> {
-  keys = names.map(name => Spelling(name).key(cut, separator))
-  var distinct = keys.map(key => key[..])
-  distinct.sort()
-  distinct.dedup()
+pub fn fewest_to_keep(names: [Str], cut: Cut, mark: Str, may_wrap: Bool = false) -> List<Int> {
+  var alphabet = Alphabet.new(), readings = List<Reading>()
+  for name in names {
+    spelled = Spelling(name)
+    readings.push(Reading { glyphs: alphabet.read(spelled), length: spelled.length() })
+  }
 
-  marks = forms_that_may_spell(mark)
-  List.filled_by(names.size, i => {
-    key = keys[i]
-    at = distinct.partition_point(other => other < key[..])
-    var fewest = 1
-    for next_to in [at - 1, at + 1] {
-      if distinct.get(next_to) is some(other) { fewest = max(fewest, to_rule_out(key, other)) }
+  is_mark_seen = not paragraph.is_blank(mark)
+  var counts = Comparison { names: readings, cut, is_mark_seen, may_wrap }.fewest_to_differ()
+  may_join = not paragraph.is_plain_punctuation(mark)
+  for i, edit count in counts {
+    if count > 0 and may_join { count = past_joins(Spelling(names[i]), count, cut, mark) }
+    count = max(count, 1)
+  }
+
+  counts
+}
+
+// It's 0 for a name that has nothing to be told from.
+fn Comparison.fewest_to_differ(self) -> List<Int> {
+  var fewest = List.filled(@names.size, 0)
+  var groups: List<List<Cursor>> = [List.filled_by(@names.size, name => Cursor { name })]
+  while groups.pop() is some(group) {
+    if group.size < 2 { continue }
+
+    parts = @split(@next_steps(group))
+    rivals = parts.count(part => @is_rival(part))
+    for part in parts {
+      if parts.size > 1 {
+        has_rival = rivals > if @is_rival(part) { 1 } else { 0 }
+        for step in part {
+          fewest[step.from.name] = if has_rival {
+            @to_keep_after(step)
+          } else {
+            @to_keep(step.from)
+          }
+        }
+      }
+
+      if part[0].code is not none {
+        groups.push(part.map(step => step.to))
+      } else if not are_identical(part.map(step => @names[step.from.name].glyphs[..])) {
+        for step in part { fewest[step.from.name] = @to_keep_after(step) }
+      }
+    }
+  }
+
+  fewest
+}
+
+// Whether a cut that stops short of these steps could stand for one of their names. That takes
+// something for the mark to replace, unless it can't be seen.
+fn Comparison.is_rival(self, part: [Step]) -> Bool {
+  not @is_mark_seen
+    or part.any(
+      step => step.code is not none
+        or step.gap is :spaces(_) | :line_breaks(_)
+        or (@may_wrap and step.gap == :soft_hyphen)
+    )
+}
+
+fn Comparison.next_steps(self, group: [Cursor]) -> List<Step> {
+  is_in_front = @is_front_next(group)
+  var steps = group.map(cursor => @step(cursor, is_in_front))
+
+  // A soft hyphen is drawn if a line breaks there, so another name's hyphen can't count against it.
+  if @may_wrap and steps.any(step => step.gap == :soft_hyphen) {
+    for edit step in steps {
+      while step.code == Int('-') {
+        step = Step { ..@step(step.to, is_in_front), from: step.from, gap: :soft_hyphen }
+      }
+    }
+  }
+
+  steps
+}
+
+fn Comparison.is_front_next(self, group: [Cursor]) -> Bool {
+  if @cut != :middle { return @cut == :end }
+
+  var before = Int.max_value(), after = Int.max_value()
+  for cursor in group {
+    unread = @unread(cursor)
+    if unread.is_empty() { continue }
+
+    before = min(before, unread[0].before)
+    after = min(after, unread[unread.size - 1].after)
+  }
+
+  before <= after
+}
+
+fn Comparison.unread(self, cursor: Cursor) -> [Glyph] {
+  all = @names[cursor.name].glyphs
+  all[cursor.front..all.size - cursor.back]
+}
+
+fn Comparison.step(self, from: Cursor, is_in_front: Bool) -> Step {
+  all = @names[from.name].glyphs
+  at = if is_in_front { from.front } else { all.size - from.back }
+  gap = if at < all.size { all[at].gap_before } else { Gap.closed }
+  if @unread(from).is_empty() { return Step { from, to: from, gap, code: none } }
+
+  if is_in_front {
+    Step { from, to: Cursor { ..from, front: from.front + 1 }, gap, code: all[at].code }
+  } else {
+    Step { from, to: Cursor { ..from, back: from.back + 1 }, gap, code: all[at - 1].code }
+  }
+}
+
+// Steps stay together if they have the same glyph, and a chain of matches links their gaps.
+fn Comparison.split(self, take steps: List<Step>) -> List<List<Step>> {
+  if steps.all(step => step.code == steps[0].code and step.gap == steps[0].gap) { return [steps] }
+
+  steps.group_by(step => step.code).values().flat_map(alike => {
+    var chains = List<List<Gap>>()
+    for gap in Set.of(alike.map(step => step.gap)) {
+      linked = chains.filter(chain => chain.any(other => glyphs.may_match(gap, other, @may_wrap)))
+      chains.retain(chain => not linked.has(chain))
+      chains.push(linked.flat_map(chain => chain) + [gap])
     }
 
-    for form in marks {
-      fewest = past_other_names(Spelling(names[i]), fewest, cut, form, distinct)
-    }
-
-    fewest
+    alike.group_by(step => chains.find_where(chain => chain.has(step.gap))).values()
   })
 }
 
-// If a mark isn't seen, or joins a letter as an accent does, a cut can spell a name that has no
-// character to spare. A mark is also tried without what's invisible, since a key keeps that if it
-// joins a letter.
-fn forms_that_may_spell(mark: Str) -> List<Text> {
-  if paragraph.is_plain_punctuation(mark) { return [] }
-
-  var seen = ""
-  for c in mark.chars {
-    if not unicode.is_default_ignorable(c) { seen.push_char(c) }
-  }
-
-  if seen == mark { [seen] } else { [seen, mark] }
+// The shortest cut that keeps all that has been read.
+fn Comparison.to_keep(self, cursor: Cursor) -> Int {
+  Reading { glyphs: all, length } = @names[cursor.name]
+  front = if cursor.front == 0 { 0 } else { length - all[cursor.front - 1].after }
+  back = if cursor.back == 0 { 0 } else { length - all[all.size - cursor.back].before }
+  if @cut == :middle { max(2 * front - 1, 2 * back) } else { front + back }
 }
 
-// Raises `fewest` past any cut that spells a different name. That name's key would be the same up
-// to the last two characters that are kept, so only the two shortest cuts have to be tried.
-fn past_other_names(
-  spelling: Spelling,
-  fewest: Int,
-  cut: Cut,
-  mark: Str,
-  sorted_keys: [[u8]],
-) -> Int {
-  for kept in reverse fewest..min(fewest + 2, spelling.length()) {
-    text = spelling.shortened(cut, kept, mark) else continue
-    spelled = Spelling(text).key(cut, separator)
-    at = sorted_keys.partition_point(other => other < spelled[..])
-    if sorted_keys.get(at) == spelled[..] and spelled != spelling.key(cut, separator) {
+fn Comparison.to_keep_after(self, step: Step) -> Int {
+  if step.code is none { @names[step.from.name].length + 1 } else { @to_keep(step.to) }
+}
+
+// Whether every two of these names are.
+fn are_identical(names: [[Glyph]]) -> Bool {
+  if not names.all(name => name.size == names[0].size) { return false }
+
+  for i, glyph in names[0] {
+    var gaps = List<Gap>()
+    for name in names {
+      if name[i].code != glyph.code { return false }
+      gaps.push_unique(name[i].gap_before)
+    }
+
+    if not gaps.all(a => gaps.all(b => glyphs.is_same(a, b))) { return false }
+  }
+
+  true
+}
+
+// A mark such as an accent changes the character beside it, which may be the one that differs. So
+// this raises `fewest` past any such cut. Only one cut ends there, or two in the middle.
+fn past_joins(spelled: Spelling, fewest: Int, cut: Cut, mark: Str) -> Int {
+  for kept in reverse fewest..min(fewest + if cut == :middle { 2 } else { 1 }, spelled.length()) {
+    (front, back) = spelled.sides(cut, kept)
+    if seen_count("{front}{mark}{back}") < seen_count(front) + seen_count(mark) + seen_count(back) {
       return kept + 1
     }
   }
@@ -72,9 +191,7 @@ fn past_other_names(
   fewest
 }
 
-// A cut has to keep a character that differs, or so many that the other name has none to spare.
-fn to_rule_out(key: [u8], other: [u8]) -> Int {
-  min(length_of(key.common_prefix(other)) + 1, length_of(other))
+fn seen_count(text: Str) -> Int {
+  if text.is_ascii() { return text.size }
+  unicode.grapheme_count(unicode.split_where(text, unicode.is_default_ignorable).join(""))
 }
-
-fn length_of(key: [u8]) -> Int { key.count(byte => byte == separator) }

@@ -91,7 +91,7 @@ fn min_kept_of_each(names: [Name], attempt: Attempt) -> List<Count?> {
 
   Shortening { cut, min_kept, mark } =
     attempt.remedy.shortening else panic("the remedy permits cuts")
-  ambiguity.fewest_to_keep(names.map(name => name.text), cut, mark)
+  ambiguity.fewest_to_keep(names.map(name => name.text), cut, mark, attempt.remedy.max_lines > 1)
     .map(fewest => some(Count(max(min_kept, fewest))))
 }
 

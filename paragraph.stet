@@ -3,6 +3,7 @@
 import unicode
 
 pub const soft_hyphen: Char = '\u{ad}'
+pub const zero_width_space: Char = '\u{200b}'
 
 // A stretch of a paragraph that can't be broken, in bytes, without the spaces around it.
 data Piece { start: Size, end: Size, ends_in_soft_hyphen: Bool = false }
@@ -48,48 +49,59 @@ pub fn Paragraph.line(self, start: Int, end: Int) -> Text {
 }
 
 fn pieces_of(text: Str) -> List<Piece> {
-  var pieces = List<Piece>(), start = 0, end = 0, earlier: Char = ' ', previous: Char = ' '
+  var pieces = List<Piece>(), start = 0, end = 0, recent = Recent {}
   for (at, next) in unicode.char_indices(text) {
     if is_breaking_space(next) {
-      previous = ' '
+      recent.previous = ' '
       continue
     }
 
     if end == 0 {
       start = at
-    } else if end < at or may_break(earlier, previous, next) {
-      pieces.push(Piece { start, end, ends_in_soft_hyphen: previous == soft_hyphen })
+    } else if end < at or recent.may_break_before(next) {
+      pieces.push(Piece { start, end, ends_in_soft_hyphen: recent.previous == soft_hyphen })
       start = at
     }
 
     end = at + next.utf8_size()
-
-    // An accent or a vowel sign counts as part of the letter that it's on.
-    if not is_mark(next) {
-      earlier = previous
-      previous = next
-    }
+    recent.push(next)
   }
 
   pieces.push(Piece { start, end })
   pieces
 }
 
-// Whether a line may end between `previous` and `next`, which have no space between them.
-fn may_break(earlier: Char, previous: Char, next: Char) -> Bool {
+// The last two characters so far, which decide whether a line may end there.
+pub data Recent { earlier: Char = ' ', previous: Char = ' ' }
+
+pub fn Recent.push(edit self, c: Char) {
+  // An accent or a vowel sign counts as part of the letter that it's on.
+  if not is_mark(c) { self = Recent { earlier: @previous, previous: c } }
+}
+
+// There's no space before `next`.
+pub fn Recent.may_break_before(self, next: Char) -> Bool {
   // With a letter on each side, this is neither a minus sign nor part of a date or a fraction.
-  if joins_words(previous) {
-    return unicode.is_letter(earlier) and unicode.is_letter(next)
-  }
+  if joins_words(@previous) { return is_letter(@earlier) and is_letter(next) }
 
   // Chinese and Japanese have no spaces, but Korean does. Punctuation stays with its text.
   not is_ascii(next)
-    and unicode.char_width(previous) == 2
-    and unicode.category(previous) != :open_punctuation
+    and unicode.char_width(@previous) == 2
+    and unicode.category(@previous) != :open_punctuation
     and unicode.char_width(next) == 2
     and unicode.category(next) is :other_letter | :open_punctuation
     and unicode.script(next) != :hangul
+    and not is_unseen(@previous)
 }
+
+// Unicode calls the invisible Hangul fillers letters too.
+fn is_letter(c: Char) -> Bool { unicode.is_letter(c) and not is_unseen(c) }
+
+pub fn is_unseen(c: Char) -> Bool {
+  c.is_space() or (not is_ascii(c) and unicode.is_default_ignorable(c))
+}
+
+pub fn is_blank(text: Str) -> Bool { text.chars.all(is_unseen) }
 
 pub fn joins_words(c: Char) -> Bool { c == soft_hyphen or c is '-' | '‐' | '–' | '—' | '/' }
 
@@ -104,7 +116,7 @@ pub fn is_plain_punctuation(mark: Str) -> Bool {
     )
 }
 
-fn is_mark(c: Char) -> Bool {
+pub fn is_mark(c: Char) -> Bool {
   not is_ascii(c) and unicode.category(c) is :nonspacing_mark | :spacing_mark | :enclosing_mark
 }
 
@@ -117,5 +129,5 @@ fn is_line_break(c: Char) -> Bool {
 
 // This includes the zero-width space, and leaves out the no-break spaces.
 fn is_breaking_space(c: Char) -> Bool {
-  c == '\u{200b}' or (c.is_space() and c is not '\u{a0}' | '\u{2007}' | '\u{202f}')
+  c == zero_width_space or (c.is_space() and c is not '\u{a0}' | '\u{2007}' | '\u{202f}')
 }

@@ -17,6 +17,7 @@ test pieces {
   "कोलकाता-दिल्ली"          => "कोलकाता-|दिल्ली"
   "loss -€17 -x"           => "loss|-€17|-x"
   "2027-01-06 1/2"         => "2027-01-06|1/2"
+  "\u{3164}-a\u{3164}中"   => "\u{3164}-a\u{3164}中"
   "Rad\u{ad} weg"          => "Rad|weg"
   "東京（本社）、ユーザー" => "東|京|（本|社）、|ユー|ザー"
   "서울 특별시"            => "서울|특별시"

@@ -5,11 +5,11 @@ import ./paragraph { soft_hyphen }
 import ./remedy { Cut }
 
 // Where a character is in the text, in bytes.
-data Span { start: Size, end: Size }
+pub data Span { start: Size, end: Size }
 
 // The text is the name as it's drawn unwrapped, but with its soft hyphens, so that a cut of it can
 // be wrapped at them. Those aren't characters, and nor is anything else that's invisible.
-pub type Spelling { text: Text, characters: List<Span> }
+pub type Spelling { pub readonly text: Text, characters: List<Span> }
 
 pub fn Spelling.new(name: Str) -> Spelling {
   text = paragraph.split(name).map(part => copy part.trimmed()).join("\n")
@@ -43,6 +43,13 @@ fn Spelling.character(self, index: Int) -> Str {
   @text[@characters[index].start..@characters[index].end]
 }
 
+// How many characters are wholly before this part of the text, and how many are wholly after it.
+pub fn Spelling.count_around(self, part: Span) -> (Size, Size) {
+  before = @characters.partition_point(span => span.end <= part.start)
+  rest = @characters[before..]
+  (before, rest.size - (rest.find_where(span => span.start >= part.end) else rest.size))
+}
+
 // Returns none if it would leave a space or a line break beside the characters that it takes out.
 pub fn Spelling.shortened(self, cut: Cut, kept: Int, mark: Str) -> Text? {
   require 1 <= kept < @length()
@@ -52,6 +59,14 @@ pub fn Spelling.shortened(self, cut: Cut, kept: Int, mark: Str) -> Text? {
   if front > 0 and is_space(@character(front - 1)) { return none }
   if back > 0 and is_space(@character(@length() - back)) { return none }
   "{@beginning(front)}{mark}{@ending(back)}"
+}
+
+// What a cut keeps on each side of its mark.
+pub fn Spelling.sides(self, cut: Cut, kept: Int) -> (Str, Str) {
+  require 0 <= kept <= @length()
+
+  front = kept_in_front(cut, kept)
+  (@beginning(front), @ending(kept - front))
 }
 
 // The beginning and ending that every cut has if it keeps at least this many characters. They can
@@ -84,26 +99,3 @@ fn Spelling.ending(self, count: Int) -> Str {
 }
 
 fn is_space(character: Str) -> Bool { character.chars.any(c => c.is_space()) }
-
-// Lists the characters in the order that ever longer cuts keep them, each with `separator` after
-// it. Those that are drawn alike, such as the two ways to write an accented letter, are written
-// alike.
-pub fn Spelling.key(self, cut: Cut, separator: u8) -> List<u8> {
-  var key = List<u8>()
-  for kept in 0..@length() {
-    front = kept_in_front(cut, kept)
-    is_in_front = kept_in_front(cut, kept + 1) > front
-    character = @character(if is_in_front { front } else { @length() - (kept - front) - 1 })
-    if character != "\n" and character.chars.all(c => c.is_space()) {
-      key.push(' ')
-    } else if character.is_ascii() {
-      key.extend(character)
-    } else {
-      key.extend(unicode.nfc(character.replace("\u{ad}", "")))
-    }
-
-    key.push(separator)
-  }
-
-  key
-}
