@@ -6,6 +6,7 @@ import ./polygons {
 }
 import ./samples {
   Chart, crowded_chart, most_lines, own_lines, proportional, random_angle, random_chart,
+  sparse_chart,
 }
 
 pub fn width_of(lines: [Text]) -> F64 {
@@ -315,7 +316,7 @@ fn required_in_rows(
 }
 
 // Every set of names that an even stride could show legibly, with the required names. They're in
-// order of where the stride starts, and then of its step.
+// order of where the stride starts, and then of its step. The required names alone come last.
 fn legible_selections(
   chart: Chart,
   remedy: Remedy,
@@ -324,7 +325,7 @@ fn legible_selections(
 ) -> List<List<Placed>> {
   required = required_in_rows(chart, remedy, offsets, turns) else return []
   count = chart.categories.size
-  var selections = [required] + List<List<Placed>>()
+  var selections = List<List<Placed>>()
   for first in 0..count {
     for step in first + 1..=count {
       var shown = copy required, turn = 0
@@ -335,11 +336,20 @@ fn legible_selections(
         turn += 1
       }
 
-      selections.push(shown)
+      if shown.size > required.size { selections.push(shown) }
     }
   }
 
-  selections.filter(shown => all_legible(chart.axis, shown))
+  selections.filter(shown => all_legible(chart.axis, shown)) + [required]
+}
+
+// The first that shows every name, or else the first that shows the most with text.
+fn best_of(chart: Chart, selections: [List<Placed>]) -> List<Placed>? {
+  if selections.first_where(shown => shown.size == chart.categories.size) is some(all) {
+    return all
+  }
+
+  try selections.min_by(shown => -shown.count(label => chart.categories[label.index].name != ""))
 }
 
 // Required names are tried in the nearest rows, and then in those that they'd have if they were
@@ -352,12 +362,9 @@ fn selections_tried(chart: Chart, remedy: Remedy) -> List<List<Placed>> {
   if optional == chart { return free }
 
   var tried = List<List<Placed>>()
-  for turns in [
-    List<Placed>(),
-    free.min_by(shown => -shown.size) else panic("showing no names is legible"),
-  ] {
+  for turns in [List<Placed>(), best_of(chart, free) else panic("showing no names is legible")] {
     selections = legible_selections(chart, remedy, offsets, turns)
-    best = selections.min_by(shown => -shown.size) else continue
+    best = best_of(chart, selections) else continue
     tried += selections + legible_selections(chart, remedy, closed_rows(chart, remedy, best), turns)
   }
 
@@ -367,7 +374,7 @@ fn selections_tried(chart: Chart, remedy: Remedy) -> List<List<Placed>> {
 fn most_names_by_any_stride(chart: Chart) -> List<Int>? {
   permitted = [Remedy.plain()] + chart.remedies
   selections = permitted.flat_map(remedy => selections_tried(chart, remedy))
-  (try selections.min_by(shown => -shown.size)).map(label => label.index).sorted()
+  (try best_of(chart, selections)).map(label => label.index).sorted()
 }
 
 test "no even stride under any angle shows more names" (seed: u64) {
@@ -398,6 +405,15 @@ test "no even stride among rows shows more names" (seed: u64) {
         == chart.arranged().labels.map(label => Int(label.index))
     }
   }
+}
+
+test "no even stride shows more text, however many blanks are around it" (seed: u64) {
+  var rng = random.new(seed)
+  var chart = sparse_chart(edit rng, 60)
+  for edit category in chart.categories { category.is_required = rng.below(100) == 0 }
+
+  best = most_names_by_any_stride(chart) else return
+  expect chart.arranged().labels.map(label => Int(label.index)) == best
 }
 
 // How far out a name's row begins, going by another name of the stride that's sure to be in it.

@@ -14,6 +14,11 @@ pub fn Chart.arranged(self) -> Layout {
   axislabels.arrange(@categories, @axis, @remedies, proportional)
 }
 
+// The only blank name in these charts is the empty one.
+pub fn Chart.count_with_text(self, layout: Layout) -> Int {
+  layout.labels.count(label => not @categories[label.index].name.is_empty())
+}
+
 pub fn own_lines(name: Str) -> List<Text> { name.split('\n').map(line => "{line}") }
 
 // A name's own line breaks are kept, however few lines the remedy allows.
@@ -66,6 +71,18 @@ pub fn crowded_chart(edit rng: Rng, max_names: Int) -> Chart {
 
   chart.axis.end = position + F64(rng.below(100))
   chart
+}
+
+// Up to 16 names have text, and there are blanks between them and often many before them.
+pub fn sparse_chart(edit rng: Rng, max_names: Int) -> Chart {
+  var chart = random_chart(edit rng, 0)
+  chart.remedies = [Remedy.tilt(random_angle(edit rng))]
+
+  var names = List<Text>.filled(1 + rng.below(max_names), "")
+  first = rng.below(names.size)
+  for _ in 0..rng.below(17) { names[first + rng.below(names.size - first)] = random_name(edit rng) }
+
+  Chart { ..chart, categories: axislabels.even_bands(names, chart.axis.start, chart.axis.end) }
 }
 
 // They differ in width, and a line may break after the last.
