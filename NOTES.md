@@ -32,7 +32,10 @@
 - Text that runs along the axis gets the fewest lines that keep it within halfway of its neighbors, if
   its row is deep enough. Other text is wrapped only to fit the area, or to clear a neighbor if that
   shows every name or every required one. No name gets a line that doesn't make it narrower.
-- A blank name is a label with one empty line, and keeps its gap. To free that room, leave it out.
+- A blank name is one in which nothing can be seen. It's a label like any other: it has its place in the
+  stride, keeps its gap and may be required. To free that room, leave it out.
+- Once names have to be skipped, strides and remedies are compared by how many names with text they
+  show, and a blank counts for nothing. If no text fits, the earliest stride of blanks is still shown.
 - Each row begins one gap beyond the deepest name of the row before, and a little more if it's tilted.
   Names are wrapped for an equal share of the depth, unless it takes unequal rows to show them all.
 - While a stride is chosen, the rows are taken to share the depth equally, if the required names fit
@@ -50,7 +53,8 @@
 - `stagger(3)` is exactly three rows, so it fails where there's only depth for two.
 - A deep name may reach into a free part of the next row, but such rows aren't searched for. So a remedy
   may be passed over, or required names refused, though rows at other depths would hold them.
-- A stride is only tried from the first 16 names that it could start at.
+- A stride is only tried if it starts at one of the first 16 names that it could, or at one of the first
+  16 with text, or reaches one of those through blanks. Those blanks have to fit too.
 - The remedy's mark, which is "…" unless it's set, replaces one or more characters and doesn't count among
   those that are kept. A cut leaves no space or line break beside that place, even if the mark is empty. A
   middle cut keeps equally many on each side, with any odd one in front.

@@ -57,8 +57,9 @@ Lengths are in any one unit. As on a screen, y grows downward, and angles are in
 | `Remedy { angle: -90.0, max_lines: 2 }` | Combines them. You can set `rows` and `shortening` too. |
 
 The first remedy that shows every name is used. If none does, names are skipped by an even stride,
-under the remedy that shows the most. Required names are kept, and displace any neighbors in their way.
-A name that fits nowhere is skipped.
+under the remedy that shows the most with text. A blank name keeps its place and its gap, but then counts
+for nothing. Required names are kept, and displace any neighbors in their way. A name that fits nowhere
+is skipped.
 
 ## Shortening long names
 The usual remedies never cut a name. To permit it, add a remedy that shortens, at the place in your
@@ -149,7 +150,7 @@ Proved, whatever the mark, for calls that end without a panic:
 - Remedies are tried in your order, and the trying stops as soon as one shows every name. One that
   shortens is tried with whole names first.
 - A name is skipped only after every remedy has been tried, and none of those tries showed more names
-  than the layout does.
+  with text than the layout does. Telling which names are blank is only tested.
 - A label only has `is_shortened` if the layout's `remedy` permits shortening. This is checked on
   every call.
 - Every required name is in the layout. Every other name in it is on the stride, and if none is
@@ -185,13 +186,13 @@ Only tested:
   every row and wrapping for up to 8 names. A refusal also has to stand without the other names,
   which is tested in up to 16 rows, unless they make a cut ambiguous.
 - That a required name displaces no more than it has to. For up to 16 names with none required,
-  requiring some that are shown anyway never leaves fewer. It can if others are required already.
-- That the stride shows the most names. This is compared with a slow search for up to 16 unwrapped
-  names in up to three rows. Thinning wrapped names, or around unequal rows, has only examples.
+  requiring some that are shown anyway never leaves fewer with text. It can if others are required already.
+- That the stride shows the most names with text. This is compared with a slow search for up to 16
+  unwrapped names in up to three rows, and for up to 60 in one row if the rest are blank. Thinning wrapped names, or around unequal rows, has only examples.
 - That a call ends, doesn't panic, and fails only as the table says.
 
 Two searches are cut short to keep long axes fast, and so can miss a layout. A stride is tried from
-16 starting names. Of 3,000 random charts with up to 1,500 names, trying every start showed more in
+16 starting names with text. Of 3,000 random charts with up to 1,500 names, trying every start showed more in
 8%, usually by one name. The search for rows and wrappings keeps the 64 shallowest arrangements at each
 name, so it may refuse required names that only fit out of turn. That has been seen in six rows, and
 gets likelier with more. Rows that only fit by reaching in between each other aren't searched for

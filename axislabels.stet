@@ -43,7 +43,7 @@ pub const usual_remedies: List<Remedy> = [
 ]
 
 // Lays out the names plainly if they fit, and otherwise by the first remedy that shows them all.
-// If none does, it skips names, under whichever remedy shows the most.
+// If none does, it skips names, under whichever remedy shows the most with text.
 //
 // `measure` returns the width of one line of text, and may fail, which ends the call.
 pub fn arrange<E>(
@@ -158,7 +158,8 @@ fn arrange_in_order<E>(
     last finishing.finish(_, _, _, _) returned finished and identical(finished, result)
   }
 
-  // Each remedy gets its turn at thinning too, and none shows more names than the one that's used.
+  // Each remedy gets its turn at thinning too, and none shows more names with text than the one
+  // that's used.
   claim before thinning.thin(tried, _) {
     thinning.thin.calls.size < permitted.size
       and identical(tried.remedy, permitted[thinning.thin.calls.size].remedy)
@@ -167,8 +168,14 @@ fn arrange_in_order<E>(
   }
 
   claim if succeeds and result.labels.size < ordered.size {
-    thinning.thin.calls.size == permitted.size and every thinning.thin(_, _) returned outcome {
-      if outcome is some(thinned) { thinned.placements.size <= result.labels.size }
+    thinning.thin.calls.size == permitted.size
+  }
+
+  claim before finishing.finish(draft, placements, _, _) {
+    placements.size == ordered.size or every thinning.thin(_, _) returned outcome {
+      if outcome is some(thinned) {
+        thinned.draft.count_with_text(thinned.placements) <= draft.count_with_text(placements)
+      }
     }
   }
 
@@ -193,7 +200,7 @@ fn arrange_in_order<E>(
       if outcome is some(thinned) {
         thinned.placements.size != ordered.size
           and best is some(found)
-          and thinned.placements.size <= found.placements.size
+          and thinned.score() <= found.score()
       }
     }
 

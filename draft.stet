@@ -7,6 +7,7 @@ import ./cutting { Cuts }
 import ./frame { Frame, Outline }
 import ./layout { Label, Layout, Stride }
 import ./names { Name }
+import ./paragraph
 import ./remedy { Attempt, Count, Remedy, Shortening }
 import ./rules
 import ./spelling { Spelling }
@@ -18,6 +19,8 @@ pub data Shape {
   text: Str,
   position: F64,
   is_required: Bool,
+  // Nothing can be seen in a blank name.
+  is_blank: Bool,
   block: Block,
   // It's none if the name may not be cut, and otherwise the remedy's, raised to rule out ambiguity.
   min_kept: Count?,
@@ -53,6 +56,10 @@ pub fn Draft.has_cuts(self, seats: [Seat]) -> Bool {
   seats.any(seat => @shapes[seat.rank].block.kept is not none)
 }
 
+pub fn Draft.count_with_text(self, placements: [Placement]) -> Int {
+  placements.count(placement => not @shapes[placement.seat.rank].is_blank)
+}
+
 pub fn Draft.new<E>(
   names: [Name],
   axis: Axis,
@@ -80,7 +87,8 @@ pub fn Draft.new<E>(
     Name { index, text, position, is_required, .. } = name
     min_kept = minimums[rank]
     block = draft.tightest(text, min_kept, position, name.unwrapped, measure)
-    draft.shapes.push(Shape { index, text, position, is_required, block, min_kept })
+    is_blank = paragraph.is_blank(text)
+    draft.shapes.push(Shape { index, text, position, is_required, is_blank, block, min_kept })
   }
 
   draft

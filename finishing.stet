@@ -52,7 +52,7 @@ pub fn reconsidered<E>(take thinned: Thinned, measure: fn(Str) -> F64 fails E) -
     result.comes_from((old thinned).draft)
   }
 
-  claim if succeeds { result.placements.size >= (old thinned).placements.size }
+  claim if succeeds { result.score() >= (old thinned).score() }
 
   tight = thinned.draft
   required = thinned.placements

@@ -1,4 +1,4 @@
-// Skips names by the stride that shows the most of them, around those that are required.
+// Skips names by the stride that shows the most with text, around those that are required.
 
 import ./board { Board, Placement, Seat, are_apart, is_legible }
 import ./draft { Draft }
@@ -8,19 +8,26 @@ import ./remedy { Count }
 import ./rules { is_on }
 
 // How many names a stride may try starting from. A later start gets past a name that doesn't fit,
-// but trying every one would take time that's quadratic in the number of names.
+// but trying every one would take time that's quadratic in the number of names. Blanks don't use
+// up the tries of the names with text.
 const starts_to_try = 16
 
 // The placements are in order along the axis.
 pub data Thinned { draft: Draft, placements: List<Placement>, stride: Stride? }
 
+pub fn Thinned.score(self) -> Int { score_of(@draft, @placements) }
+
+// Each name with text is a point. A blank counts for nothing, but showing every name beats all
+// else.
+fn score_of(draft: Draft, placements: [Placement]) -> Int {
+  draft.count_with_text(placements) + if placements.size == draft.shapes.size { 1 } else { 0 }
+}
+
 // A tie goes to the earlier remedy. But one remedy's attempt with cuts beats its attempt without,
 // which may have passed over an earlier stride just to keep its names whole.
 pub fn Thinned.is_better_than(self, earlier: Thinned) -> Bool {
-  @placements.size > earlier.placements.size
-    or (@placements.size == earlier.placements.size
-      and @draft.remedy == earlier.draft.remedy
-      and @draft.may_cut())
+  @score() > earlier.score()
+    or (@score() == earlier.score() and @draft.remedy == earlier.draft.remedy and @draft.may_cut())
 }
 
 // Returns none if the required names don't fit.
@@ -38,7 +45,7 @@ fn thin_by_best_seating<E>(take draft: Draft, measure: fn(Str) -> F64 fails E) -
 
   in_turns = thin_in_turns(draft)
   nearest = thin_in_nearest_rows(draft, measure) else return in_turns
-  if in_turns is some(rival) and rival.placements.size > nearest.placements.size { return rival }
+  if in_turns is some(rival) and rival.score() > nearest.score() { return rival }
   nearest
 }
 
@@ -99,15 +106,15 @@ fn improved(take thinned: Thinned) -> Thinned {
   closed.close_up(thinned.placements.map(placement => placement.seat))
   board = with_required(closed) else return thinned
   again = thin_around(board, closed)
-  if again.placements.size > thinned.placements.size { again } else { thinned }
+  if again.score() > thinned.score() { again } else { thinned }
 }
 
 // Chooses the stride again, with the required names in the rows and blocks that they have in
-// `other`. That's only used if it shows as many names.
+// `other`. That's only used if it scores as well.
 pub fn rethinned(take thinned: Thinned, other: Draft) -> Thinned {
   from thinned
   claim if (old thinned).comes_from((old thinned).draft) { result.comes_from((old thinned).draft) }
-  claim result.placements.size >= (old thinned).placements.size
+  claim result.score() >= (old thinned).score()
 
   var draft = copy thinned.draft
   draft.offsets = other.offsets
@@ -121,7 +128,7 @@ pub fn rethinned(take thinned: Thinned, other: Draft) -> Thinned {
 
   board = with_required(draft) else return thinned
   again = thin_around(board, draft)
-  if again.placements.size >= thinned.placements.size { again } else { thinned }
+  if again.score() >= thinned.score() { again } else { thinned }
 }
 
 // Whether there's more than one way to seat the required names.
@@ -129,35 +136,51 @@ fn has_choice_of_rows(draft: Draft) -> Bool {
   draft.rows() > 1 and draft.shapes.any(shape => shape.is_required)
 }
 
-// Ties go to the earliest start, and then to the shortest step.
 fn thin_around(take board: Board, take draft: Draft) -> Thinned {
   proved require identical(board.frame, draft.frame) and is_just_required(draft, board.placements)
   claim identical(result.draft, old draft) and is_legible(result.draft.frame, result.placements)
   claim is_thinned_by(result.draft, result.placements, result.stride)
 
+  count = draft.shapes.size
   required = board.placements.size
+  required_with_text = draft.count_with_text(board.placements)
   spec only_required = board.placements
 
-  // This is worked out once, since each name comes up in many strides.
-  is_ruled_out = List.filled_by(draft.shapes.size, rank => is_ruled_out_by(board, draft, rank))
-  var placements = board.placements, best: Stride? = none
-  for first in possible_starts(draft, board) {
+  // These are worked out once, since each name comes up in many strides.
+  is_ruled_out = List.filled_by(count, rank => is_ruled_out_by(board, draft, rank))
+  may_add_text =
+    List.filled_by(count, rank => not is_ruled_out[rank] and not draft.shapes[rank].is_blank)
+  var placements = board.placements
+  var best = Leader { stride: none, score: score_of(draft, placements) }
+  for start in possible_starts(draft, board) {
     invariant identical(board.frame, draft.frame) and is_legible(draft.frame, placements)
-    invariant identical(board.placements, only_required) and is_thinned_by(draft, placements, best)
+    invariant identical(board.placements, only_required)
+      and is_thinned_by(draft, placements, best.stride)
 
-    for step in first + 1..draft.shapes.size + 1 {
+    for step in 1..count + 1 {
       invariant identical(board.frame, draft.frame) and is_legible(draft.frame, placements)
       invariant identical(board.placements, only_required)
-        and is_thinned_by(draft, placements, best)
+        and is_thinned_by(draft, placements, best.stride)
 
-      // No longer step could show more names than the best stride so far.
-      if required + (draft.shapes.size - first).ceil_div(step) <= placements.size { break }
+      // A stride may pass through blanks on its way to a start that has text.
+      stride = Stride { first: start % step, step }
+      is_led_by_blanks = draft.shapes[stride.first].is_blank and not draft.shapes[start].is_blank
+      if stride.first < start and not is_led_by_blanks { continue }
 
-      stride = Stride { first, step }
-      if add_stride(edit board, draft, stride, is_ruled_out)
-          and board.placements.size > placements.size {
-        placements = board.placements
-        best = stride
+      // No longer step could do better than this one would if all its names had text.
+      length = (count - stride.first).ceil_div(step)
+      bonus = if required + length >= count { 1 } else { 0 }
+      if step > start and not best.loses_to(stride, required_with_text + length + bonus) { break }
+      if not best.loses_to(stride, required_with_text + count_on(stride, may_add_text) + bonus) {
+        continue
+      }
+
+      if add_stride(edit board, draft, stride, is_ruled_out) and board.placements.size > required {
+        score = score_of(draft, board.placements)
+        if best.loses_to(stride, score) {
+          placements = board.placements
+          best = Leader { stride, score }
+        }
       }
 
       board.truncate(required)
@@ -165,7 +188,27 @@ fn thin_around(take board: Board, take draft: Draft) -> Thinned {
   }
 
   placements.sort_by(placement => placement.seat.rank)
-  Thinned { draft, placements, stride: best }
+  Thinned { draft, placements, stride: best.stride }
+}
+
+// The best stride so far.
+data Leader { stride: Stride?, score: Int }
+
+// Ties go to the earliest start, and then to the shortest step.
+fn Leader.loses_to(self, rival: Stride, score: Int) -> Bool {
+  if score != @score { return score > @score }
+
+  own = @stride else return true
+  (rival.first, rival.step) < (own.first, own.step)
+}
+
+fn count_on(stride: Stride, is_counted: [Bool]) -> Int {
+  var count = 0
+  for rank in stride.first..is_counted.size by stride.step {
+    if is_counted[rank] { count += 1 }
+  }
+
+  count
 }
 
 fn with_required(draft: Draft) -> Board? {
@@ -203,13 +246,17 @@ fn is_ruled_out_by(required: Board, draft: Draft, rank: Size) -> Bool {
 // The first few names that wouldn't stop a stride at once. One that doesn't fit is harmless if it's
 // in the way of a required name, since it's then left out.
 fn possible_starts(draft: Draft, required: Board) -> List<Size> {
-  var ranks = List<Size>()
-  for rank in 0..draft.shapes.size {
-    if ranks.size == starts_to_try { break }
+  var ranks = List<Size>(), with_text = 0
+  for rank, shape in draft.shapes {
+    if with_text == starts_to_try { break }
+    if shape.is_blank and ranks.size >= starts_to_try { continue }
 
     outline = in_row(draft, rank, 0).outline
     is_left_out = not required.is_clear(outline, required.placements.size)
-    if is_left_out or draft.frame.contains(outline) { ranks.push(rank) }
+    if is_left_out or draft.frame.contains(outline) {
+      ranks.push(rank)
+      if not shape.is_blank { with_text += 1 }
+    }
   }
 
   ranks

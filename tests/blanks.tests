@@ -1,6 +1,6 @@
 // Blank names keep their places, but count for nothing once names have to be skipped.
 import axislabels { Axis, Layout, Remedy, Stride, arrange, even_bands, usual_remedies }
-import ./charts { below, indexes, ten_if_seen, texts }
+import ./charts { at, below, indexes, requiring, ten_if_seen, texts }
 
 fn across(end: F64, depth: F64, names: [Text]) -> Layout {
   arrange(even_bands(names, 0.0, end), Axis { ..below, end, depth }, usual_remedies, ten_if_seen)
@@ -24,8 +24,35 @@ test "a stride may start at the first name with text, however many blanks are be
   expect layout.stride == Stride { first: 20, step: 31 }
 }
 
+test "blanks before the first name with text keep their places in its stride" {
+  names: List<Text> = List.filled_by(140, i => if i >= 110 { "Hornbeam" } else { "" })
+  layout = across(1400.0, 10.0, names + List<Text>.filled(4, ""))
+  expect layout.stride == Stride { first: 2, step: 9 }
+    and indexes(layout)[11..] == [101, 110, 119, 128, 137]
+}
+
+test "a remedy that shows more text beats one that shows more blanks" {
+  names: List<Text> = ["", "Hornbeam", "", "", "", "", "", "", "", ""]
+  upright = Remedy.tilt(-90.0)
+  layout =
+    arrange(even_bands(names, 0.0, 60.0), Axis { ..below, end: 60.0 }, [upright], ten_if_seen)
+  expect layout.remedy == upright and indexes(layout) == [1, 4, 7]
+}
+
+test "a remedy that shows the blanks too beats an earlier one that shows all of the text" {
+  categories = [at(100.0, "Elm"), at(110.0, ""), at(200.0, "Oak")]
+  expect indexes(arrange(categories, below, [], ten_if_seen)) == [0, 2]
+  expect indexes(arrange(categories, below, [Remedy.stagger()], ten_if_seen)) == [0, 1, 2]
+}
+
+test "a blank may be required, and keeps its gap" {
+  categories = requiring([at(100.0, "Elm"), at(116.0, ""), at(200.0, "Oak")], [1])
+  expect indexes(arrange(categories, below, [], ten_if_seen)) == [1, 2]
+}
+
 test "an axis that names every third month has text" {
-  months: List<Text> = ["January", "April", "July", "October"]
-  names: List<Text> = List.filled_by(48, i => if i % 3 == 0 { months[i / 3 % 4] } else { "" })
-  expect texts(across(600.0, 20.0, names)).count(text => not text.is_empty()) >= 8
+  months: List<Text> = ["Jan", "Apr", "Jul", "Oct"]
+  names: List<Text> =
+    List.filled_by(48, i => if i % 3 == 0 { "{months[i / 3 % 4]} {2024 + i / 12}" } else { "" })
+  expect texts(across(600.0, 20.0, names)).count(text => not text.is_empty()) == 8
 }

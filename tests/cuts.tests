@@ -203,7 +203,7 @@ test "shortening changes nothing if every name can be whole, and never leaves fe
     }
 
     layout = chart.arranged()
-    expect layout.labels.size >= whole.labels.size
+    expect chart.count_with_text(layout) >= chart.count_with_text(whole)
     if whole.labels.size == chart.categories.size { expect layout.labels == whole.labels }
   }
 }
@@ -289,10 +289,14 @@ test "no name is skipped so that another can be longer" (seed: u64) {
     rival = by_hand.arranged() catch Problem(:no_room_for_required) { continue }
     if rival.remedy == by_hand.remedies[0] {
       layout = chart.arranged()
-      expect layout.labels.size >= rival.labels.size
+      (own, by_rival) = (chart.count_with_text(layout), chart.count_with_text(rival))
+      expect own >= by_rival
+      if rival.labels.size == chart.categories.size {
+        expect layout.labels.size == rival.labels.size
+      }
 
       // Plain text wins a tie, since it comes first.
-      if layout.labels.size == rival.labels.size and layout.remedy != Remedy.plain() {
+      if own == by_rival and layout.remedy != Remedy.plain() {
         expect indexes(layout) == indexes(rival)
       }
     }

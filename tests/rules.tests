@@ -78,10 +78,12 @@ test "requiring names that are shown anyway never leaves fewer" (seed: u64) {
   var rng = random.new(seed)
   for _ in 0..20 {
     var chart = crowded_chart(edit rng, 16)
-    shown = indexes(chart.arranged())
-    for index in shown { chart.categories[index].is_required = rng.below(3) == 0 }
+    free = chart.arranged()
+    for index in indexes(free) { chart.categories[index].is_required = rng.below(3) == 0 }
 
-    expect chart.arranged().labels.size >= shown.size
+    layout = chart.arranged()
+    expect chart.count_with_text(layout) >= chart.count_with_text(free)
+    if free.labels.size == chart.categories.size { expect layout.labels.size == free.labels.size }
   }
 }
 

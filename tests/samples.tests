@@ -80,7 +80,9 @@ pub fn sparse_chart(edit rng: Rng, max_names: Int) -> Chart {
 
   var names = List<Text>.filled(1 + rng.below(max_names), "")
   first = rng.below(names.size)
-  for _ in 0..rng.below(17) { names[first + rng.below(names.size - first)] = random_name(edit rng) }
+  for _ in 0..rng.below(17) {
+    names[first + rng.below(names.size - first)] = random_name(edit rng)
+  }
 
   Chart { ..chart, categories: axislabels.even_bands(names, chart.axis.start, chart.axis.end) }
 }
