@@ -8,6 +8,9 @@ import ./polygons { Corners, along, are_apart, is_inside, least, most, outward, 
 import ./rules { check_outlines, check_skipping }
 import ./samples { Chart, most_lines, own_lines, shortened_chart }
 
+// A name's own line break matches a space.
+fn flat(name: Str) -> Text { name.replace("\n", " ") }
+
 // The cuts of a name that the remedy allows, from the shortest, and then the whole name.
 fn forms_of(chart: Chart, index: Int) -> List<Text> {
   name = chart.categories[index].name
@@ -23,12 +26,14 @@ fn forms_of(chart: Chart, index: Int) -> List<Text> {
 
     (front, back) = (name.first_bytes(in_front), name.last_bytes(kept - in_front))
     form = "{front}{mark}{back}"
-    is_ambiguous = chart.categories.any(
-      other => other.name != name
-        and other.name.starts_with(front)
-        and other.name.ends_with(back)
-        and (other.name.size > kept or other.name == form)
-    )
+    is_ambiguous = chart.categories
+      .map(other => flat(other.name))
+      .any(
+        other => other != flat(name)
+          and other.starts_with(flat(front))
+          and other.ends_with(flat(back))
+          and (other.size > kept or other == flat(form))
+      )
     if not is_ambiguous and front == front.trim_end() and back == back.trim_start() {
       forms.push(form)
     }
@@ -71,9 +76,11 @@ fn check_texts(chart: Chart, layout: Layout) {
     expect label.width == width_of(label.lines)
 
     // A cut never reads as another name, even one that's skipped.
-    name = chart.categories[label.index].name
+    name = flat(chart.categories[label.index].name)
     expect not label.is_shortened
-      or chart.categories.all(other => other.name == name or other.name != label.lines.join(" "))
+      or chart.categories
+        .map(other => flat(other.name))
+        .all(other => other == name or other != label.lines.join(" "))
 
     form = forms_of(chart, label.index).reversed()[longer_forms(chart, label).size]
     expect label.lines.size <= most_lines(form, layout.remedy)

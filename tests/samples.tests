@@ -104,8 +104,12 @@ pub fn shortened_chart(edit rng: Rng, max_names: Int) -> Chart {
     if rng.below(4) > 0 { category.name = "{front}{category.name}{back}" }
   }
 
-  // One name may be the same as another, or be that with more at one end.
-  twin = chart.categories[1].name
+  // One name may be the same as another, or be that with more at one end, and be broken elsewhere.
+  var twin = chart.categories[1].name
+  if rng.below(2) == 0 and twin.replace("\n", " ").cut_last(' ') is (rest, some(last)) {
+    twin = "{rest}\n{last}"
+  }
+
   if rng.below(2) == 0 {
     chart.categories[0].name = pick(edit rng, [twin, twin, "{twin}wwww", "wwww{twin}"])
   }
