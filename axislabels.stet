@@ -179,6 +179,14 @@ fn arrange_in_order<E>(
     }
   }
 
+  // The winner gains nothing after it's chosen, so no loser could have done better in its place.
+  claim before finishing.finish(_, placements, _, _) {
+    (any refitting.place_all(_, _) returned placed { placed is not none })
+      or any thinning.thin(_, _) returned outcome {
+        outcome is some(thinned) and identical(thinned.placements, placements)
+      }
+  }
+
   // There's only a refusal if a name is required, and no remedy found room.
   claim if fails Problem.no_room_for_required {
     (any name in ordered { name.is_required })
@@ -201,6 +209,12 @@ fn arrange_in_order<E>(
         thinned.placements.size != ordered.size
           and best is some(found)
           and thinned.score() <= found.score()
+      }
+    }
+
+    invariant if best is some(found) {
+      any thinning.thin(_, _) returned outcome {
+        outcome is some(thinned) and identical(thinned.placements, found.placements)
       }
     }
 

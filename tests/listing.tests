@@ -1,6 +1,8 @@
 // A list of remedies gives what the best of them gives alone.
-import axislabels { Axis, Remedy, arrange, usual_remedies }
+import axislabels { Axis, Layout, Problem, Remedy, arrange, usual_remedies }
+import random
 import ./charts { at, below, requiring, ten_each, texts }
+import ./samples { Chart, shortened_chart }
 
 test "a remedy that shows every name alone does so wherever it's listed" {
   categories = [at(55.0, "Construction"), at(70.0, "Q2 2024"), at(100.0, "Health and Social Care")]
@@ -14,4 +16,28 @@ test "a remedy that shows every name alone does so wherever it's listed" {
     ten_each,
   )
   expect texts(layout) == ["Constr…", "Q2 2024", "Health|and So…"] and layout.remedy == cutting
+}
+
+fn layout_by(remedies: [Remedy], chart: Chart) -> Layout? {
+  Chart { ..chart, remedies }.arranged() catch Problem(:no_room_for_required) { return none }
+}
+
+test "a list gives the first remedy that shows every name alone, or else the most text" (
+  seed: u64,
+) {
+  var rng = random.new(seed)
+  for _ in 0..5 {
+    var chart = shortened_chart(edit rng, 6)
+    for edit category in chart.categories { category.is_required = rng.below(4) == 0 }
+    for _ in 0..3 {
+      var remedy = shortened_chart(edit rng, 2).remedies[0]
+      if rng.below(3) == 0 { remedy.shortening = none }
+      chart.remedies.push(remedy)
+    }
+
+    alone = chart.remedies.filter_map(remedy => layout_by([remedy], chart))
+    expected = alone.first_where(layout => layout.labels.size == chart.categories.size)
+      else alone.min_by(layout => -chart.count_with_text(layout))
+    expect layout_by(chart.remedies, chart) == expected
+  }
 }
