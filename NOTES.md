@@ -10,8 +10,10 @@
 1. No label overlaps another.
 2. No label crosses the axis, goes past the chart's edges or is deeper than I allowed, its mark included.
 3. All my labels have the same angle.
-4. I get the first remedy in my list that shows every name, and lose names only if none does. A
-   shortened name counts as shown, and no name is skipped so that another can be longer.
+4. I get the first remedy in my list that shows every name when it's alone, and lose names only if none
+   does. I then get the one that shows the most with text when it's alone, and the earlier on a tie. So
+   adding a remedy never leaves fewer names with text. A shortened name counts as shown, and no name is
+   skipped so that another can be longer.
 5. The names that are left follow an even stride, apart from my required names and the neighbors
    that were in their way.
 6. A name that I require is shown, or the call fails. The other names only cause that by making the
@@ -49,7 +51,6 @@
   it, or the row that it would have had as an optional name if that shows more. If that leaves one out,
   they take any rows and lines that hold them, and the other names use just those rows.
 - If no name fits and none is required, the layout is empty, and that isn't a failure.
-- Once names have to be skipped, the remedy that shows the most wins, and my order only settles ties.
 - `stagger(3)` is exactly three rows, so it fails where there's only depth for two.
 - A deep name may reach into a free part of the next row, but such rows aren't searched for. So a remedy
   may be passed over, or required names refused, though rows at other depths would hold them.

@@ -150,7 +150,8 @@ Proved, whatever the mark, for calls that end without a panic:
 - Remedies are tried in your order, and the trying stops as soon as one shows every name. One that
   shortens is tried with whole names first.
 - A name is skipped only after every remedy has been tried, and none of those tries showed more names
-  with text than the layout does. Telling which names are blank is only tested.
+  with text than the layout does. The layout has just the names of one of those tries. Telling which names
+  are blank is only tested.
 - A label only has `is_shortened` if the layout's `remedy` permits shortening. This is checked on
   every call.
 - Every required name is in the layout. Every other name in it is on the stride, and if none is
@@ -167,8 +168,8 @@ layout, or a needless refusal. The tests below look for those.
 Only tested:
 - That the package's geometry matches the rectangles on the chart, and that the depth is right. Random
   layouts are checked with separate geometry.
-- That the layout's `remedy` is plain text or one of yours, and is the first that shows every name. So
-  it's only tested that nothing is cut unless you permit it.
+- That the layout's `remedy` is plain text or one of yours, and that a list gives what the best of its
+  remedies gives alone. So it's only tested that nothing is cut unless you permit it.
 - That a label has its whole name, or an allowed cut of it with the remedy's mark and `is_shortened`,
   and that no cut could stand for a different name. Random layouts of ASCII names are checked
   against a list of every allowed cut, with five marks that include the empty one.

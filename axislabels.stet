@@ -137,10 +137,9 @@ fn arrange_in_order<E>(
 
   // Thinning may turn out to skip nothing, so a remedy isn't given up until that has failed too.
   claim before refitting.place_all(_, _) {
-    thinning.thin.calls.size == refitting.place_all.calls.size
-      and every thinning.thin(_, _) returned outcome {
-        if outcome is some(thinned) { thinned.placements.size != ordered.size }
-      }
+    thin.calls.size == refitting.place_all.calls.size and every thin(_, _) returned outcome {
+      if outcome is some(thinned) { thinned.placements.size != ordered.size }
+    }
   }
 
   // A name is only skipped once they have all been tried, and have all failed.
@@ -160,19 +159,17 @@ fn arrange_in_order<E>(
 
   // Each remedy gets its turn at thinning too, and none shows more names with text than the one
   // that's used.
-  claim before thinning.thin(tried, _) {
-    thinning.thin.calls.size < permitted.size
-      and identical(tried.remedy, permitted[thinning.thin.calls.size].remedy)
-      and tried.cuts_only_if(permitted[thinning.thin.calls.size].may_cut)
+  claim before thin(tried, _) {
+    thin.calls.size < permitted.size
+      and identical(tried.remedy, permitted[thin.calls.size].remedy)
+      and tried.cuts_only_if(permitted[thin.calls.size].may_cut)
       and tried.has_names(ordered)
   }
 
-  claim if succeeds and result.labels.size < ordered.size {
-    thinning.thin.calls.size == permitted.size
-  }
+  claim if succeeds and result.labels.size < ordered.size { thin.calls.size == permitted.size }
 
   claim before finishing.finish(draft, placements, _, _) {
-    placements.size == ordered.size or every thinning.thin(_, _) returned outcome {
+    placements.size == ordered.size or every thin(_, _) returned outcome {
       if outcome is some(thinned) {
         thinned.draft.count_with_text(thinned.placements) <= draft.count_with_text(placements)
       }
@@ -182,7 +179,7 @@ fn arrange_in_order<E>(
   // The winner gains nothing after it's chosen, so no loser could have done better in its place.
   claim before finishing.finish(_, placements, _, _) {
     (any refitting.place_all(_, _) returned placed { placed is not none })
-      or any thinning.thin(_, _) returned outcome {
+      or any thin(_, _) returned outcome {
         outcome is some(thinned) and identical(thinned.placements, placements)
       }
   }
@@ -190,13 +187,13 @@ fn arrange_in_order<E>(
   // There's only a refusal if a name is required, and no remedy found room.
   claim if fails Problem.no_room_for_required {
     (any name in ordered { name.is_required })
-      and thinning.thin.calls.size == permitted.size
-      and every thinning.thin(_, _) returned outcome { outcome is none }
+      and thin.calls.size == permitted.size
+      and every thin(_, _) returned outcome { outcome is none }
   }
 
   var best: Thinned? = none
   for at, attempt in permitted {
-    invariant refitting.place_all.calls.size == at and thinning.thin.calls.size == at
+    invariant refitting.place_all.calls.size == at and thin.calls.size == at
 
     // The loop only goes on while every remedy so far has failed to show all the names.
     invariant every refitting.place_all(_, _) returned placed { placed is none }
@@ -204,7 +201,7 @@ fn arrange_in_order<E>(
       any name in ordered { name.is_required }
     }
 
-    invariant every thinning.thin(_, _) returned outcome {
+    invariant every thin(_, _) returned outcome {
       if outcome is some(thinned) {
         thinned.placements.size != ordered.size
           and best is some(found)
@@ -213,7 +210,7 @@ fn arrange_in_order<E>(
     }
 
     invariant if best is some(found) {
-      any thinning.thin(_, _) returned outcome {
+      any thin(_, _) returned outcome {
         outcome is some(thinned) and identical(thinned.placements, found.placements)
       }
     }
@@ -234,7 +231,7 @@ fn arrange_in_order<E>(
 
     // Thinning lets rows reach in between each other, and seats required names out of turn. So it
     // may have to skip nothing. It gets the fresh draft, which the search hasn't rewrapped.
-    thinned = thinning.thin(fresh, measure) else continue
+    thinned = thin(fresh, measure) else continue
     if thinned.placements.size == ordered.size {
       finished = finishing.finish(thinned.draft, thinned.placements, thinned.stride, measure)
       proof labels_keep_stride(thinned, ordered, finished)
@@ -245,10 +242,21 @@ fn arrange_in_order<E>(
     best = thinned
   }
 
-  winner = finishing.reconsidered(best else fail Problem.no_room_for_required, measure)
+  winner = best else fail Problem.no_room_for_required
   finished = finishing.finish(winner.draft, winner.placements, winner.stride, measure)
   proof labels_keep_stride(winner, ordered, finished)
   finished
+}
+
+// The most that an attempt can show, or none if the required names don't fit. It doesn't depend on
+// the other remedies, so a list gives what the best of them gives alone.
+fn thin<E>(take draft: Draft, measure: fn(Str) -> F64 fails E) -> Thinned? fails E {
+  claim if succeeds and result is some(thinned) { thinned.comes_from(old draft) }
+  claim if succeeds and result is none {
+    any shape in (old draft).shapes { shape.is_required }
+  }
+
+  finishing.reconsidered(try thinning.thin(draft, measure), measure)
 }
 
 proof fn labels_keep_stride(thinned: Thinned, ordered: [names.Name], finished: Layout) {

@@ -58,7 +58,7 @@ pub fn reconsidered<E>(take thinned: Thinned, measure: fn(Str) -> F64 fails E) -
   required = thinned.placements
     .map(placement => placement.seat)
     .filter(seat => tight.shapes[seat.rank].is_required)
-  if not tight.has_cuts(required) { return thinned }
+  if not tight.has_cuts(required) or thinned.placements.size == tight.shapes.size { return thinned }
 
   // With no stride, nothing holds the required names back.
   free = relaxed(tight, thinned.placements, none, measure)

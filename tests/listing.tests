@@ -25,6 +25,14 @@ fn layout_by(remedies: [Remedy], chart: Chart) -> Layout? {
 test "a list gives the first remedy that shows every name alone, or else the most text" (
   seed: u64,
 ) {
+  check_lists(seed)
+}
+
+test "a rare list, which took a long search to find, gives the best of its remedies" {
+  check_lists(5689878477935124344)
+}
+
+fn check_lists(seed: u64) {
   var rng = random.new(seed)
   for _ in 0..5 {
     var chart = shortened_chart(edit rng, 6)
