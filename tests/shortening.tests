@@ -150,3 +150,33 @@ test "required names are cut to fit unequal columns" {
   )
   expect texts(layout) == ["Services Ea…", "Leg…", "Services Eu…"]
 }
+
+test "a name isn't cut just to stay in the nearest row" {
+  categories = [at(20.0, "HR"), at(60.0, "France"), at(100.0, "Health and Social Care")]
+  axis = Axis { ..below, end: 120.0, depth: 200.0 }
+  layout =
+    arrange(requiring(categories, [0]), axis, [Remedy { ..Remedy.shorten(), rows: 2 }], ten_each)
+  expect texts(layout) == ["HR", "France"]
+}
+
+test "a name isn't cut in a later column if it fits whole in the first" {
+  categories = [
+    at(30.0, "United Arab Emirates"),
+    at(50.0, "Papua New Guinea"),
+    at(70.0, "Virginia Beach"),
+  ]
+  remedy = Remedy { ..Remedy.shorten(), rows: 3, max_lines: 3 }
+  layout = arrange(requiring(categories, [0]), left(100.0, 140.0), [remedy], ten_each)
+  expect texts(layout) == ["United Arab|Emirates", "Virginia Beach"]
+}
+
+test "a name isn't cut in upright rows that could show the same names whole" {
+  categories = [
+    at(125.0, "United States"),
+    at(175.0, "Research/Development"),
+    at(225.0, "Virginia"),
+  ]
+  remedy = Remedy { ..Remedy.shorten(), rows: 3, angle: -90.0 }
+  layout = arrange(categories, Axis { ..below, end: 350.0, depth: 140.0 }, [remedy], ten_each)
+  expect texts(layout) == ["United States", "Virginia"]
+}
