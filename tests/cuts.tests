@@ -215,6 +215,28 @@ test "shortening changes nothing if every name can be whole, and never leaves fe
   }
 }
 
+fn indexes_with_text(chart: Chart, layout: Layout) -> List<Size> {
+  indexes(layout).filter(index => not chart.categories[index].name.is_empty())
+}
+
+test "nothing is cut if the remedy shows the same names whole without shortening" (seed: u64) {
+  var rng = random.new(seed)
+  for _ in 0..40 {
+    var chart = shortened_chart(edit rng, 5)
+    for edit category in chart.categories { category.is_required = rng.below(4) == 0 }
+
+    uncut = Chart { ..chart, remedies: [Remedy { ..chart.remedies[0], shortening: none }] }
+    whole = uncut.arranged() catch Problem(:no_room_for_required) { continue }
+    layout = chart.arranged()
+
+    // Cuts may be what lets the blanks be shown too.
+    if layout.labels.size < chart.categories.size
+        and indexes_with_text(chart, layout) == indexes_with_text(chart, whole) {
+      expect not layout.labels.any(label => label.is_shortened)
+    }
+  }
+}
+
 // This leaves out a block if any form is as narrow in fewer lines, or narrower in as many.
 fn tightest_blocks(chart: Chart, index: Int) -> List<List<Text>> {
   all = forms_of(chart, index).flat_map(form => sensible_wrappings(form, chart.remedies[0]))
