@@ -1,6 +1,9 @@
 # Notes
 
 ## Open questions about the spec
+- **Should a cut name leave its turn, if another row has room for more of it?** It doesn't, since names
+  take turns among the rows. So if some other name can only be shown cut, a label such as "Fran…" may
+  still have an empty place in the next row.
 - **May a label be wrapped just where its characters were taken out?** A cut leaves none of the name's
   own spaces or line breaks there. But the label is then wrapped like any name, so if the remedy permits
   two lines, "Mas-tts" may break after its mark "-", and Chinese may break at an empty mark. That never
@@ -22,9 +25,10 @@
    allowed cut of it. A label that has lost characters says that it was shortened, whatever its mark.
 8. A shortened label can never be taken for a different name on my axis, whatever its mark. Two labels
    for different names never look the same if either is shortened, however they're wrapped.
-9. Nothing is cut that there's room to show. If a remedy can show every name whole, it cuts none.
-   Otherwise no label could keep more characters, with the others left as they are, unless that would
-   break rule 5. A required name stays cut if showing more of it would cost another name its label.
+9. Nothing is cut that there's room to show. If a remedy can show every name whole, it cuts none. Nor
+   does it if, without shortening, it shows the same names whole. Otherwise no label could keep more
+   characters in its row, with the others left as they are, unless that would break rule 5. A required
+   name stays cut if showing more of it would cost another name its label.
 
 ## Other rules that a user would notice
 - A name's own line breaks are kept unless they're cut out, and the spaces at each line's ends are dropped.

@@ -81,8 +81,8 @@ United / Kingdom of… (United Kingdom of Great Britain)
 Spain
 ```
 - A shortened name counts as shown, and may be a required one. If the remedy can show every name whole,
-  it cuts none. Otherwise each label keeps as much as there's room for, and no name is skipped so that
-  another can be longer.
+  it cuts none. Nor does it if it would show the same names whole without shortening. Otherwise each
+  label keeps as much as there's room for in its row, and no name is skipped so that another can be longer.
 - One mark replaces one or more characters, and the cut leaves no space or line break beside it. An
   accented letter or an emoji is never split.
 - A cut is never used if it could stand for a different name in the call, even a skipped one. So there's
@@ -181,6 +181,7 @@ Only tested:
 - That no label could keep more characters in the row that it's in, that neighbors each get up to
   halfway, and that a remedy works whenever cuts make room. These are compared with a slow search of
   every cut and wrapping, for 6 to 10 ASCII names in up to three rows.
+- That nothing is cut if the same remedy without shortening shows the same names whole.
 - That a remedy doesn't fail when it could work. This is compared with a slow search of every wrapping,
   for up to 7 names in up to three rows, at level, slanted and upright angles.
 - That required names are only refused when they don't fit. This is compared with a slow search of

@@ -326,7 +326,7 @@ test "no name is skipped so that another can be longer" (seed: u64) {
 
       // Plain text wins a tie, since it comes first.
       if own == by_rival and layout.remedy != Remedy.plain() {
-        expect indexes(layout) == indexes(rival)
+        expect indexes_with_text(chart, layout) == indexes_with_text(chart, rival)
       }
     }
   }
