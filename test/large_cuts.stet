@@ -42,4 +42,20 @@ fn main() {
 
   at_a_hyphen = [Remedy { ..Remedy.shorten(:middle, mark: "-"), max_lines: count }]
   check("one long name, with a mark that can be wrapped", essay, below, 1, at_a_hyphen)
+
+  check_edges()
+}
+
+fn check_edges() {
+  narrow = Axis { start: 0.0, end: 200.0, depth: 100.0, line_height: 10.0, gap: 2.0 }
+  other = Category { name: "Other", position: 100.0 }
+  essay = Category { name: "We " + "like ".repeat(count), position: 5.0 }
+  check("one long name at the edge", [essay, other], narrow, 1, [
+    Remedy { ..Remedy.shorten(), max_lines: 2 },
+  ])
+
+  chinese = Category { name: "中".repeat(count), position: 6.0 }
+  check("one long Chinese name at the edge", [chinese, other], narrow, 1, [
+    Remedy { ..Remedy.shorten(), max_lines: count },
+  ])
 }

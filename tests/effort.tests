@@ -1,0 +1,34 @@
+// The work on a long name is roughly proportional to its text. It's counted by how much is
+// measured, since that's the same on every machine.
+import axislabels { Axis, Category, Layout, Remedy, arrange }
+import ./charts { at, below, indexes, ten_each }
+
+// How many times over the names are measured, for the layout that's also returned.
+fn passes(categories: [Category], axis: Axis, remedy: Remedy) -> (Int, Layout) {
+  var measured = 0
+  layout = arrange(categories, axis, [remedy], line => {
+    measured += line.size
+    ten_each(line)
+  })
+
+  (measured / categories.sum(category => category.name.size), layout)
+}
+
+test "a long name near the chart's edge is soon skipped" {
+  (name, position, max_lines) =
+    each(("We " + "like ".repeat(299), 5.0, 2), ("中".repeat(300), 6.0, Int.max_value()))
+  remedy = Remedy { ..Remedy.shorten(), max_lines }
+  (count, layout) =
+    passes([at(position, name), at(100.0, "Other")], Axis { ..below, end: 200.0 }, remedy)
+  expect indexes(layout) == [1] and count < 1000
+}
+
+test "two long names at a slight tilt are soon shortened" {
+  set_time_limit(120s)
+  name = "like ".repeat(800) + "it"
+  remedy = Remedy { ..Remedy.shorten(), angle: -10.0, max_lines: Int.max_value() }
+  axis = Axis { ..below, end: 2000.0, depth: 1000.0 }
+  (count, layout) = passes([at(1000.0, name), at(1100.0, name)], axis, remedy)
+  expect layout.labels.map(label => (label.lines.size, label.width)) == [(94, 420.0), (99, 90.0)]
+  expect count < 100_000
+}
