@@ -1,7 +1,10 @@
 // The work on a long name is roughly proportional to its text. It's counted by how much is
 // measured, since that's the same on every machine.
-import axislabels { Axis, Category, Layout, Remedy, arrange }
+import axislabels { Axis, Category, Layout, Remedy, Shortening, Side, arrange }
+import random
 import ./charts { at, below, indexes, ten_each }
+import ./lookalikes { random_shortening }
+import ./samples { pick, random_angle }
 
 // How many times over the names are measured, for the layout that's also returned.
 fn passes(categories: [Category], axis: Axis, remedy: Remedy) -> (Int, Layout) {
@@ -31,4 +34,24 @@ test "two long names at a slight tilt are soon shortened" {
   (count, layout) = passes([at(1000.0, name), at(1100.0, name)], axis, remedy)
   expect layout.labels.map(label => (label.lines.size, label.width)) == [(94, 420.0), (99, 90.0)]
   expect count < 100_000
+}
+
+// Even the shorter name is more than the chart could hold. The searches by halving take a few more
+// passes as a name grows, but quadratic work would take 16 times as many.
+test "the work on a long name isn't quadratic, wherever it stands" (seed: u64) {
+  var rng = random.new(seed)
+  axis = Axis { ..below, side: pick(edit rng, Side.all), end: 100.0, depth: F64(rng.below(60)) }
+  remedy = Remedy {
+    max_lines: pick(edit rng, [1, 2, Int.max_value()]),
+    rows: 1 + rng.below(3),
+    angle: random_angle(edit rng),
+    shortening: Shortening { ..random_shortening(edit rng), min_kept: 1 + rng.below(8) },
+  }
+
+  words: List<Text> = ["like ", "a ", "中文", "xx", "like it\n"]
+  word = pick(edit rng, words)
+  position = pick(edit rng, [0.0, 5.0, 15.0, 25.0, 50.0, 95.0])
+  (short, _) = passes([at(position, word.repeat(60)), at(60.0, "Elm")], axis, remedy)
+  (long, _) = passes([at(position, word.repeat(960)), at(60.0, "Elm")], axis, remedy)
+  expect long <= 8 * short
 }
