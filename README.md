@@ -136,8 +136,12 @@ The time is roughly proportional to the amount of text. 100,000 names take one o
 If a remedy with rows, or with wrapping at a slant, doesn't work at once, there's a longer search. It
 can take 2 ms a name with a dozen rows, and half a second for a name of 10,000 words. It's made a
 second time before required names are refused. Shortening 100,000 names of 60 characters takes about
-3 seconds, whatever they have in common, or 10 to 20 if they're wrapped too. A mark that's wider than the
-whole area is slow to rule out for a huge name: 6 seconds for 100,000 words in up to 1,000 lines.
+3 seconds, whatever they have in common, or 10 to 20 if they're wrapped too. If nearly all of them are
+blank and come first, thinning can take 7 seconds.
+
+Shortening a huge name can also take time that grows with the square of what the area could hold. Two
+names of 800 words at a slight tilt take 0.2 seconds, in an area of 100 lines. If the lines are too narrow
+for the mark, it's a second for 3,000 lines of one character, and 6 for 100,000 words in 1,000 lines.
 
 ## What's proved, and what's tested
 So that labels which fit exactly aren't refused, an outline may cross a limit by a millionth of a

@@ -68,18 +68,20 @@ pub fn Cuts.after<E>(
 }
 
 // Finds the form that keeps the most, and at least `fewest`, in the fewest lines that `is_accepted`
-// takes. That may be any test, so long as it only takes blocks that fit.
+// takes. That may be any test, so long as it only takes blocks that fit and have at least
+// `fewest_lines`.
 pub fn Cuts.longest<E>(
   self,
   fewest: Size,
+  fewest_lines: Int,
   fits: fn(F64, Int) -> Bool,
   is_accepted: fn(Block) -> Bool,
   measure: fn(Str) -> F64 fails E,
 ) -> Block? fails E {
-  if @accepted(@length(), fits, is_accepted, measure) is some(whole) { return whole }
+  if @accepted(@length(), fewest_lines, fits, is_accepted, measure) is some(whole) { return whole }
 
   for kept in reverse fewest..@end_of_search(fewest, fits, measure) {
-    if @accepted(kept, fits, is_accepted, measure) is some(cut) { return cut }
+    if @accepted(kept, fewest_lines, fits, is_accepted, measure) is some(cut) { return cut }
   }
 
   none
@@ -88,6 +90,7 @@ pub fn Cuts.longest<E>(
 fn Cuts.accepted<E>(
   self,
   kept: Size,
+  fewest_lines: Int,
   fits: fn(F64, Int) -> Bool,
   is_accepted: fn(Block) -> Bool,
   measure: fn(Str) -> F64 fails E,
@@ -97,7 +100,7 @@ fn Cuts.accepted<E>(
     wrapping.shortest(form, (width, count) => count <= @max_lines and fits(width, count), measure)
   if first is some(block) and is_accepted(block) { return @marked(block, kept) }
 
-  @marked(try @wrappings(form, fits, measure).first_where(is_accepted), kept)
+  @marked(try @wrappings(form, fits, measure, fewest_lines).first_where(is_accepted), kept)
 }
 
 // No cut fits that keeps this many characters or more. The steps double, since trying each cut of a
@@ -157,19 +160,27 @@ fn is_unbeaten(width: F64, line_count: Int, blocks: [Block]) -> Bool {
   blocks.all(block => width < block.width or line_count < block.lines.size)
 }
 
-// The wrappings of one form that fit and are worth choosing among, from the fewest lines.
+// The wrappings of one form that fit and are worth choosing among, from the fewest lines. Most
+// of those with fewer than `fewest_lines` are left out, since each takes a search.
 fn Cuts.wrappings<E>(
   self,
   form: Str,
   fits: fn(F64, Int) -> Bool,
   measure: fn(Str) -> F64 fails E,
+  fewest_lines: Int = 1,
 ) -> List<Block> fails E {
-  blocks = wrapping.ever_narrower(
-    form,
-    wrapping.unwrapped(form, measure),
-    count => count <= @max_lines and fits(0.0, count),
-    measure,
-  )
+  var widest = wrapping.unwrapped(form, measure)
+  if fewest_lines > 1 {
+    widest = wrapping.narrowest(
+      form,
+      widest,
+      count => count < fewest_lines and count <= @max_lines,
+      measure,
+    )
+  }
+
+  blocks =
+    wrapping.ever_narrower(form, widest, count => count <= @max_lines and fits(0.0, count), measure)
   blocks.filter(block => fits(block.width, block.lines.size))
 }
 

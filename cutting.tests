@@ -57,12 +57,32 @@ test "no form that fits keeps more than the longest" (seed: u64) {
     fitting = every_block(cuts, (width, count) => width <= room - line_cost * F64(count))
     longest = cuts.longest(
       cuts.fewest(),
+      1,
       (width, count) => width <= room - line_cost * F64(count),
       _ => true,
       letters,
     )
     expect longest.map(block => (block.kept else cuts.length(), block.lines.size, block.width))
       == fitting.min_by(((kept, count, _)) => (-kept, count))
+  }
+}
+
+test "skipping the wrappings that have too few lines doesn't change the longest" (seed: u64) {
+  var rng = random.new(seed)
+  for _ in 0..20 {
+    name = random_name(edit rng)
+    cuts = random_cuts(edit rng, name)
+    (room, needed) = (F64(rng.below(14)), 1 + rng.below(5))
+    found = [1, needed].map(
+      fewest_lines => cuts.longest(
+        cuts.fewest(),
+        fewest_lines,
+        (width, _) => width <= room,
+        block => block.lines.size >= needed,
+        letters,
+      )
+    )
+    expect found[0] == found[1]
   }
 }
 

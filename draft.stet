@@ -133,21 +133,47 @@ fn Draft.tightest<E>(
   cuts = @cuts(text, fewest)
   var best = copy unwrapped, least = @bulk(position, best.width, best.lines.size)
   var next: Size? = cuts.fewest()
+  own_lines = unwrapped.lines.size
   while next is some(kept) {
-    tighter = cuts.fitting(kept, (width, count) => @bulk(position, width, count) < least, measure)
+    tighter = cuts.fitting(
+      kept,
+      (width, count) => @is_tighter(position, width, count, own_lines, least),
+      measure,
+    )
     if tighter is some(form) {
       block = @wrapped(form, position, wrapping.unwrapped(form, measure), measure)
       bulk = @bulk(position, block.width, block.lines.size)
       if bulk < least {
         best = cuts.marked(block, kept)
         least = bulk
+      } else {
+        // Any number of longer cuts could look tighter as this did, and still fit nowhere. So from
+        // here on, a cut has to fit in some row to be tried.
+        least = min(least, (2, 0.0, 0.0))
       }
     }
 
-    next = cuts.after(kept, (width, count) => @bulk(position, width, count) < least, measure)
+    next = cuts.after(
+      kept,
+      (width, count) => @is_tighter(position, width, count, own_lines, least),
+      measure,
+    )
   }
 
   best
+}
+
+// A name isn't wrapped just to fit the nearest row, so more lines only help if they fit in any.
+fn Draft.is_tighter(
+  self,
+  position: F64,
+  width: F64,
+  line_count: Int,
+  own_lines: Size,
+  least: (Int, F64, F64),
+) -> Bool {
+  bulk = @bulk(position, width, line_count)
+  bulk < least and (bulk.0 == 0 or line_count <= own_lines)
 }
 
 // Of two blocks, the one with the lesser bulk is the tighter. Those that fit in any row come first,

@@ -154,10 +154,12 @@ fn Crowd.refit<E>(
   shape = draft.shapes[seat.rank]
   min_kept = shape.min_kept else panic("a draft with cuts lets every name be cut")
   cuts = draft.cuts(shape.text, min_kept)
+  fewest_lines = @fewest_lines(draft, i)
   longest = cuts.longest(
     max(fewest, cuts.fewest()),
+    fewest_lines,
     (width, count) => rivals.is_within_halfway(draft, distance, width, count)
-      and @might_hold(draft, i, width, count, cuts.most_lines),
+      and @might_hold(draft, i, width, max(count, fewest_lines), cuts.most_lines),
     block => @holds(draft, i, block.width, block.lines.size),
     measure,
   )
@@ -184,6 +186,17 @@ fn Crowd.holds(self, draft: Draft, i: Size, width: F64, line_count: Int) -> Bool
   draft.frame.contains(outline)
     and @clearances.is_clear_of_others(i, clearance)
     and not (@displaced[i] is some(core) and clearance.is_clear_of(core))
+}
+
+// With fewer lines, a slanted label would touch a neighbor however narrow it was.
+fn Crowd.fewest_lines(self, draft: Draft, i: Size) -> Int {
+  own = draft.shapes[@seats[i].rank].block.lines.size
+  for count in 1..own {
+    clearance = draft.frame.clearance(draft.outline(@seats[i], 0.0, count))
+    if @clearances.is_clear_of_others(i, clearance) { return count }
+  }
+
+  own
 }
 
 // If this is false, the label can't be this size or any larger. A slanted label moves outward as it
