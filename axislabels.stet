@@ -238,7 +238,11 @@ fn arrange_in_order<E>(
       return finished
     }
 
-    if best is some(rival) and not thinned.is_better_than(rival) { continue }
+    if best is some(rival) {
+      if not thinned.is_better_than(rival) { continue }
+      if finishing.cuts_for_nothing(thinned, rival, measure) { continue }
+    }
+
     best = thinned
   }
 

@@ -76,6 +76,22 @@ pub fn reconsidered<E>(take thinned: Thinned, measure: fn(Str) -> F64 fails E) -
   thinning.rethinned(thinned, free.draft)
 }
 
+// Whether any label would still be cut once it's finished, though `rival` shows the same names.
+pub fn cuts_for_nothing<E>(
+  thinned: Thinned,
+  rival: Thinned,
+  measure: fn(Str) -> F64 fails E,
+) -> Bool fails E {
+  claim if succeeds and result { thinned.score() == rival.score() }
+
+  if thinned.score() != rival.score() or thinned.ranks_with_text() != rival.ranks_with_text() {
+    return false
+  }
+
+  final = relaxed(thinned.draft, thinned.placements, thinned.stride, measure)
+  final.draft.has_cuts(final.placements.map(placement => placement.seat))
+}
+
 fn relaxed<E>(
   draft: Draft,
   placements: [Placement],

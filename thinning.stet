@@ -24,17 +24,13 @@ fn score_of(draft: Draft, placements: [Placement]) -> Int {
 }
 
 // A tie goes to the earlier remedy. But one remedy's attempt with cuts beats its attempt without,
-// which may have passed over an earlier stride just to keep its names whole. If the names are the
-// same, there's nothing for the cuts to gain.
+// which may have passed over an earlier stride just to keep its names whole.
 pub fn Thinned.is_better_than(self, earlier: Thinned) -> Bool {
   @score() > earlier.score()
-    or (@score() == earlier.score()
-      and @draft.remedy == earlier.draft.remedy
-      and @draft.may_cut()
-      and @ranks_with_text() != earlier.ranks_with_text())
+    or (@score() == earlier.score() and @draft.remedy == earlier.draft.remedy and @draft.may_cut())
 }
 
-fn Thinned.ranks_with_text(self) -> List<Size> {
+pub fn Thinned.ranks_with_text(self) -> List<Size> {
   @placements.map(placement => placement.seat.rank).filter(rank => not @draft.shapes[rank].is_blank)
 }
 

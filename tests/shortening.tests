@@ -180,3 +180,9 @@ test "a name isn't cut in upright rows that could show the same names whole" {
   layout = arrange(categories, Axis { ..below, end: 350.0, depth: 140.0 }, [remedy], ten_each)
   expect texts(layout) == ["United States", "Virginia"]
 }
+
+test "a name that ends up whole anyway isn't wrapped for the rows of the attempt without cuts" {
+  categories = [at(267.0, "中文名字 中文名字"), at(355.0, "We of like")]
+  remedy = Remedy { ..Remedy.shorten(mark: ""), rows: 3, max_lines: 9 }
+  expect texts(arrange(categories, left(357.0, 70.0), [remedy], ten_each)) == ["中文名字|中文名字"]
+}
