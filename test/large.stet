@@ -47,6 +47,16 @@ fn main() {
   )
 
   check_searches()
+  check_blanks()
+}
+
+fn check_blanks() {
+  screen = Axis { start: 0.0, end: 1000.0, depth: 14.0, line_height: 14.0 }
+  sparse: List<Text> =
+    List.filled_by(count, i => if i % 20_000 == 10_000 { "September" } else { "" })
+
+  // The shortest stride that shows all five has three blanks for each.
+  check("a few names among many blanks", even_bands(sparse, 0.0, 1000.0), screen, 20)
 }
 
 // These only fit after the search for rows and wrappings.

@@ -30,6 +30,16 @@ fn main() {
     Remedy.shorten(:start, mark: ""),
   ])
 
+  // No two are typed alike, but all are identical.
+  spellings = List.filled_by(
+    count,
+    i => "Sales"
+      + List.filled_by(17, bit => if (i >> bit) % 2 == 0 { " x" } else { "\nx" }).join(""),
+  )
+  check("many ways to break one name", even_bands(spellings, 0.0, left.end), left, count, [
+    Remedy.shorten(),
+  ])
+
   below = Axis { start: -100.0, end: left.end + 100.0, depth: 60.0, line_height: 14.0 }
   var marked = copy endings
   for i, edit category in marked { category.is_required = i % 10 == 0 }
