@@ -4,10 +4,8 @@
 - **Should a cut name leave its turn, if another row has room for more of it?** It doesn't, since names
   take turns among the rows. So if some other name can only be shown cut, a label such as "Fran…" may
   still have an empty place in the next row.
-- **May a label be wrapped just where its characters were taken out?** A cut leaves none of the name's
-  own spaces or line breaks there. But the label is then wrapped like any name, so if the remedy permits
-  two lines, "Mas-tts" may break after its mark "-", and Chinese may break at an empty mark. That never
-  happens with "…", "..." or ".".
+- **Should a stride be allowed to pass over the blanks before its first name with text?** It isn't, since a
+  blank keeps its place. The stride runs back through them, and can't be used if one of them has no room.
 
 ## Rules that must always hold
 1. No label overlaps another.
@@ -63,6 +61,8 @@
 - The remedy's mark, which is "…" unless it's set, replaces one or more characters and doesn't count among
   those that are kept. A cut leaves no space or line break beside that place, even if the mark is empty. A
   middle cut keeps equally many on each side, with any odd one in front.
+- A label may be wrapped just where its characters were taken out, as any name could be there. So
+  "Mas-tts" may break after its mark "-", and Chinese at an empty mark, but never at "…", "..." or ".".
 - A mark is any text without a space or a line break. A no-break space is a space, and a zero-width one
   is just invisible.
 - A character is what a reader sees as one. Names are counted as they're drawn unwrapped. What's

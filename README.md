@@ -197,6 +197,7 @@ Only tested:
   unwrapped names in up to three rows, and for up to 60 in one row if the rest are blank. Thinning wrapped names, or around unequal rows, has only examples.
 - That a call ends, doesn't panic, and fails only as the table says.
 
+## Limits
 Two searches are cut short to keep long axes fast, and so can miss a layout. A stride is tried from
 16 starting names with text. Of 3,000 random charts with up to 1,500 names, trying every start showed more in
 8%, usually by one name. The search for rows and wrappings keeps the 64 shallowest arrangements at each
@@ -206,4 +207,17 @@ gets likelier with more. Rows that only fit by reaching in between each other ar
 
 The search among a name's cuts gives up on longer ones once there's no room for what they all keep,
 even without the mark and two more characters. So it can miss a cut if kerning or ligatures make a
-line narrower by more than that as it gets longer. The whole name is always tried.
+line narrower by more than that as it gets longer, as an icon font's "arrow_forward" does. The whole name
+is always tried.
+
+These can surprise you too. REVIEWS.md has an example of each.
+- Requiring a name that's shown anyway can cost a long axis other labels, since the names that it
+  displaces use up the 16 starts.
+- Thinning shares the depth equally among rows, so an axis can be left empty though a name would fit in
+  a deeper row. Require that name, or list a remedy with one row too.
+- A name can be cut so that its neighbor saves a line, since each first gets up to halfway.
+- A cut can read as a whole name, as "Telecom- / cations" does with the mark "-", or "1,250,000" for
+  "-1,250,000" with an empty one. Only `is_shortened` tells them apart.
+- A cut can split a joined letter in Sinhala or Kannada, which Unicode counts as two characters.
+- A label keeps its name's invisible characters. One with a space after it can get a line that looks
+  empty, and a cut can keep a direction mark such as U+2068 but lose the U+2069 that ends it.

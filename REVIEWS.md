@@ -1,4 +1,6 @@
 # Reviews
+Bugs 1, 2, 4 and 5 have since been mended, as have the findings about wrapped labels that look the same and
+about blank names. The rest stay as they are, and README.md gives them as limits.
 
 ## 2027-01-07, at 5f1f950
 I called the package from a program of my own, and checked about 300,000 random charts against a separate
