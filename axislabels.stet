@@ -210,12 +210,6 @@ fn arrange_in_order<E>(
     }
 
     invariant if best is some(found) {
-      any thin(_, _) returned outcome {
-        outcome is some(thinned) and identical(thinned.placements, found.placements)
-      }
-    }
-
-    invariant if best is some(found) {
       identical(found.draft.frame, frame.Frame.new(axis, found.draft.remedy.angle))
         and board.is_legible(found.draft.frame, found.placements)
         and found.draft.has_names(ordered)

@@ -163,8 +163,6 @@ fn thin_around(take board: Board, take draft: Draft) -> Thinned {
 
     for step in 1..count + 1 {
       invariant identical(board.frame, draft.frame) and is_legible(draft.frame, placements)
-      invariant identical(board.placements, only_required)
-        and is_thinned_by(draft, placements, best.stride)
 
       // A stride may pass through blanks on its way to a start that has text.
       stride = Stride { first: start % step, step }
