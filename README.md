@@ -82,7 +82,8 @@ Spain
 ```
 - A shortened name counts as shown, and may be a required one. If the remedy can show every name whole,
   it cuts none. Nor does it if it would show the same names whole without shortening. Otherwise each
-  label keeps as much as there's room for in its row, and no name is skipped so that another can be longer.
+  label keeps as much as there's room for in its row, and no name is skipped so that another can be
+  longer.
 - One mark replaces one or more characters, and the cut leaves no space or line break beside it. An
   accented letter or an emoji is never split.
 - A cut is never used if it could stand for a different name in the call, even a skipped one. So there's
@@ -154,8 +155,8 @@ Proved, whatever the mark, for calls that end without a panic:
 - Remedies are tried in your order, and the trying stops as soon as one shows every name. One that
   shortens is tried with whole names first.
 - A name is skipped only after every remedy has been tried, and none of those tries showed more names
-  with text than the layout does. The layout has just the names of one of those tries. Telling which names
-  are blank is only tested.
+  with text than the layout does. The layout has just the names of one of those tries. Counting the names
+  with text is only tested.
 - A label only has `is_shortened` if the layout's `remedy` permits shortening. This is checked on
   every call.
 - Every required name is in the layout. Every other name in it is on the stride, and if none is
@@ -192,17 +193,19 @@ Only tested:
   every row and wrapping for up to 8 names. A refusal also has to stand without the other names,
   which is tested in up to 16 rows, unless they make a cut ambiguous.
 - That a required name displaces no more than it has to. For up to 16 names with none required,
-  requiring some that are shown anyway never leaves fewer with text. It can if others are required already.
+  requiring some that are shown anyway never leaves fewer with text. It can if others are required
+  already.
 - That the stride shows the most names with text. This is compared with a slow search for up to 16
-  unwrapped names in up to three rows, and for up to 60 in one row if the rest are blank. Thinning wrapped names, or around unequal rows, has only examples.
+  unwrapped names in up to three rows, and for up to 60 in one row if the rest are blank. Thinning wrapped
+  names, or around unequal rows, has only examples.
 - That a call ends, doesn't panic, and fails only as the table says.
 
 ## Limits
 Two searches are cut short to keep long axes fast, and so can miss a layout. A stride is tried from
-16 starting names with text. Of 3,000 random charts with up to 1,500 names, trying every start showed more in
-8%, usually by one name. The search for rows and wrappings keeps the 64 shallowest arrangements at each
-name, so it may refuse required names that only fit out of turn. That has been seen in six rows, and
-gets likelier with more. Rows that only fit by reaching in between each other aren't searched for
+16 starting names with text. Of 3,000 random charts with up to 1,500 names, trying every start showed
+more in 8%, usually by one name. The search for rows and wrappings keeps the 64 shallowest arrangements
+at each name, so it may refuse required names that only fit out of turn. That has been seen in six rows,
+and gets likelier with more. Rows that only fit by reaching in between each other aren't searched for
 (NOTES.md).
 
 The search among a name's cuts gives up on longer ones once there's no room for what they all keep,

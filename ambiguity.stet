@@ -23,7 +23,7 @@ type Comparison { names: List<Reading>, cut: Cut, is_mark_seen: Bool, may_wrap: 
 
 // Any cut that keeps more is unambiguous too. A count may be too high for the name to be cut at
 // all.
-pub fn fewest_to_keep(names: [Str], cut: Cut, mark: Str, may_wrap: Bool = false) -> List<Int> {
+pub fn fewest_to_keep(names: [Str], cut: Cut, mark: Str, may_wrap: Bool = true) -> List<Int> {
   var alphabet = Alphabet.new(), readings = List<Reading>()
   for name in names {
     spelled = Spelling(name)
@@ -79,7 +79,7 @@ fn Comparison.is_rival(self, part: [Step]) -> Bool {
   not @is_mark_seen
     or part.any(
       step => step.code is not none
-        or step.gap is :spaces(_) | :line_breaks(_)
+        or glyphs.is_seen(step.gap)
         or (@may_wrap and step.gap == :soft_hyphen)
     )
 }

@@ -18,13 +18,16 @@ pub type Gap =
 
 // Whether two names are identical, if they only differ in this. That isn't transitive, since a line
 // break matches both a space and a break point.
-pub table is_same(a: Gap, b: Gap) -> Bool {
-  :line_breaks(1)               | :spaces(_) or :break_point or :soft_hyphen => true
-  :spaces(_) or :break_point or :soft_hyphen | :line_breaks(1)  => true
-  :spaces(_) or :line_breaks(_) | _                             => a == b
-  _                             | :spaces(_) or :line_breaks(_) => false
-  _                             | _                             => true
+pub fn is_same(a: Gap, b: Gap) -> Bool {
+  a == b
+    or (not is_seen(a) and not is_seen(b))
+    or (a == :line_breaks(1) and is_breakable(b))
+    or (b == :line_breaks(1) and is_breakable(a))
 }
+
+pub fn is_seen(gap: Gap) -> Bool { gap is :spaces(_) | :line_breaks(_) }
+
+fn is_breakable(gap: Gap) -> Bool { gap is :spaces(_) | :break_point | :soft_hyphen }
 
 // Any two gaps look the same once a line breaks at both.
 pub fn may_match(a: Gap, b: Gap, may_wrap: Bool) -> Bool {
@@ -42,7 +45,9 @@ pub type Alphabet { codes: Map<Text, Int> }
 pub fn Alphabet.new() -> Alphabet { Alphabet { codes: Map() } }
 
 fn Alphabet.code_of(edit self, glyph: Str) -> Int {
-  composed = if glyph.size == 1 { return glyph[0] } else { unicode.nfc(glyph) }
+  if glyph.size == 1 { return glyph[0] }
+
+  composed = unicode.nfc(glyph)
   if composed.size == 1 { composed[0] } else { @codes.get_or_insert(composed, 0x80 + @codes.size) }
 }
 
@@ -57,7 +62,7 @@ pub fn Alphabet.read(edit self, spelling: Spelling) -> List<Glyph> {
     start = spans[count].start
     next = glyph.chars.first() else panic("a glyph isn't empty")
     gap = if count == 0 { Gap.closed } else { gap_of(spelling.text[end..start], recent, next) }
-    if gap is :spaces(_) | :line_breaks(_) { recent.push(' ') }
+    if is_seen(gap) { recent.push(' ') }
     for c in glyph.chars {
       recent.push(c)
       end = spans[count].end

@@ -169,7 +169,8 @@ fn thin_around(take board: Board, take draft: Draft) -> Thinned {
       is_led_by_blanks = draft.shapes[stride.first].is_blank and not draft.shapes[start].is_blank
       if stride.first < start and not is_led_by_blanks { continue }
 
-      // No longer step could do better than this one would if all its names had text.
+      // These bound its score. The first takes every name to have text, and bounds longer steps
+      // too.
       length = (count - stride.first).ceil_div(step)
       bonus = if required + length >= count { 1 } else { 0 }
       if step > start and not best.loses_to(stride, required_with_text + length + bonus) { break }
