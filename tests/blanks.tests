@@ -1,6 +1,6 @@
 // Blank names keep their places, but count for nothing once names have to be skipped.
 import axislabels { Axis, Layout, Remedy, Stride, arrange, even_bands, usual_remedies }
-import ./charts { at, below, indexes, requiring, ten_if_seen, texts }
+import ./charts { at, below, indexes, left, requiring, ten_if_seen, texts }
 
 fn across(end: F64, depth: F64, names: [Text]) -> Layout {
   arrange(even_bands(names, 0.0, end), Axis { ..below, end, depth }, usual_remedies, ten_if_seen)
@@ -55,4 +55,27 @@ test "an axis that names every third month has text" {
   names: List<Text> =
     List.filled_by(48, i => if i % 3 == 0 { "{months[i / 3 % 4]} {2024 + i / 12}" } else { "" })
   expect texts(across(600.0, 20.0, names)).count(text => not text.is_empty()) == 8
+}
+
+test "a stride can't be used if a blank that it runs back through has no room" {
+  rest = [
+    at(20.0, ""),
+    at(40.0, "Ash"),
+    at(45.0, ""),
+    at(60.0, "Elm"),
+    at(65.0, ""),
+    at(80.0, "Oak"),
+  ]
+  inside = arrange([at(5.0, "")] + rest, left(100.0, 100.0), [], ten_if_seen)
+  expect indexes(inside) == [0, 2, 4, 6] and inside.stride == Stride { first: 0, step: 2 }
+
+  on_the_edge = arrange([at(0.0, "")] + rest, left(100.0, 100.0), [], ten_if_seen)
+  expect texts(on_the_edge) == ["Ash", "Oak"] and on_the_edge.stride == Stride { first: 2, step: 4 }
+}
+
+test "the blanks are shown if no text fits" {
+  categories = even_bands(["Ash", "", "Elm", "", "Oak"], 0.0, 100.0)
+  layout = arrange(categories, left(100.0, 20.0), [], ten_if_seen)
+  expect indexes(layout) == [1, 3] and layout.stride == Stride { first: 1, step: 2 }
+  expect layout.depth == 0.0
 }

@@ -86,6 +86,16 @@ test "names that are thinned among rows are wrapped to leave depth for every row
   expect layout.labels.size == 7 and layout.labels.all(label => label.lines.size == 2)
 }
 
+test "a name that needs more than an equal share is only shown alone if it's required" {
+  categories = [at(55.0, "Papua New Guinea"), at(125.0, "Equatorial Guinea")]
+  axis = Axis { ..below, end: 180.0, depth: 40.0 }
+  remedies = [Remedy { rows: 2, max_lines: 2 }]
+  expect arrange(categories, axis, remedies, ten_each).labels == []
+
+  layout = arrange(requiring(categories, [0]), axis, remedies, ten_each)
+  expect texts(layout) == ["Papua New|Guinea"] and layout.depth == 20.0
+}
+
 test "names lose the lines that they don't need, even if their rows can't be closed up" {
   // The first name reaches into the second row, which has no depth to move out by.
   long = "aaa bbb ccc"

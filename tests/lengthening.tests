@@ -126,6 +126,34 @@ test "a name grows into a free part of the next column" {
   expect texts(layout)[0] == "Telecommunic…"
 }
 
+test "a cut name keeps its turn, though it would fit whole in the other row" {
+  categories = [
+    at(60.0, "Argentina"),
+    at(65.0, "IT"),
+    at(147.0, "Philippines"),
+    at(360.0, "Telecommunications"),
+  ]
+  remedy = Remedy { ..Remedy.shorten(), rows: 2 }
+  layout = arrange(categories, Axis { ..below, end: 400.0, depth: 22.0 }, [remedy], ten_each)
+  expect texts(layout) == ["Argentina", "IT", "Philipp…", "Telecom…"]
+  expect layout.labels.map(label => label.anchor.y) == [5.0, 17.0, 5.0, 17.0]
+}
+
+test "names are cut above a plot and to its right too" {
+  categories = [at(30.0, "Manufacturing"), at(70.0, "Construction")]
+  top = Axis { ..below, side: :top, end: 100.0, depth: 60.0 }
+  tilted = arrange(categories, top, [Remedy { ..Remedy.shorten(:start), angle: 90.0 }], ten_each)
+  expect texts(tilted) == ["…uring", "…ction"]
+  expect tilted.labels.map(label => (label.anchor.x, label.anchor.y, label.align))
+    == [(30.0, 0.0, :end), (70.0, 0.0, :end)]
+
+  right = Axis { ..top, side: :right, depth: 70.0 }
+  level = arrange(categories, right, [Remedy.shorten(:middle)], ten_each)
+  expect texts(level) == ["Man…ing", "Con…ion"]
+  expect level.labels.map(label => (label.anchor.x, label.anchor.y, label.align))
+    == [(0.0, 30.0, :start), (0.0, 70.0, :start)]
+}
+
 // The rest were found by cuts.tests. With `proportional`, an ellipsis is as wide as three letters.
 
 test "a row closes up behind a name that's shallower whole than it was cut" {

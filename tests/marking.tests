@@ -115,6 +115,16 @@ test "a name that ends as its cut would is whole, and doesn't say that it was sh
   expect texts(layout)[0] == "Mass." and not layout.labels[0].is_shortened
 }
 
+test "a cut that reads as a whole name still says that it was shortened" {
+  hyphen = Remedy { ..Remedy.shorten(:middle, mark: "-"), max_lines: 2 }
+  word = arrange([at(40.0, "Telecommunications")], left(80.0, 80.0), [hyphen], ten_each)
+  expect texts(word) == ["Telecom-|cations"] and shortened_indexes(word) == [0]
+
+  bare = Remedy.shorten(:start, mark: "")
+  number = arrange([at(40.0, "-1,250,000")], left(80.0, 90.0), [bare], ten_each)
+  expect texts(number) == ["1,250,000"] and shortened_indexes(number) == [0]
+}
+
 test "a cut with no mark to be seen is never a different name" {
   categories = down_the_left(["Virginia", "Virginia Beach"])
   remedy = shorten_with(each("", "\u{200e}"))

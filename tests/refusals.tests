@@ -1,5 +1,5 @@
 import axislabels { Axis, Category, Problem, Remedy, arrange }
-import ./charts { bands, below, ten_each }
+import ./charts { at, bands, below, ten_each }
 
 test "an axis that makes no sense is refused" {
   expect arrange(bands(["Ash"]), Axis { ..below, depth: -1.0 }, [], ten_each) fails Problem.bad_axis
@@ -8,6 +8,13 @@ test "an axis that makes no sense is refused" {
 test "a band outside the chart is refused" {
   stray = Category { name: "Elm", position: each(-0.5, 500.5, F64.nan()) }
   expect arrange(bands(["Ash"]) + [stray], below, [], ten_each) fails Problem.position_outside(1)
+}
+
+test "a bad axis is reported before any band, and then the first band in the list that's outside" {
+  categories = [at(50.0, "Ash"), at(150.0, "Elm"), at(-10.0, "Oak")]
+  axis = Axis { ..below, end: 100.0, depth: 10.0 }
+  expect arrange(categories, axis, [], ten_each) fails Problem.position_outside(1)
+  expect arrange(categories, Axis { ..axis, end: -1.0 }, [], ten_each) fails Problem.bad_axis
 }
 
 test "a width that makes no sense is refused" {

@@ -33,6 +33,11 @@ test in_two_lines {
   "North-\nEast Asia", "North-East Africa", 80.0 => "North-|East As… + North-|East Af…"
 }
 
+test "names that only a space tells apart aren't cut if they may be wrapped there" {
+  expect in_one_line("North- Easternmost", "North-Easternmost", 90.0) == "North- E… + North-Ea…"
+  expect in_two_lines("North- Easternmost", "North-Easternmost", 90.0) == ""
+}
+
 test "a cut with an empty mark doesn't look like another name that's whole" {
   bare = Remedy.shorten(mark: "")
   expect pair("⭐\u{fe0f} Premium", "⭐ Premium Plus", 90.0, bare) == "⭐\u{fe0f} Premium"
