@@ -13,6 +13,7 @@ import ./names
 import ./refitting
 import ./remedy { Attempt }
 import ./rules
+import ./seating
 import ./thinning { Thinned }
 
 pub type Axis = axis.Axis
@@ -137,9 +138,10 @@ fn arrange_in_order<E>(
 
   // Thinning may turn out to skip nothing, so a remedy isn't given up until that has failed too.
   claim before refitting.place_all(_, _) {
-    thin.calls.size == refitting.place_all.calls.size and every thin(_, _) returned outcome {
-      if outcome is some(thinned) { thinned.placements.size != ordered.size }
-    }
+    seating.thin.calls.size == refitting.place_all.calls.size
+      and every seating.thin(_, _) returned outcome {
+        if outcome is some(thinned) { thinned.placements.size != ordered.size }
+      }
   }
 
   // A name is only skipped once they have all been tried, and have all failed.
@@ -159,17 +161,19 @@ fn arrange_in_order<E>(
 
   // Each remedy gets its turn at thinning too, and none shows more names with text than the one
   // that's used.
-  claim before thin(tried, _) {
-    thin.calls.size < permitted.size
-      and identical(tried.remedy, permitted[thin.calls.size].remedy)
-      and tried.cuts_only_if(permitted[thin.calls.size].may_cut)
+  claim before seating.thin(tried, _) {
+    seating.thin.calls.size < permitted.size
+      and identical(tried.remedy, permitted[seating.thin.calls.size].remedy)
+      and tried.cuts_only_if(permitted[seating.thin.calls.size].may_cut)
       and tried.has_names(ordered)
   }
 
-  claim if succeeds and result.labels.size < ordered.size { thin.calls.size == permitted.size }
+  claim if succeeds and result.labels.size < ordered.size {
+    seating.thin.calls.size == permitted.size
+  }
 
   claim before finishing.finish(draft, placements, _, _) {
-    placements.size == ordered.size or every thin(_, _) returned outcome {
+    placements.size == ordered.size or every seating.thin(_, _) returned outcome {
       if outcome is some(thinned) {
         thinned.draft.count_with_text(thinned.placements) <= draft.count_with_text(placements)
       }
@@ -179,7 +183,7 @@ fn arrange_in_order<E>(
   // The winner gains nothing after it's chosen, so no loser could have done better in its place.
   claim before finishing.finish(_, placements, _, _) {
     (any refitting.place_all(_, _) returned placed { placed is not none })
-      or any thin(_, _) returned outcome {
+      or any seating.thin(_, _) returned outcome {
         outcome is some(thinned) and identical(thinned.placements, placements)
       }
   }
@@ -187,13 +191,13 @@ fn arrange_in_order<E>(
   // There's only a refusal if a name is required, and no remedy found room.
   claim if fails Problem.no_room_for_required {
     (any name in ordered { name.is_required })
-      and thin.calls.size == permitted.size
-      and every thin(_, _) returned outcome { outcome is none }
+      and seating.thin.calls.size == permitted.size
+      and every seating.thin(_, _) returned outcome { outcome is none }
   }
 
   var best: Thinned? = none
   for at, attempt in permitted {
-    invariant refitting.place_all.calls.size == at and thin.calls.size == at
+    invariant refitting.place_all.calls.size == at and seating.thin.calls.size == at
 
     // The loop only goes on while every remedy so far has failed to show all the names.
     invariant every refitting.place_all(_, _) returned placed { placed is none }
@@ -201,7 +205,7 @@ fn arrange_in_order<E>(
       any name in ordered { name.is_required }
     }
 
-    invariant every thin(_, _) returned outcome {
+    invariant every seating.thin(_, _) returned outcome {
       if outcome is some(thinned) {
         thinned.placements.size != ordered.size
           and best is some(found)
@@ -225,7 +229,7 @@ fn arrange_in_order<E>(
 
     // Thinning lets rows reach in between each other, and seats required names out of turn. So it
     // may have to skip nothing. It gets the fresh draft, which the search hasn't rewrapped.
-    thinned = thin(fresh, measure) else continue
+    thinned = seating.thin(fresh, measure) else continue
     if thinned.placements.size == ordered.size {
       finished = finishing.finish(thinned.draft, thinned.placements, thinned.stride, measure)
       proof labels_keep_stride(thinned, ordered, finished)
@@ -244,17 +248,6 @@ fn arrange_in_order<E>(
   finished = finishing.finish(winner.draft, winner.placements, winner.stride, measure)
   proof labels_keep_stride(winner, ordered, finished)
   finished
-}
-
-// The most that an attempt can show, or none if the required names don't fit. It doesn't depend on
-// the other remedies, so a list gives what the best of them gives alone.
-fn thin<E>(take draft: Draft, measure: fn(Str) -> F64 fails E) -> Thinned? fails E {
-  claim if succeeds and result is some(thinned) { thinned.comes_from(old draft) }
-  claim if succeeds and result is none {
-    any shape in (old draft).shapes { shape.is_required }
-  }
-
-  finishing.reconsidered(try thinning.thin(draft, measure), measure)
 }
 
 proof fn labels_keep_stride(thinned: Thinned, ordered: [names.Name], finished: Layout) {

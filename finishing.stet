@@ -1,5 +1,6 @@
 // A draft wraps each name as tightly as it can. Once it's known which names are shown, this undoes
-// the wrapping and cutting that they turn out not to need, and closes up their rows.
+// the wrapping and cutting that they turn out not to need, and closes up their rows. It never
+// changes which names those are.
 
 import ./board { Placement, Seat, is_legible }
 import ./deepening
@@ -45,37 +46,6 @@ pub fn finish<E>(
   final.draft.layout(final.placements, stride)
 }
 
-// A longer form of a required name can be narrower or shallower, and so out of the way of a name
-// that its cut displaced. If so, this looks for a stride that suits the longer form.
-pub fn reconsidered<E>(take thinned: Thinned, measure: fn(Str) -> F64 fails E) -> Thinned fails E {
-  claim if succeeds and (old thinned).comes_from((old thinned).draft) {
-    result.comes_from((old thinned).draft)
-  }
-
-  claim if succeeds { result.score() >= (old thinned).score() }
-
-  tight = thinned.draft
-  required = thinned.placements
-    .map(placement => placement.seat)
-    .filter(seat => tight.shapes[seat.rank].is_required)
-  if not tight.has_cuts(required) or thinned.placements.size == tight.shapes.size { return thinned }
-
-  // With no stride, nothing holds the required names back.
-  free = relaxed(tight, thinned.placements, none, measure)
-  has_freed_room = required.any(
-    seat => lengthening.frees_room(
-      tight.frame,
-      tight.shapes[seat.rank].block,
-      free.draft.shapes[seat.rank].block,
-    )
-  )
-  if not has_freed_room or not has_hole(free.draft, free.placements, thinned.stride) {
-    return thinned
-  }
-
-  thinning.rethinned(thinned, free.draft)
-}
-
 // Whether any label would still be cut once it's finished, though `rival` shows the same names.
 pub fn cuts_for_nothing<E>(
   thinned: Thinned,
@@ -92,7 +62,8 @@ pub fn cuts_for_nothing<E>(
   final.draft.has_cuts(final.placements.map(placement => placement.seat))
 }
 
-fn relaxed<E>(
+// The same names in the same seats, as they'd be drawn.
+pub fn relaxed<E>(
   draft: Draft,
   placements: [Placement],
   stride: Stride?,

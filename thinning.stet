@@ -3,7 +3,6 @@
 import ./board { Board, Placement, Seat, are_apart, is_legible }
 import ./draft { Draft }
 import ./layout { Stride }
-import ./refitting
 import ./remedy { Count }
 import ./rules { is_on }
 
@@ -34,113 +33,8 @@ pub fn Thinned.ranks_with_text(self) -> List<Size> {
   @placements.map(placement => placement.seat.rank).filter(rank => not @draft.shapes[rank].is_blank)
 }
 
-// Returns none if the required names don't fit.
-pub fn thin<E>(take draft: Draft, measure: fn(Str) -> F64 fails E) -> Thinned? fails E {
-  claim if succeeds and result is some(thinned) { thinned.comes_from(old draft) }
-  claim if succeeds and result is none {
-    any shape in (old draft).shapes { shape.is_required }
-  }
-
-  thin_by_best_seating(draft, measure) else thin_as_if_alone(draft, measure)
-}
-
-fn thin_by_best_seating<E>(take draft: Draft, measure: fn(Str) -> F64 fails E) -> Thinned? fails E {
-  claim if succeeds and result is some(thinned) { thinned.comes_from(old draft) }
-
-  in_turns = thin_in_turns(draft)
-  nearest = thin_in_nearest_rows(draft, measure) else return in_turns
-  if in_turns is some(rival) and rival.score() > nearest.score() { return rival }
-  nearest
-}
-
-// Seats each required name in the row that it would have if none were required, where its neighbors
-// of that stride needn't make room for it. One that would have been skipped takes the nearest row.
-fn thin_in_turns(take draft: Draft) -> Thinned? {
-  claim if result is some(thinned) { thinned.comes_from(old draft) }
-
-  if not has_choice_of_rows(draft) { return none }
-
-  var optional = copy draft
-  for edit shape in optional.shapes { shape.is_required = false }
-  for placement in thin_around(Board.new(optional.frame), optional).placements {
-    draft.shapes[placement.seat.rank].first_row = placement.seat.row
-  }
-
-  improved(thin_around(try with_required(draft), draft))
-}
-
-// Seats each required name in the nearest row that has room, or failing that in any that hold them.
-fn thin_in_nearest_rows<E>(take draft: Draft, measure: fn(Str) -> F64 fails E) -> Thinned? fails E {
-  claim if succeeds and result is some(thinned) { thinned.comes_from(old draft) }
-
-  if with_required(draft) is some(board) { return improved(thin_around(board, draft)) }
-
-  if not refitting.make_room_for_required(edit draft, measure) { return none }
-  improved(thin_around(try with_required(draft), draft))
-}
-
-// Rows that reach in between each other are only found with luck, which the other names can spoil.
-// So this gives the required names the rows and lines that they'd have had without the others.
-fn thin_as_if_alone<E>(take draft: Draft, measure: fn(Str) -> F64 fails E) -> Thinned? fails E {
-  claim if succeeds and result is some(thinned) { thinned.comes_from(old draft) }
-
-  ranks = List.filled_by(draft.shapes.size, i => i).filter(rank => draft.shapes[rank].is_required)
-  if ranks.size == draft.shapes.size { return none }
-  if ranks.size < draft.rows() { draft.set_rows(ranks.size, measure) }
-
-  required = Draft { ..draft, shapes: ranks.map(rank => draft.shapes[rank]) }
-  alone = try thin_by_best_seating(required, measure)
-  draft.offsets = alone.draft.offsets
-  for placement in alone.placements {
-    Seat { rank, row } = placement.seat
-    edit shape = draft.shapes[ranks[rank]]
-    shape.block = alone.draft.shapes[rank].block
-    shape.first_row = row
-  }
-
-  improved(thin_around(try with_required(draft), draft))
-}
-
-// A required name that reaches into the next row displaces names there, which may fit once that row
-// has been moved beyond it. So this closes up the rows, and chooses the stride again.
-fn improved(take thinned: Thinned) -> Thinned {
-  if not has_choice_of_rows(thinned.draft) { return thinned }
-
-  var closed = copy thinned.draft
-  closed.close_up(thinned.placements.map(placement => placement.seat))
-  board = with_required(closed) else return thinned
-  again = thin_around(board, closed)
-  if again.score() > thinned.score() { again } else { thinned }
-}
-
-// Chooses the stride again, with the required names in the rows and blocks that they have in
-// `other`. That's only used if it scores as well.
-pub fn rethinned(take thinned: Thinned, other: Draft) -> Thinned {
-  from thinned
-  claim if (old thinned).comes_from((old thinned).draft) { result.comes_from((old thinned).draft) }
-  claim result.score() >= (old thinned).score()
-
-  var draft = copy thinned.draft
-  draft.offsets = other.offsets
-  for placement in thinned.placements {
-    edit shape = draft.shapes[placement.seat.rank]
-    if not shape.is_required { continue }
-
-    shape.block = other.shapes[placement.seat.rank].block
-    shape.first_row = placement.seat.row
-  }
-
-  board = with_required(draft) else return thinned
-  again = thin_around(board, draft)
-  if again.score() >= thinned.score() { again } else { thinned }
-}
-
-// Whether there's more than one way to seat the required names.
-fn has_choice_of_rows(draft: Draft) -> Bool {
-  draft.rows() > 1 and draft.shapes.any(shape => shape.is_required)
-}
-
-fn thin_around(take board: Board, take draft: Draft) -> Thinned {
+// The board holds the required names, in the rows that seating.stet has chosen.
+pub fn thin_around(take board: Board, take draft: Draft) -> Thinned {
   proved require identical(board.frame, draft.frame) and is_just_required(draft, board.placements)
   claim identical(result.draft, old draft) and is_legible(result.draft.frame, result.placements)
   claim is_thinned_by(result.draft, result.placements, result.stride)
@@ -212,26 +106,6 @@ fn count_on(stride: Stride, is_counted: [Bool]) -> Int {
   }
 
   count
-}
-
-fn with_required(draft: Draft) -> Board? {
-  claim if result is some(board) { identical(board.frame, draft.frame) }
-  claim if result is some(board) { is_just_required(draft, board.placements) }
-
-  var board = Board.new(draft.frame)
-  for rank, shape in draft.shapes {
-    if shape.is_required and not add_in_nearest_row(edit board, draft, rank) { return none }
-  }
-
-  board
-}
-
-fn add_in_nearest_row(edit board: Board, draft: Draft, rank: Size) -> Bool {
-  for row in draft.shapes[rank].first_row..draft.rows() {
-    if board.add(in_row(draft, rank, row)) { return true }
-  }
-
-  false
 }
 
 // Whether no stride could add this name, as it's either required or in their way in every row.
@@ -369,7 +243,7 @@ spec fn has_no_hole(draft: Draft, placements: [Placement], stride: Stride?) -> B
   }
 }
 
-spec fn is_just_required(draft: Draft, placements: [Placement]) -> Bool {
+pub spec fn is_just_required(draft: Draft, placements: [Placement]) -> Bool {
   draft.is_drawn_by(placements)
     and (every placement in placements { is_required(draft, placement) })
     and every rank, shape in draft.shapes {
