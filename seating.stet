@@ -17,7 +17,7 @@ pub fn thin<E>(take draft: Draft, measure: fn(Str) -> F64 fails E) -> Thinned? f
   }
 
   thinned = thin_by_best_seating(draft, measure) else thin_as_if_alone(draft, measure)
-  reconsidered(try thinned, measure)
+  rethinned_for_longer_forms(try thinned, measure)
 }
 
 fn thin_by_best_seating<E>(take draft: Draft, measure: fn(Str) -> F64 fails E) -> Thinned? fails E {
@@ -25,7 +25,7 @@ fn thin_by_best_seating<E>(take draft: Draft, measure: fn(Str) -> F64 fails E) -
 
   in_turns = thin_in_turns(draft)
   nearest = thin_in_nearest_rows(draft, measure) else return in_turns
-  if in_turns is some(rival) and rival.score() > nearest.score() { return rival }
+  if in_turns is some(other) and other.score() > nearest.score() { return other }
   nearest
 }
 
@@ -42,17 +42,19 @@ fn thin_in_turns(take draft: Draft) -> Thinned? {
     draft.shapes[placement.seat.rank].first_row = placement.seat.row
   }
 
-  improved(thin_around(try with_required(draft), draft))
+  rethinned_in_closed_rows(try thin_as_seated(draft))
 }
 
 // Seats each required name in the nearest row that has room, or failing that in any that hold them.
 fn thin_in_nearest_rows<E>(take draft: Draft, measure: fn(Str) -> F64 fails E) -> Thinned? fails E {
   claim if succeeds and result is some(thinned) { thinned.comes_from(old draft) }
 
-  if with_required(draft) is some(board) { return improved(thin_around(board, draft)) }
+  if with_required(draft) is some(board) {
+    return rethinned_in_closed_rows(thin_around(board, draft))
+  }
 
   if not refitting.make_room_for_required(edit draft, measure) { return none }
-  improved(thin_around(try with_required(draft), draft))
+  rethinned_in_closed_rows(try thin_as_seated(draft))
 }
 
 // Rows that reach in between each other are only found with luck, which the other names can spoil.
@@ -74,24 +76,29 @@ fn thin_as_if_alone<E>(take draft: Draft, measure: fn(Str) -> F64 fails E) -> Th
     shape.first_row = row
   }
 
-  improved(thin_around(try with_required(draft), draft))
+  rethinned_in_closed_rows(try thin_as_seated(draft))
 }
 
 // A required name that reaches into the next row displaces names there, which may fit once that row
 // has been moved beyond it. So this closes up the rows, and chooses the stride again.
-fn improved(take thinned: Thinned) -> Thinned {
+fn rethinned_in_closed_rows(take thinned: Thinned) -> Thinned {
   if not has_choice_of_rows(thinned.draft) { return thinned }
 
   var closed = copy thinned.draft
   closed.close_up(thinned.placements.map(placement => placement.seat))
-  board = with_required(closed) else return thinned
-  again = thin_around(board, closed)
-  if again.score() > thinned.score() { again } else { thinned }
+
+  // A tie would gain nothing, since finishing.stet closes up the first stride's rows if it can.
+  if thin_as_seated(closed) is some(again) and again.score() > thinned.score() {
+    again
+  } else {
+    thinned
+  }
 }
 
 // A longer form of a required name can be narrower or shallower, and so out of the way of a name
 // that its cut displaced. If so, this looks for a stride that suits the longer form.
-fn reconsidered<E>(take thinned: Thinned, measure: fn(Str) -> F64 fails E) -> Thinned fails E {
+fn rethinned_for_longer_forms<E>(take thinned: Thinned, measure: fn(Str) -> F64 fails E) -> Thinned
+    fails E {
   claim if succeeds and (old thinned).comes_from((old thinned).draft) {
     result.comes_from((old thinned).draft)
   }
@@ -117,34 +124,47 @@ fn reconsidered<E>(take thinned: Thinned, measure: fn(Str) -> F64 fails E) -> Th
     return thinned
   }
 
-  rethinned(thinned, free.draft)
+  rethinned_around(thinned, free.draft)
 }
 
 // Chooses the stride again, with the required names in the rows and blocks that they have in
-// `other`. That's only used if it scores as well.
-fn rethinned(take thinned: Thinned, other: Draft) -> Thinned {
+// `longer`.
+fn rethinned_around(take thinned: Thinned, longer: Draft) -> Thinned {
   from thinned
   claim if (old thinned).comes_from((old thinned).draft) { result.comes_from((old thinned).draft) }
   claim result.score() >= (old thinned).score()
 
   var draft = copy thinned.draft
-  draft.offsets = other.offsets
+  draft.offsets = longer.offsets
   for placement in thinned.placements {
     edit shape = draft.shapes[placement.seat.rank]
     if not shape.is_required { continue }
 
-    shape.block = other.shapes[placement.seat.rank].block
+    shape.block = longer.shapes[placement.seat.rank].block
     shape.first_row = placement.seat.row
   }
 
-  board = with_required(draft) else return thinned
-  again = thin_around(board, draft)
-  if again.score() >= thinned.score() { again } else { thinned }
+  // A tie is enough, since the required names keep more characters.
+  if thin_as_seated(draft) is some(again) and again.score() >= thinned.score() {
+    again
+  } else {
+    thinned
+  }
 }
 
 // Whether there's more than one way to seat the required names.
 fn has_choice_of_rows(draft: Draft) -> Bool {
   draft.rows() > 1 and draft.shapes.any(shape => shape.is_required)
+}
+
+// Thins around the required names as the draft has them, or returns none if they don't fit that
+// way.
+fn thin_as_seated(take draft: Draft) -> Thinned? {
+  claim if result is some(thinned) {
+    identical(thinned.draft, old draft) and thinned.comes_from(old draft)
+  }
+
+  thin_around(try with_required(draft), draft)
 }
 
 fn with_required(draft: Draft) -> Board? {
