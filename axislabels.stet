@@ -236,11 +236,7 @@ fn arrange_in_order<E>(
       return finished
     }
 
-    if best is some(rival) {
-      if not thinned.is_better_than(rival) { continue }
-      if finishing.cuts_for_nothing(thinned, rival, measure) { continue }
-    }
-
+    if best is some(earlier) and not beats(thinned, earlier, measure) { continue }
     best = thinned
   }
 
@@ -248,6 +244,31 @@ fn arrange_in_order<E>(
   finished = finishing.finish(winner.draft, winner.placements, winner.stride, measure)
   proof labels_keep_stride(winner, ordered, finished)
   finished
+}
+
+// Chooses between two attempts that both skip names.
+fn beats<E>(later: Thinned, earlier: Thinned, measure: fn(Str) -> F64 fails E) -> Bool fails E {
+  claim if succeeds {
+    if result { later.score() >= earlier.score() } else { later.score() <= earlier.score() }
+  }
+
+  if later.score() != earlier.score() { return later.score() > earlier.score() }
+
+  // A tie goes to the earlier, unless these are one remedy's attempts without cuts and with them.
+  if later.draft.remedy != earlier.draft.remedy or not later.draft.may_cut() { return false }
+
+  // The attempt without cuts may have passed over an earlier stride just to keep its names whole.
+  if ranks_with_text(later) != ranks_with_text(earlier) { return true }
+
+  // They show the same names, so cutting any would be for nothing.
+  drawn = finishing.relaxed(later.draft, later.placements, later.stride, measure)
+  not drawn.draft.has_cuts(drawn.placements.map(placement => placement.seat))
+}
+
+fn ranks_with_text(thinned: Thinned) -> List<Size> {
+  thinned.placements
+    .map(placement => placement.seat.rank)
+    .filter(rank => not thinned.draft.shapes[rank].is_blank)
 }
 
 proof fn labels_keep_stride(thinned: Thinned, ordered: [names.Name], finished: Layout) {

@@ -46,22 +46,6 @@ pub fn finish<E>(
   final.draft.layout(final.placements, stride)
 }
 
-// Whether any label would still be cut once it's finished, though `rival` shows the same names.
-pub fn cuts_for_nothing<E>(
-  thinned: Thinned,
-  rival: Thinned,
-  measure: fn(Str) -> F64 fails E,
-) -> Bool fails E {
-  claim if succeeds and result { thinned.score() == rival.score() }
-
-  if thinned.score() != rival.score() or thinned.ranks_with_text() != rival.ranks_with_text() {
-    return false
-  }
-
-  final = relaxed(thinned.draft, thinned.placements, thinned.stride, measure)
-  final.draft.has_cuts(final.placements.map(placement => placement.seat))
-}
-
 // The same names in the same seats, as they'd be drawn.
 pub fn relaxed<E>(
   draft: Draft,

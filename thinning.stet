@@ -22,17 +22,6 @@ fn score_of(draft: Draft, placements: [Placement]) -> Int {
   draft.count_with_text(placements) + if placements.size == draft.shapes.size { 1 } else { 0 }
 }
 
-// A tie goes to the earlier remedy. But one remedy's attempt with cuts beats its attempt without,
-// which may have passed over an earlier stride just to keep its names whole.
-pub fn Thinned.is_better_than(self, earlier: Thinned) -> Bool {
-  @score() > earlier.score()
-    or (@score() == earlier.score() and @draft.remedy == earlier.draft.remedy and @draft.may_cut())
-}
-
-pub fn Thinned.ranks_with_text(self) -> List<Size> {
-  @placements.map(placement => placement.seat.rank).filter(rank => not @draft.shapes[rank].is_blank)
-}
-
 // The board holds the required names, in the rows that seating.stet has chosen.
 pub fn thin_around(take board: Board, take draft: Draft) -> Thinned {
   proved require identical(board.frame, draft.frame) and is_just_required(draft, board.placements)
