@@ -279,6 +279,11 @@ pub fn Draft.stack_rows(edit self, pitches: [F64]) {
   }
 }
 
+// A stride's names take turns among the rows, and one that's left out still uses up its turn.
+pub fn Draft.seat_in_turn(self, stride: Stride, rank: Size) -> Seat {
+  Seat { rank, row: (rank / stride.step) % @rows() }
+}
+
 // Where a name would go in a row.
 pub fn Draft.placement(self, seat: Seat) -> Placement {
   block = @shapes[seat.rank].block

@@ -61,14 +61,14 @@ fn clearance_of(draft: Draft, seat: Seat) -> Bounds {
 
 fn displaced_by_each(draft: Draft, seats: [Seat], stride: Stride?) -> List<Bounds?> {
   var cores = List<Bounds?>.filled(seats.size, none)
-  Stride { first, step } = stride else return cores
+  picked = stride else return cores
   required = List.filled_by(seats.size, i => i).filter(i => draft.shapes[seats[i].rank].is_required)
   in_the_way = Obstacles(required.map(i => clearance_of(draft, seats[i])))
   shown = Set.of(seats.map(seat => seat.rank))
-  for rank in first..draft.shapes.size by step {
+  for rank in picked.first..draft.shapes.size by picked.step {
     if shown.has(rank) { continue }
 
-    place = clearance_of(draft, Seat { rank, row: (rank / step) % draft.rows() })
+    place = clearance_of(draft, draft.seat_in_turn(picked, rank))
     i = required[in_the_way.find(place) else panic("only a required name displaces another")]
     cores[i] = place.core_with(cores[i] else place)
   }

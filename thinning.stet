@@ -145,12 +145,9 @@ fn add_stride(edit board: Board, draft: Draft, stride: Stride, is_ruled_out: [Bo
   claim if result { is_thinned_by(draft, board.placements, stride) }
 
   required = board.placements.size
-  var rank = stride.first, row = 0
+  var rank = stride.first
   while rank < draft.shapes.size {
-    invariant identical(board.frame, draft.frame)
-      and rank >= 0
-      and is_on(stride, rank)
-      and row == row_in(stride, rank, draft.rows())
+    invariant identical(board.frame, draft.frame) and rank >= 0 and is_on(stride, rank)
 
     invariant every done in 0..min(rank, draft.shapes.size) {
       if is_on(stride, done) and not draft.shapes[done].is_required {
@@ -160,12 +157,11 @@ fn add_stride(edit board: Board, draft: Draft, stride: Stride, is_ruled_out: [Bo
     }
 
     if not is_ruled_out[rank] {
-      placement = in_row(draft, rank, row)
+      placement = draft.placement(draft.seat_in_turn(stride, rank))
       if board.is_clear(placement.outline, required) and not board.add(placement) { return false }
     }
 
     rank += stride.step
-    row = (row + 1) % draft.rows()
   }
 
   true
@@ -193,7 +189,7 @@ pub fn has_hole(draft: Draft, placements: [Placement], stride: Stride?) -> Bool 
   for rank in 0..draft.shapes.size {
     if is_shown[rank] or rank % picked.step != picked.first { continue }
 
-    place = in_row(draft, rank, (rank / picked.step) % draft.rows())
+    place = draft.placement(draft.seat_in_turn(picked, rank))
     if required.is_clear(place.outline, required.placements.size) { return true }
   }
 
@@ -244,7 +240,7 @@ spec fn has_rank(placements: [Placement], rank: Int) -> Bool {
   any placement in placements { placement.seat.rank == rank }
 }
 
-// A stride's names take turns among the rows, and one that's left out still uses up its turn.
+// Whose turn it is. This is kept apart from `Draft.seat_in_turn`, which it checks.
 spec fn row_in(stride: Stride, rank: Int, rows: Count) -> Int { (rank / stride.step) % rows }
 
 // In this row, the name would come too close to a required one.
