@@ -5,11 +5,7 @@ import ./draft { Draft }
 import ./layout { Stride }
 import ./remedy { Count }
 import ./rules { is_on }
-
-// How many names a stride may try starting from. A later start gets past a name that doesn't fit,
-// but trying every one would take time that's quadratic in the number of names. Blanks don't use
-// up the tries of the names with text.
-const starts_to_try = 16
+import ./strides
 
 // The placements are in order along the axis.
 pub data Thinned { draft: Draft, placements: List<Placement>, stride: Stride? }
@@ -39,7 +35,7 @@ pub fn thin_around(take board: Board, take draft: Draft) -> Thinned {
     List.filled_by(count, rank => not is_ruled_out[rank] and not draft.shapes[rank].is_blank)
   var placements = board.placements
   var best = Leader { stride: none, score: score_of(draft, placements) }
-  for start in possible_starts(draft, board) {
+  for start in strides.starts(draft, board) {
     invariant identical(board.frame, draft.frame) and is_legible(draft.frame, placements)
     invariant identical(board.placements, only_required)
       and is_thinned_by(draft, placements, best.stride)
@@ -47,10 +43,7 @@ pub fn thin_around(take board: Board, take draft: Draft) -> Thinned {
     for step in 1..count + 1 {
       invariant identical(board.frame, draft.frame) and is_legible(draft.frame, placements)
 
-      // A stride may pass through blanks on its way to a start that has text.
-      stride = Stride { first: start % step, step }
-      is_led_by_blanks = draft.shapes[stride.first].is_blank and not draft.shapes[start].is_blank
-      if stride.first < start and not is_led_by_blanks { continue }
+      stride = strides.reaching(draft, start, step) else continue
 
       // These bound its score. The first takes every name to have text, and bounds longer steps
       // too.
@@ -107,25 +100,6 @@ fn is_ruled_out_by(required: Board, draft: Draft, rank: Size) -> Bool {
   }
 
   true
-}
-
-// The first few names that wouldn't stop a stride at once. One that doesn't fit is harmless if it's
-// in the way of a required name, since it's then left out.
-fn possible_starts(draft: Draft, required: Board) -> List<Size> {
-  var ranks = List<Size>(), with_text = 0
-  for rank, shape in draft.shapes {
-    if with_text == starts_to_try { break }
-    if shape.is_blank and ranks.size >= starts_to_try { continue }
-
-    outline = in_row(draft, rank, 0).outline
-    is_left_out = not required.is_clear(outline, required.placements.size)
-    if is_left_out or draft.frame.contains(outline) {
-      ranks.push(rank)
-      if not shape.is_blank { with_text += 1 }
-    }
-  }
-
-  ranks
 }
 
 // Adds a stride to a board that holds just the required names, and leaves out what's in their way.
