@@ -5,18 +5,13 @@ import ./draft { Draft }
 import ./layout { Stride }
 import ./remedy { Count }
 import ./rules { is_on }
+import ./scoring { Ceiling }
 import ./strides
 
 // The placements are in order along the axis.
 pub data Thinned { draft: Draft, placements: List<Placement>, stride: Stride? }
 
-pub fn Thinned.score(self) -> Int { score_of(@draft, @placements) }
-
-// Each name with text is a point. A blank counts for nothing, but showing every name beats all
-// else.
-fn score_of(draft: Draft, placements: [Placement]) -> Int {
-  draft.count_with_text(placements) + if placements.size == draft.shapes.size { 1 } else { 0 }
-}
+pub fn Thinned.score(self) -> Int { scoring.score_of(@draft, @placements) }
 
 // The board holds the required names, in the rows that seating.stet has chosen.
 pub fn thin_around(take board: Board, take draft: Draft) -> Thinned {
@@ -24,70 +19,81 @@ pub fn thin_around(take board: Board, take draft: Draft) -> Thinned {
   claim identical(result.draft, old draft) and is_legible(result.draft.frame, result.placements)
   claim is_thinned_by(result.draft, result.placements, result.stride)
 
-  count = draft.shapes.size
-  required = board.placements.size
-  required_with_text = draft.count_with_text(board.placements)
   spec only_required = board.placements
 
   // These are worked out once, since each name comes up in many strides.
-  is_ruled_out = List.filled_by(count, rank => is_ruled_out_by(board, draft, rank))
-  may_add_text =
-    List.filled_by(count, rank => not is_ruled_out[rank] and not draft.shapes[rank].is_blank)
-  var placements = board.placements
-  var best = Leader { stride: none, score: score_of(draft, placements) }
-  for start in strides.starts(draft, board) {
-    invariant identical(board.frame, draft.frame) and is_legible(draft.frame, placements)
-    invariant identical(board.placements, only_required)
-      and is_thinned_by(draft, placements, best.stride)
+  is_ruled_out = List.filled_by(draft.shapes.size, rank => is_ruled_out_by(board, draft, rank))
+  ceiling = Ceiling(draft, board.placements, is_ruled_out)
 
-    for step in 1..count + 1 {
-      invariant identical(board.frame, draft.frame) and is_legible(draft.frame, placements)
+  var best = Leader {
+    placements: board.placements,
+    stride: none,
+    score: scoring.score_of(draft, board.placements),
+  }
+
+  for start in strides.starts(draft, board) {
+    invariant identical(board.frame, draft.frame) and identical(board.placements, only_required)
+    invariant best.is_thinning_of(draft)
+
+    for step in 1..draft.shapes.size + 1 {
+      invariant identical(board.frame, draft.frame) and identical(board.placements, only_required)
+      invariant best.is_thinning_of(draft)
 
       stride = strides.reaching(draft, start, step) else continue
 
-      // These bound its score. The first takes every name to have text, and bounds longer steps
-      // too.
-      length = (count - stride.first).ceil_div(step)
-      bonus = if required + length >= count { 1 } else { 0 }
-      if step > start and not best.loses_to(stride, required_with_text + length + bonus) { break }
-      if not best.loses_to(stride, required_with_text + count_on(stride, may_add_text) + bonus) {
-        continue
+      // Once a stride begins at `start`, so do those with longer steps.
+      if stride.first == start and not best.loses_to(stride, ceiling.with_longer_steps(stride)) {
+        break
       }
 
-      if add_stride(edit board, draft, stride, is_ruled_out) and board.placements.size > required {
-        score = score_of(draft, board.placements)
-        if best.loses_to(stride, score) {
-          placements = board.placements
-          best = Leader { stride, score }
-        }
+      if best.loses_to(stride, ceiling.of(stride)) {
+        best.try_stride(edit board, draft, stride, is_ruled_out)
       }
-
-      board.truncate(required)
     }
   }
 
-  placements.sort_by(placement => placement.seat.rank)
-  Thinned { draft, placements, stride: best.stride }
+  best.placements.sort_by(placement => placement.seat.rank)
+  Thinned { draft, placements: best.placements, stride: best.stride }
 }
 
 // The best stride so far.
-data Leader { stride: Stride?, score: Int }
+data Leader { placements: List<Placement>, stride: Stride?, score: Int }
+
+spec fn Leader.is_thinning_of(self, draft: Draft) -> Bool {
+  is_legible(draft.frame, @placements) and is_thinned_by(draft, @placements, @stride)
+}
+
+// The stride takes the lead if it has room, adds a name and does better. The board is left as it
+// was.
+fn Leader.try_stride(
+  edit self,
+  edit board: Board,
+  draft: Draft,
+  stride: Stride,
+  is_ruled_out: [Bool],
+) {
+  proved require is_ready_for_stride(board, draft, is_ruled_out) and @is_thinning_of(draft)
+  claim identical(board.frame, old board.frame)
+    and identical(board.placements, old board.placements)
+  claim @is_thinning_of(draft)
+
+  required = board.placements.size
+  if add_stride(edit board, draft, stride, is_ruled_out) and board.placements.size > required {
+    score = scoring.score_of(draft, board.placements)
+    if @loses_to(stride, score) {
+      self = Leader { placements: board.placements, stride, score }
+    }
+  }
+
+  board.truncate(required)
+}
 
 // Ties go to the earliest start, and then to the shortest step.
-fn Leader.loses_to(self, rival: Stride, score: Int) -> Bool {
+fn Leader.loses_to(self, other: Stride, score: Int) -> Bool {
   if score != @score { return score > @score }
 
   own = @stride else return true
-  (rival.first, rival.step) < (own.first, own.step)
-}
-
-fn count_on(stride: Stride, is_counted: [Bool]) -> Int {
-  var count = 0
-  for rank in stride.first..is_counted.size by stride.step {
-    if is_counted[rank] { count += 1 }
-  }
-
-  count
+  (other.first, other.step) < (own.first, own.step)
 }
 
 // Whether no stride could add this name, as it's either required or in their way in every row.
@@ -105,14 +111,7 @@ fn is_ruled_out_by(required: Board, draft: Draft, rank: Size) -> Bool {
 // Adds a stride to a board that holds just the required names, and leaves out what's in their way.
 // It stops and returns false at any other name that there's no room for.
 fn add_stride(edit board: Board, draft: Draft, stride: Stride, is_ruled_out: [Bool]) -> Bool {
-  proved require is_ruled_out.size == draft.shapes.size and identical(board.frame, draft.frame)
-  proved require is_just_required(draft, board.placements)
-  proved require every rank, shape in draft.shapes {
-    if is_ruled_out[rank] and not shape.is_required {
-      every row in 0..draft.rows() { is_in_the_way(draft, board.placements, rank, row) }
-    }
-  }
-
+  proved require is_ready_for_stride(board, draft, is_ruled_out)
   claim identical(board.frame, old board.frame)
   claim board.placements.size >= old board.placements.size
     and identical(board.placements[..old board.placements.size], old board.placements)
@@ -207,6 +206,19 @@ pub spec fn is_just_required(draft: Draft, placements: [Placement]) -> Bool {
     and (every placement in placements { is_required(draft, placement) })
     and every rank, shape in draft.shapes {
       if shape.is_required { has_rank(placements, rank) }
+    }
+}
+
+// The board holds just the required names, and any other that's ruled out is in their way in every
+// row.
+spec fn is_ready_for_stride(board: Board, draft: Draft, is_ruled_out: [Bool]) -> Bool {
+  is_ruled_out.size == draft.shapes.size
+    and identical(board.frame, draft.frame)
+    and is_just_required(draft, board.placements)
+    and every rank, shape in draft.shapes {
+      if is_ruled_out[rank] and not shape.is_required {
+        every row in 0..draft.rows() { is_in_the_way(draft, board.placements, rank, row) }
+      }
     }
 }
 
