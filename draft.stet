@@ -11,6 +11,7 @@ import ./paragraph
 import ./remedy { Attempt, Count, Remedy, Shortening }
 import ./rules
 import ./spelling { Spelling }
+import ./tightening
 import ./wrapping { Block }
 
 // A name, in the lines that the remedy gives it.
@@ -86,7 +87,7 @@ pub fn Draft.new<E>(
   for rank, name in names {
     Name { index, text, position, is_required, .. } = name
     min_kept = minimums[rank]
-    block = draft.tightest(text, min_kept, position, name.unwrapped, measure)
+    block = tightening.tightest(draft, text, min_kept, position, name.unwrapped, measure)
     is_blank = paragraph.is_blank(text)
     draft.shapes.push(Shape { index, text, position, is_required, is_blank, block, min_kept })
   }
@@ -111,105 +112,12 @@ pub fn Draft.set_rows<E>(edit self, rows: Count, measure: fn(Str) -> F64 fails E
   for rank in 0..@shapes.size {
     Shape { text, min_kept, position, .. } = @shapes[rank]
     unwrapped = wrapping.unwrapped(text, measure)
-    @shapes[rank].block = @tightest(text, min_kept, position, unwrapped, measure)
+    @shapes[rank].block = tightening.tightest(self, text, min_kept, position, unwrapped, measure)
   }
 }
 
 fn equal_offsets(frame: Frame, rows: Count) -> List<F64> {
   List.filled_by(rows, row => F64(row) * (frame.axis.depth + frame.row_gap()) / F64(rows))
-}
-
-// Cuts and wraps a name to take up as little of the axis as it can in any row, whatever its
-// neighbors are. A name that can't fit at all is returned anyway, for the board to refuse.
-fn Draft.tightest<E>(
-  self,
-  text: Str,
-  min_kept: Count?,
-  position: F64,
-  unwrapped: Block,
-  measure: fn(Str) -> F64 fails E,
-) -> Block fails E {
-  fewest = min_kept else return @wrapped(text, position, unwrapped, measure)
-  cuts = @cuts(text, fewest)
-  var best = copy unwrapped, least = @bulk(position, best.width, best.lines.size)
-  var next: Size? = cuts.fewest()
-  own_lines = unwrapped.lines.size
-  while next is some(kept) {
-    tighter = cuts.fitting(
-      kept,
-      (width, count) => @is_tighter(position, width, count, own_lines, least),
-      measure,
-    )
-    if tighter is some(form) {
-      block = @wrapped(form, position, wrapping.unwrapped(form, measure), measure)
-      bulk = @bulk(position, block.width, block.lines.size)
-      if bulk < least {
-        best = cuts.marked(block, kept)
-        least = bulk
-      } else {
-        // Any number of longer cuts could look tighter as this did, and still fit nowhere. So from
-        // here on, a cut has to fit in some row to be tried.
-        least = min(least, (2, 0.0, 0.0))
-      }
-    }
-
-    next = cuts.after(
-      kept,
-      (width, count) => @is_tighter(position, width, count, own_lines, least),
-      measure,
-    )
-  }
-
-  best
-}
-
-// A name isn't wrapped just to fit the nearest row, so more lines only help if they fit in any.
-fn Draft.is_tighter(
-  self,
-  position: F64,
-  width: F64,
-  line_count: Int,
-  own_lines: Size,
-  least: (Int, F64, F64),
-) -> Bool {
-  bulk = @bulk(position, width, line_count)
-  bulk < least and (bulk.0 == 0 or line_count <= own_lines)
-}
-
-// Of two blocks, the one with the lesser bulk is the tighter. Those that fit in any row come first,
-// and then those that fit in the nearest.
-fn Draft.bulk(self, position: F64, width: F64, line_count: Int) -> (Int, F64, F64) {
-  height = @frame.axis.height_of(line_count)
-  if @holds(position, @offsets[@rows() - 1], width, line_count) {
-    return if @frame.is_parallel() { (0, width, height) } else { (0, height, width) }
-  }
-
-  (if @holds(position, 0.0, width, line_count) { 1 } else { 2 }, height, width)
-}
-
-fn Draft.wrapped<E>(
-  self,
-  text: Str,
-  position: F64,
-  unwrapped: Block,
-  measure: fn(Str) -> F64 fails E,
-) -> Block fails E {
-  if @remedy.max_lines <= unwrapped.lines.size { return unwrapped }
-
-  offset = @offsets[@rows() - 1]
-  if @frame.is_parallel() {
-    return wrapping.narrowest(
-      text,
-      unwrapped,
-      count => @allows(position, offset, 0.0, count),
-      measure,
-    )
-  }
-
-  // Text that points away from the axis takes up more of it with each line.
-  if @allows(position, offset, unwrapped.width, unwrapped.lines.size) { return unwrapped }
-  wrapping.shortest(text, (width, count) => @allows(position, offset, width, count), measure)
-    else unwrapped
 }
 
 // Whether a block of this size may stand at this position and offset, if there's nothing near it.
