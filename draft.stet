@@ -5,7 +5,7 @@ import ./axis { Axis }
 import ./board { Board, Placement, Seat, is_legible }
 import ./cutting { Cuts }
 import ./frame { Frame, Outline }
-import ./layout { Label, Layout, Stride }
+import ./layout { Layout, Stride }
 import ./names { Name }
 import ./paragraph
 import ./remedy { Attempt, Count, Remedy, Shortening }
@@ -202,35 +202,6 @@ pub fn Draft.placement(self, seat: Seat) -> Placement {
 pub fn Draft.outline(self, seat: Seat, width: F64, line_count: Int) -> Outline {
   height = @frame.axis.height_of(line_count)
   @frame.outline_at(@shapes[seat.rank].position, @offsets[seat.row], width, height)
-}
-
-pub fn Draft.layout(self, placements: [Placement], stride: Stride?) -> Layout {
-  claim if is_legible(@frame, placements) { rules.is_legible(result, @frame) }
-  claim identical(result.remedy, @remedy) and result.stride == stride
-  claim if @is_drawn_by(placements) { @is_labeled_by(result, placements) }
-
-  var deepest = 0.0
-  for placement in placements {
-    deepest = max(deepest, @frame.extent_outward(placement.outline).1)
-  }
-
-  // A label that fits exactly can seem too deep by a rounding error, which callers shouldn't see.
-  depth = min(deepest, @frame.axis.depth)
-  Layout { labels: placements.map(placement => @label(placement)), remedy: @remedy, depth, stride }
-}
-
-fn Draft.label(self, placement: Placement) -> Label {
-  shape = @shapes[placement.seat.rank]
-  Label {
-    index: shape.index,
-    lines: shape.block.lines,
-    anchor: placement.outline.anchor,
-    align: @frame.align(),
-    angle: @frame.angle,
-    width: placement.outline.width,
-    height: placement.outline.height,
-    is_shortened: shape.block.kept is not none,
-  }
 }
 
 pub spec fn Draft.has_names(self, names: [Name]) -> Bool {

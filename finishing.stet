@@ -5,7 +5,7 @@
 import ./board { Placement, Seat, is_legible }
 import ./deepening
 import ./draft { Draft }
-import ./layout { Layout, Stride }
+import ./layout { Label, Layout, Stride }
 import ./lengthening
 import ./rules
 import ./thinning { Thinned, has_hole, is_thinned_by }
@@ -32,18 +32,52 @@ pub fn finish<E>(
   claim if succeeds and draft.is_drawn_by(placements) { draft.is_labeled_by(result, placements) }
 
   // A name is only missing if it's in a required one's way in the rows that the caller gets.
-  claim before Draft.layout(drawn, shown, _) {
+  claim before layout_of(drawn, shown, _) {
     if is_thinned_by(draft, placements, stride) {
       drawn.is_rewrapping_of(draft) and is_thinned_by(drawn, shown, stride)
     }
   }
 
   claim if succeeds {
-    last Draft.layout(_, _, _) returned made and identical(made, result)
+    last layout_of(_, _, _) returned made and identical(made, result)
   }
 
   final = relaxed(draft, placements, stride, measure)
-  final.draft.layout(final.placements, stride)
+  layout_of(final.draft, final.placements, stride)
+}
+
+fn layout_of(draft: Draft, placements: [Placement], stride: Stride?) -> Layout {
+  claim if is_legible(draft.frame, placements) { rules.is_legible(result, draft.frame) }
+  claim identical(result.remedy, draft.remedy) and result.stride == stride
+  claim if draft.is_drawn_by(placements) { draft.is_labeled_by(result, placements) }
+
+  var deepest = 0.0
+  for placement in placements {
+    deepest = max(deepest, draft.frame.extent_outward(placement.outline).1)
+  }
+
+  // A label that fits exactly can seem too deep by a rounding error, which callers shouldn't see.
+  depth = min(deepest, draft.frame.axis.depth)
+  Layout {
+    labels: placements.map(placement => label_of(draft, placement)),
+    remedy: draft.remedy,
+    depth,
+    stride,
+  }
+}
+
+fn label_of(draft: Draft, placement: Placement) -> Label {
+  shape = draft.shapes[placement.seat.rank]
+  Label {
+    index: shape.index,
+    lines: shape.block.lines,
+    anchor: placement.outline.anchor,
+    align: draft.frame.align(),
+    angle: draft.frame.angle,
+    width: placement.outline.width,
+    height: placement.outline.height,
+    is_shortened: shape.block.kept is not none,
+  }
 }
 
 // The same names in the same seats, as they'd be drawn.
