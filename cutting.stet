@@ -14,6 +14,18 @@ import ./wrapping { Block }
 // aren't counted against the longer cuts, and nor is the mark.
 const leeway = 2
 
+// The room that a label may grow into.
+pub trait Room {
+  // This rules out sizes in bulk. Once it's false, it has to be for any more width or lines.
+  might_hold(self, width: F64, line_count: Int) -> Bool
+
+  // This has the last word on a size that isn't ruled out. It may refuse one and take a larger.
+  holds(self, width: F64, line_count: Int) -> Bool
+
+  // It holds nothing in fewer lines than this.
+  min_lines(self) -> Int
+}
+
 pub type Cuts {
   name: Str,
   spelling: Spelling,
@@ -30,7 +42,7 @@ pub fn Cuts.new(name: Str, take shortening: Shortening, max_lines: Count) -> Cut
 // What the whole name keeps.
 pub fn Cuts.length(self) -> Size { @spelling.length() }
 
-pub fn Cuts.fewest(self) -> Size { min(@shortening.min_kept, @length()) }
+pub fn Cuts.fewest_kept(self) -> Size { min(@shortening.min_kept, @length()) }
 
 // Returns a form's text, if it's allowed and fits in some lines. Here and below, `fits` is given a
 // width and a number of lines, and mustn't accept more of either once it has refused.
@@ -40,7 +52,7 @@ pub fn Cuts.fitting<E>(
   fits: fn(F64, Int) -> Bool,
   measure: fn(Str) -> F64 fails E,
 ) -> Text? fails E {
-  require @fewest() <= kept <= @length()
+  require @fewest_kept() <= kept <= @length()
 
   text: Text = if kept == @length() {
     @name
@@ -67,40 +79,49 @@ pub fn Cuts.after<E>(
   if @could_fit(kept + 1, fits, measure) { kept + 1 } else { @length() }
 }
 
-// Finds the form that keeps the most, and at least `fewest`, in the fewest lines that `is_accepted`
-// takes. That may be any test, so long as it only takes blocks that fit and have at least
-// `fewest_lines`.
+// Finds the form that keeps the most, and at least `min_kept`, in the fewest lines that have room.
 pub fn Cuts.longest<E>(
   self,
-  fewest: Size,
-  fewest_lines: Int,
-  fits: fn(F64, Int) -> Bool,
-  is_accepted: fn(Block) -> Bool,
+  min_kept: Size,
+  room: any Room,
   measure: fn(Str) -> F64 fails E,
 ) -> Block? fails E {
-  if @accepted(@length(), fewest_lines, fits, is_accepted, measure) is some(whole) { return whole }
+  if @wrapped_for(room, @length(), measure) is some(whole) { return whole }
 
-  for kept in reverse fewest..@end_of_search(fewest, fits, measure) {
-    if @accepted(kept, fewest_lines, fits, is_accepted, measure) is some(cut) { return cut }
+  end = @end_of_search(min_kept, (width, count) => room.might_hold(width, count), measure)
+  for kept in reverse min_kept..end {
+    if @wrapped_for(room, kept, measure) is some(cut) { return cut }
   }
 
   none
 }
 
-fn Cuts.accepted<E>(
-  self,
-  kept: Size,
-  fewest_lines: Int,
-  fits: fn(F64, Int) -> Bool,
-  is_accepted: fn(Block) -> Bool,
-  measure: fn(Str) -> F64 fails E,
-) -> Block? fails E {
-  form = try @fitting(kept, fits, measure)
-  first =
-    wrapping.shortest(form, (width, count) => count <= @max_lines and fits(width, count), measure)
-  if first is some(block) and is_accepted(block) { return @marked(block, kept) }
+// One form, in the fewest lines that have room.
+fn Cuts.wrapped_for<E>(self, room: any Room, kept: Size, measure: fn(Str) -> F64 fails E) -> Block?
+    fails E {
+  form = try @fitting(kept, (width, count) => room.might_hold(width, count), measure)
+  first = wrapping.shortest(
+    form,
+    (width, count) => count <= @max_lines and room.might_hold(width, count),
+    measure,
+  )
+  if first is some(block) and room.holds(block.width, block.lines.size) {
+    return @marked(block, kept)
+  }
 
-  @marked(try @wrappings(form, fits, measure, fewest_lines).first_where(is_accepted), kept)
+  // Each wrapping takes a search, so this skips ahead to the last that has too few lines.
+  var widest = wrapping.unwrapped(form, measure)
+  if room.min_lines() > 1 {
+    widest = wrapping.narrowest(
+      form,
+      widest,
+      count => count < room.min_lines() and count <= @max_lines,
+      measure,
+    )
+  }
+
+  blocks = @wrappings(form, widest, (width, count) => room.might_hold(width, count), measure)
+  @marked(try blocks.first_where(block => room.holds(block.width, block.lines.size)), kept)
 }
 
 // No cut fits that keeps this many characters or more. The steps double, since trying each cut of a
@@ -131,14 +152,14 @@ pub fn Cuts.ever_narrower<E>(
   fits: fn(F64, Int) -> Bool,
   measure: fn(Str) -> F64 fails E,
 ) -> List<Block> fails E {
-  var blocks = List<Block>(), next: Size? = @fewest()
+  var blocks = List<Block>(), next: Size? = @fewest_kept()
   while next is some(kept) {
     if @fitting(
       kept,
       (width, count) => is_unbeaten(width, count, blocks) and fits(width, count),
       measure,
     ) is some(form) {
-      for block in @wrappings(form, fits, measure) {
+      for block in @wrappings(form, wrapping.unwrapped(form, measure), fits, measure) {
         if not is_unbeaten(block.width, block.lines.size, blocks) { continue }
 
         blocks.retain(other => other.width < block.width or other.lines.size < block.lines.size)
@@ -160,25 +181,14 @@ fn is_unbeaten(width: F64, line_count: Int, blocks: [Block]) -> Bool {
   blocks.all(block => width < block.width or line_count < block.lines.size)
 }
 
-// The wrappings of one form that fit and are worth choosing among, from the fewest lines. Most
-// of those with fewer than `fewest_lines` are left out, since each takes a search.
+// The wrappings of one form that fit and are worth choosing among, from `widest` to the narrowest.
 fn Cuts.wrappings<E>(
   self,
   form: Str,
+  take widest: Block,
   fits: fn(F64, Int) -> Bool,
   measure: fn(Str) -> F64 fails E,
-  fewest_lines: Int = 1,
 ) -> List<Block> fails E {
-  var widest = wrapping.unwrapped(form, measure)
-  if fewest_lines > 1 {
-    widest = wrapping.narrowest(
-      form,
-      widest,
-      count => count < fewest_lines and count <= @max_lines,
-      measure,
-    )
-  }
-
   blocks =
     wrapping.ever_narrower(form, widest, count => count <= @max_lines and fits(0.0, count), measure)
   blocks.filter(block => fits(block.width, block.lines.size))

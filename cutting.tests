@@ -38,9 +38,9 @@ fn random_name(edit rng: Rng) -> Text {
 // The size of each wrapping that fits, of each form, from the one that keeps the fewest.
 fn every_block(cuts: Cuts, fits: fn(F64, Int) -> Bool) -> List<(Size, Int, F64)> {
   var blocks = List<(Size, Int, F64)>()
-  for kept in cuts.fewest()..=cuts.length() {
+  for kept in cuts.fewest_kept()..=cuts.length() {
     form = cuts.fitting(kept, (_, _) => true, letters) else continue
-    for block in cuts.wrappings(form, fits, letters) {
+    for block in cuts.wrappings(form, wrapping.unwrapped(form, letters), fits, letters) {
       blocks.push((kept, block.lines.size, block.width))
     }
   }
@@ -48,20 +48,26 @@ fn every_block(cuts: Cuts, fits: fn(F64, Int) -> Bool) -> List<(Size, Int, F64)>
   blocks
 }
 
+// Each line costs some of the width. Its `min_lines` may be lower than what it really needs.
+data FakeRoom { width: F64, line_cost: F64 = 0.0, needed_lines: Int = 1, declared_lines: Int = 1 }
+
+FakeRoom is Room {
+  fn might_hold(self, width: F64, line_count: Int) -> Bool {
+    width <= @width - @line_cost * F64(line_count)
+  }
+
+  fn holds(self, _width: F64, line_count: Int) -> Bool { line_count >= @needed_lines }
+  fn min_lines(self) -> Int { @declared_lines }
+}
+
 test "no form that fits keeps more than the longest" (seed: u64) {
   var rng = random.new(seed)
   for _ in 0..20 {
     name = random_name(edit rng)
     cuts = random_cuts(edit rng, name)
-    (room, line_cost) = (F64(rng.below(14)), F64(rng.below(2)))
-    fitting = every_block(cuts, (width, count) => width <= room - line_cost * F64(count))
-    longest = cuts.longest(
-      cuts.fewest(),
-      1,
-      (width, count) => width <= room - line_cost * F64(count),
-      _ => true,
-      letters,
-    )
+    room = FakeRoom { width: F64(rng.below(14)), line_cost: F64(rng.below(2)) }
+    fitting = every_block(cuts, (width, count) => room.might_hold(width, count))
+    longest = cuts.longest(cuts.fewest_kept(), room, letters)
     expect longest.map(block => (block.kept else cuts.length(), block.lines.size, block.width))
       == fitting.min_by(((kept, count, _)) => (-kept, count))
   }
@@ -72,17 +78,10 @@ test "skipping the wrappings that have too few lines doesn't change the longest"
   for _ in 0..20 {
     name = random_name(edit rng)
     cuts = random_cuts(edit rng, name)
-    (room, needed) = (F64(rng.below(14)), 1 + rng.below(5))
-    found = [1, needed].map(
-      fewest_lines => cuts.longest(
-        cuts.fewest(),
-        fewest_lines,
-        (width, _) => width <= room,
-        block => block.lines.size >= needed,
-        letters,
-      )
-    )
-    expect found[0] == found[1]
+    room = FakeRoom { width: F64(rng.below(14)), needed_lines: 1 + rng.below(5) }
+    skipping = FakeRoom { ..room, declared_lines: room.needed_lines }
+    expect cuts.longest(cuts.fewest_kept(), skipping, letters)
+      == cuts.longest(cuts.fewest_kept(), room, letters)
   }
 }
 

@@ -2,6 +2,7 @@
 // them back every character that there's room for.
 
 import ./board { Seat }
+import ./cutting { Room }
 import ./draft { Draft }
 import ./frame { Bounds, Frame }
 import ./layout { Stride }
@@ -9,7 +10,7 @@ import ./obstacles { Obstacles }
 import ./rivals { Rivals }
 import ./wrapping { Block }
 
-// The labels that are shown, each of which has the same index in all three lists.
+// The labels that are shown, each of which has the same index in all four lists.
 type Crowd {
   seats: List<Seat>,
   clearances: Obstacles,
@@ -139,12 +140,12 @@ fn Crowd.grow<E>(
 }
 
 // Gives a label the longest form that has room within halfway of a rival at `distance`, which may
-// be infinite. If none keeps at least `fewest` characters, the label is left as it is.
+// be infinite. If none keeps at least `to_keep` characters, the label is left as it is.
 fn Crowd.refit<E>(
   edit self,
   edit draft: Draft,
   i: Size,
-  fewest: Size,
+  to_keep: Size,
   distance: F64,
   measure: fn(Str) -> F64 fails E,
 ) fails E {
@@ -154,15 +155,16 @@ fn Crowd.refit<E>(
   shape = draft.shapes[seat.rank]
   min_kept = shape.min_kept else panic("a draft with cuts lets every name be cut")
   cuts = draft.cuts(shape.text, min_kept)
-  fewest_lines = @fewest_lines(draft, i)
-  longest = cuts.longest(
-    max(fewest, cuts.fewest()),
-    fewest_lines,
-    (width, count) => rivals.is_within_halfway(draft, distance, width, count)
-      and @might_hold(draft, i, width, max(count, fewest_lines), cuts.most_lines),
-    block => @holds(draft, i, block.width, block.lines.size),
-    measure,
-  )
+  room = Opening {
+    crowd: self,
+    draft,
+    i,
+    distance,
+    fewest_lines: @fewest_lines(draft, i),
+    most_lines: cuts.most_lines,
+  }
+
+  longest = cuts.longest(max(to_keep, cuts.fewest_kept()), room, measure)
   if longest is some(block) {
     if frees_room(draft.frame, shape.block, block) { @times_freed += 1 }
     draft.shapes[seat.rank].block = block
@@ -179,15 +181,6 @@ pub fn frees_room(frame: Frame, from: Block, to: Block) -> Bool {
     or (to.lines.size > from.lines.size and frame.is_slanted())
 }
 
-// Whether a label could be this size, with the others left as they are.
-fn Crowd.holds(self, draft: Draft, i: Size, width: F64, line_count: Int) -> Bool {
-  outline = draft.outline(@seats[i], width, line_count)
-  clearance = draft.frame.clearance(outline)
-  draft.frame.contains(outline)
-    and @clearances.is_clear_of_others(i, clearance)
-    and not (@displaced[i] is some(core) and clearance.is_clear_of(core))
-}
-
 // With fewer lines, a slanted label would touch a neighbor however narrow it was.
 fn Crowd.fewest_lines(self, draft: Draft, i: Size) -> Int {
   own = draft.shapes[@seats[i].rank].block.lines.size
@@ -199,22 +192,40 @@ fn Crowd.fewest_lines(self, draft: Draft, i: Size) -> Int {
   own
 }
 
-// If this is false, the label can't be this size or any larger. A slanted label moves outward as it
-// gains lines, so it may clear a neighbor that it would touch with fewer.
-fn Crowd.might_hold(
-  self,
-  draft: Draft,
+// The room for label `i`, within halfway of a rival at `distance` and with the others left as they
+// are.
+type Opening {
+  crowd: read Crowd,
+  draft: read Draft,
   i: Size,
-  width: F64,
-  line_count: Int,
+  distance: F64,
+  fewest_lines: Int,
   most_lines: Int,
-) -> Bool {
-  for count in line_count..=most_lines {
-    outline = draft.outline(@seats[i], width, count)
-    if not draft.frame.contains(outline) { return false }
-    if @clearances.is_clear_of_others(i, draft.frame.clearance(outline)) { return true }
-    if not draft.frame.is_slanted() { return false }
+}
+
+Opening is Room {
+  fn might_hold(self, width: F64, line_count: Int) -> Bool {
+    if not rivals.is_within_halfway(@draft, @distance, width, line_count) { return false }
+
+    // A slanted label moves outward as it gains lines, so it may clear a neighbor that it would
+    // touch with fewer.
+    for count in max(line_count, @fewest_lines)..=@most_lines {
+      outline = @draft.outline(@crowd.seats[@i], width, count)
+      if not @draft.frame.contains(outline) { return false }
+      if @crowd.clearances.is_clear_of_others(@i, @draft.frame.clearance(outline)) { return true }
+      if not @draft.frame.is_slanted() { return false }
+    }
+
+    false
   }
 
-  false
+  fn holds(self, width: F64, line_count: Int) -> Bool {
+    outline = @draft.outline(@crowd.seats[@i], width, line_count)
+    clearance = @draft.frame.clearance(outline)
+    @draft.frame.contains(outline)
+      and @crowd.clearances.is_clear_of_others(@i, clearance)
+      and not (@crowd.displaced[@i] is some(core) and clearance.is_clear_of(core))
+  }
+
+  fn min_lines(self) -> Int { @fewest_lines }
 }

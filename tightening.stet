@@ -30,7 +30,7 @@ pub fn tightest<E>(
   fewest = min_kept else return wrapped(draft, text, position, unwrapped, measure)
   cuts = draft.cuts(text, fewest)
   var best = copy unwrapped, to_beat = bulk_of(draft, position, best.width, best.lines.size)
-  var next: Size? = cuts.fewest()
+  var next: Size? = cuts.fewest_kept()
   own_lines = unwrapped.lines.size
   while next is some(kept) {
     tighter = cuts.fitting(
