@@ -4,9 +4,8 @@
 // Those that still look alike form a group. When a group splits, each of its names has to keep all
 // that has been read of it. They can't just be sorted, since a gap may match two that differ.
 
-import unicode
+import ./characters { count_visible }
 import ./glyphs { Alphabet, Gap, Glyph }
-import ./paragraph
 import ./remedy { Cut }
 import ./spelling { Spelling }
 
@@ -19,7 +18,7 @@ data Cursor { name: Size, front: Size = 0, back: Size = 0 }
 // A gap and the glyph beyond it, which is none if they've all been read.
 data Step { from: Cursor, to: Cursor, gap: Gap, code: Int? }
 
-type Comparison { names: List<Reading>, cut: Cut, is_mark_seen: Bool, may_wrap: Bool }
+type Comparison { names: List<Reading>, cut: Cut, is_mark_blank: Bool, may_wrap: Bool }
 
 // Any cut that keeps more is unambiguous too. A count may be too high for the name to be cut at
 // all.
@@ -30,9 +29,9 @@ pub fn fewest_to_keep(names: [Str], cut: Cut, mark: Str, may_wrap: Bool = true) 
     readings.push(Reading { glyphs: alphabet.read(spelled), length: spelled.length() })
   }
 
-  is_mark_seen = not paragraph.is_blank(mark)
-  var counts = Comparison { names: readings, cut, is_mark_seen, may_wrap }.fewest_to_differ()
-  may_join = not paragraph.is_plain_punctuation(mark)
+  is_mark_blank = characters.is_blank(mark)
+  var counts = Comparison { names: readings, cut, is_mark_blank, may_wrap }.fewest_to_differ()
+  may_join = not characters.is_plain_punctuation(mark)
   for i, edit count in counts {
     if count > 0 and may_join { count = past_joins(Spelling(names[i]), count, cut, mark) }
     count = max(count, 1)
@@ -76,10 +75,10 @@ fn Comparison.fewest_to_differ(self) -> List<Int> {
 // Whether a cut that stops short of these steps could stand for one of their names. That takes
 // something for the mark to replace, unless it can't be seen.
 fn Comparison.is_rival(self, part: [Step]) -> Bool {
-  not @is_mark_seen
+  @is_mark_blank
     or part.any(
       step => step.code is not none
-        or glyphs.is_seen(step.gap)
+        or glyphs.is_white_space(step.gap)
         or (@may_wrap and step.gap == :soft_hyphen)
     )
 }
@@ -183,15 +182,11 @@ fn are_identical(names: [[Glyph]]) -> Bool {
 fn past_joins(spelled: Spelling, fewest: Int, cut: Cut, mark: Str) -> Int {
   for kept in reverse fewest..min(fewest + if cut == :middle { 2 } else { 1 }, spelled.length()) {
     (front, back) = spelled.sides(cut, kept)
-    if seen_count("{front}{mark}{back}") < seen_count(front) + seen_count(mark) + seen_count(back) {
+    if count_visible("{front}{mark}{back}")
+        < count_visible(front) + count_visible(mark) + count_visible(back) {
       return kept + 1
     }
   }
 
   fewest
-}
-
-fn seen_count(text: Str) -> Int {
-  if text.is_ascii() { return text.size }
-  unicode.grapheme_count(unicode.split_where(text, unicode.is_default_ignorable).join(""))
 }

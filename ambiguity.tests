@@ -163,7 +163,7 @@ test "just the cuts that keep too few could stand for a different name" (seed: u
   }
 }
 
-test "a cut with an unseen mark has to go past a name that it would spell" {
+test "a cut with a blank mark has to go past a name that it would spell" {
   mark = each("", "\u{200b}", "\u{200e}", "\u{ad}", "\u{200d}", "\u{fe0f}")
   expect fewest_to_keep(["Niger", "Nigerian", "Nigerian"], :end, mark) == [6, 6, 6]
   expect fewest_to_keep(["Sudan", "South-Sudan"], :start, mark) == [6, 6]

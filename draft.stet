@@ -3,11 +3,11 @@
 import ./ambiguity
 import ./axis { Axis }
 import ./board { Board, Placement, Seat, is_legible }
+import ./characters
 import ./cutting { Cuts }
 import ./frame { Frame, Outline }
 import ./layout { Layout, Stride }
 import ./names { Name }
-import ./paragraph
 import ./remedy { Attempt, Count, Remedy, Shortening }
 import ./rules
 import ./spelling { Spelling }
@@ -88,7 +88,7 @@ pub fn Draft.new<E>(
     Name { index, text, position, is_required, .. } = name
     min_kept = minimums[rank]
     block = tightening.tightest(draft, text, min_kept, position, name.unwrapped, measure)
-    is_blank = paragraph.is_blank(text)
+    is_blank = characters.is_blank(text)
     draft.shapes.push(Shape { index, text, position, is_required, is_blank, block, min_kept })
   }
 

@@ -1,11 +1,12 @@
-// Reads a name as it's compared with others: the glyphs that can be seen, and the gaps between
+// Reads a name as it's compared with others: the glyphs that have ink, and the gaps between
 // them.
 
 import unicode
-import ./paragraph { Recent, soft_hyphen, zero_width_space }
+import ./characters { has_ink, is_combining, soft_hyphen, zero_width_space }
+import ./paragraph { Recent }
 import ./spelling { Span, Spelling }
 
-// The first four can't be seen, unless a line breaks there.
+// The first four are invisible, unless a line breaks there.
 pub type Gap =
   | closed
   // It follows a hyphen with no letter before it, but a cut or its mark could put one there.
@@ -20,12 +21,12 @@ pub type Gap =
 // break matches both a space and a break point.
 pub fn is_same(a: Gap, b: Gap) -> Bool {
   a == b
-    or (not is_seen(a) and not is_seen(b))
+    or (not is_white_space(a) and not is_white_space(b))
     or (a == :line_breaks(1) and is_breakable(b))
     or (b == :line_breaks(1) and is_breakable(a))
 }
 
-pub fn is_seen(gap: Gap) -> Bool { gap is :spaces(_) | :line_breaks(_) }
+pub fn is_white_space(gap: Gap) -> Bool { gap is :spaces(_) | :line_breaks(_) }
 
 fn is_breakable(gap: Gap) -> Bool { gap is :spaces(_) | :break_point | :soft_hyphen }
 
@@ -53,16 +54,16 @@ fn Alphabet.code_of(edit self, glyph: Str) -> Int {
 
 // There's no gap before the first glyph or after the last, since it's at the end of a line.
 pub fn Alphabet.read(edit self, spelling: Spelling) -> List<Glyph> {
-  (seen, spans) = seen_in(spelling.text)
+  (ink, spans) = ink_in(spelling.text)
   var glyphs = List<Glyph>(), count = 0, end = 0, recent = Recent {}
   glyphs.reserve(spans.size)
-  for glyph in unicode.graphemes(seen) {
+  for glyph in unicode.graphemes(ink) {
     if glyph == "\n" { continue }
 
     start = spans[count].start
     next = glyph.chars.first() else panic("a glyph isn't empty")
     gap = if count == 0 { Gap.closed } else { gap_of(spelling.text[end..start], recent, next) }
-    if is_seen(gap) { recent.push(' ') }
+    if is_white_space(gap) { recent.push(' ') }
     for c in glyph.chars {
       recent.push(c)
       end = spans[count].end
@@ -76,22 +77,22 @@ pub fn Alphabet.read(edit self, spelling: Spelling) -> List<Glyph> {
   glyphs
 }
 
-// The code points that can be seen, and where each is in the text. A line break is put between
+// The code points that have ink, and where each is in the text. A line break is put between
 // those that can't make one glyph.
-fn seen_in(text: Str) -> (Text, List<Span>) {
-  var seen = "", spans = List<Span>(), end = 0, previous: Char = ' '
+fn ink_in(text: Str) -> (Text, List<Span>) {
+  var ink = "", spans = List<Span>(), end = 0, previous: Char = ' '
   spans.reserve(text.size)
   for (start, c) in unicode.char_indices(text) {
-    if paragraph.is_unseen(c) and not is_part_of_flag(previous, c) { continue }
+    if not has_ink(c) and not is_part_of_flag(previous, c) { continue }
 
-    if end < start and keeps_apart(text[end..start], c) { seen.push('\n') }
-    seen.push_char(c)
+    if end < start and keeps_apart(text[end..start], c) { ink.push('\n') }
+    ink.push_char(c)
     end = start + c.utf8_size()
     spans.push(Span { start, end })
     previous = c
   }
 
-  (seen, spans)
+  (ink, spans)
 }
 
 // Tags are invisible by themselves, but they're all that tells England's flag from Scotland's.
@@ -102,7 +103,7 @@ fn is_part_of_flag(previous: Char, c: Char) -> Bool {
 fn is_tag(c: Char) -> Bool { c is '\u{e0020}'..='\u{e007f}' }
 
 fn keeps_apart(between: Str, next: Char) -> Bool {
-  between.chars.any(c => c.is_space() or (c == zero_width_space and not paragraph.is_mark(next)))
+  between.chars.any(c => c.is_space() or (c == zero_width_space and not is_combining(next)))
 }
 
 fn gap_of(between: Str, recent: Recent, next: Char) -> Gap {

@@ -1,9 +1,10 @@
 // Finds the places where a name may be broken into lines.
 
 import unicode
-
-pub const soft_hyphen: Char = '\u{ad}'
-pub const zero_width_space: Char = '\u{200b}'
+import ./characters {
+  has_ink, is_ascii, is_combining, is_letter, is_plain_punctuation, joins_words, soft_hyphen,
+  zero_width_space,
+}
 
 // A stretch of a paragraph that can't be broken, in bytes, without the spaces around it.
 data Piece { start: Size, end: Size, ends_in_soft_hyphen: Bool = false }
@@ -11,7 +12,7 @@ data Piece { start: Size, end: Size, ends_in_soft_hyphen: Bool = false }
 // A part of a name between the line breaks that it came with.
 pub type Paragraph { text: Str, pieces: List<Piece> } where pieces.size > 0
 
-// There's always at least one, since a blank name is one empty line.
+// There's always at least one, since an empty name is one empty line.
 pub fn split(name: Str) -> List<Paragraph> {
   var paragraphs = List<Paragraph>()
   for line in unicode.trim(name).split('\n') {
@@ -76,7 +77,7 @@ pub data Recent { earlier: Char = ' ', previous: Char = ' ' }
 
 pub fn Recent.push(edit self, c: Char) {
   // An accent or a vowel sign counts as part of the letter that it's on.
-  if not is_mark(c) { self = Recent { earlier: @previous, previous: c } }
+  if not is_combining(c) { self = Recent { earlier: @previous, previous: c } }
 }
 
 // There's no space before `next`.
@@ -91,37 +92,8 @@ pub fn Recent.may_break_before(self, next: Char) -> Bool {
     and unicode.char_width(next) == 2
     and unicode.category(next) is :other_letter | :open_punctuation
     and unicode.script(next) != :hangul
-    and not is_unseen(@previous)
+    and has_ink(@previous)
 }
-
-// Unicode calls the invisible Hangul fillers letters too.
-fn is_letter(c: Char) -> Bool { unicode.is_letter(c) and not is_unseen(c) }
-
-pub fn is_unseen(c: Char) -> Bool {
-  c.is_space() or (not is_ascii(c) and unicode.is_default_ignorable(c))
-}
-
-pub fn is_blank(text: Str) -> Bool { text.chars.all(is_unseen) }
-
-pub fn joins_words(c: Char) -> Bool { c == soft_hyphen or c is '-' | '‐' | '–' | '—' | '/' }
-
-// Like an ellipsis, such a mark is seen as characters of its own, and gives a line nowhere to
-// break.
-pub fn is_plain_punctuation(mark: Str) -> Bool {
-  not mark.is_empty()
-    and mark.chars.all(
-      c => unicode.category(c) == :other_punctuation
-        and not joins_words(c)
-        and unicode.char_width(c) == 1
-    )
-}
-
-pub fn is_mark(c: Char) -> Bool {
-  not is_ascii(c) and unicode.category(c) is :nonspacing_mark | :spacing_mark | :enclosing_mark
-}
-
-// Most text is, and then needn't be looked up in Unicode's tables.
-fn is_ascii(c: Char) -> Bool { Int(c) < 0x80 }
 
 fn is_line_break(c: Char) -> Bool {
   c is '\r' | '\u{b}' | '\u{c}' | '\u{85}' | '\u{2028}' | '\u{2029}'

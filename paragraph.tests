@@ -23,13 +23,14 @@ test pieces {
   "서울 특별시"            => "서울|특별시"
 }
 
-test "no mark on a letter changes where a name may be broken" {
+test "no accent or vowel sign on a letter changes where a name may be broken" {
   for code in 0..0x110000 {
-    mark = Char.of(u32(code)) else continue
-    if not unicode.category(mark).label.starts_with("M") { continue }
+    combining = Char.of(u32(code)) else continue
+    if not unicode.category(combining).label.starts_with("M") { continue }
 
     for (before, after) in [("a", "-b"), ("a", "/b"), ("a", "\u{ad}b"), ("a", "b"), ("東", "京")] {
-      expect pieces("{before}{mark}{after}").replace("{mark}", "") == pieces("{before}{after}")
+      expect pieces("{before}{combining}{after}").replace("{combining}", "")
+        == pieces("{before}{after}")
     }
   }
 }

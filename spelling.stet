@@ -1,7 +1,8 @@
 // Finds the characters that a reader sees in a name, and replaces some of them with a mark.
 
 import unicode
-import ./paragraph { soft_hyphen }
+import ./characters { is_invisible, joins_words, soft_hyphen }
+import ./paragraph
 import ./remedy { Cut }
 
 // Where a character is in the text, in bytes.
@@ -18,10 +19,11 @@ pub fn Spelling.new(name: Str) -> Spelling {
   for character in unicode.graphemes(drawn) {
     start = after_soft_hyphens(text, at)
     for c in character.chars { at = after_soft_hyphens(text, at) + c.utf8_size() }
-    if is_visible(character) { characters.push(Span { start, end: at }) }
+    if not character.chars.all(is_invisible) { characters.push(Span { start, end: at }) }
   }
 
-  // Something invisible can keep a space at either end from being trimmed, but it's not seen there.
+  // Something invisible can keep a space at either end from being trimmed, but it isn't counted
+  // there.
   first = characters.find_where(span => not is_space(text[span.start..span.end])) else 0
   last = characters.find_last_where(span => not is_space(text[span.start..span.end])) else -1
   Spelling { characters: characters[first..last + 1], text }
@@ -31,10 +33,6 @@ fn after_soft_hyphens(text: Str, from: Size) -> Size {
   var at = from
   while text[at..].starts_with("\u{ad}") { at += soft_hyphen.utf8_size() }
   at
-}
-
-fn is_visible(character: Str) -> Bool {
-  character.is_ascii() or not character.chars.all(unicode.is_default_ignorable)
 }
 
 pub fn Spelling.length(self) -> Size { @characters.size }
@@ -78,7 +76,7 @@ pub fn Spelling.ends(self, cut: Cut, kept: Int) -> (Str, Str) {
   var back = kept - front
 
   // A line may only break after a hyphen if the letter before it is there too.
-  if back > 0 and @character(@length() - back).chars.any(paragraph.joins_words) { back -= 1 }
+  if back > 0 and @character(@length() - back).chars.any(joins_words) { back -= 1 }
   (@beginning(front), @ending(back))
 }
 

@@ -9,7 +9,7 @@ import ./paragraph { Paragraph, split }
 // remain.
 pub data Block { lines: List<Text>, width: F64, kept: Size? = none }
 
-// Breaks a name only where it has line breaks of its own. A blank name is one empty line.
+// Breaks a name only where it has line breaks of its own. An empty name is one empty line.
 pub fn unwrapped<E>(name: Str, measure: fn(Str) -> F64 fails E) -> Block fails E {
   var block = Block { lines: [], width: 0.0 }
   for paragraph in split(name) {
