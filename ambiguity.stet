@@ -22,7 +22,7 @@ type Comparison { names: List<Reading>, cut: Cut, is_mark_blank: Bool, may_wrap:
 
 // Any cut that keeps more is unambiguous too. A count may be too high for the name to be cut at
 // all.
-pub fn fewest_to_keep(names: [Str], cut: Cut, mark: Str, may_wrap: Bool = true) -> List<Int> {
+pub fn fewest_to_keep(names: [Str], cut: Cut, mark: Str, may_wrap: Bool) -> List<Int> {
   var alphabet = Alphabet.new(), readings = List<Reading>()
   for name in names {
     spelled = Spelling(name)
@@ -48,19 +48,10 @@ fn Comparison.fewest_to_differ(self) -> List<Int> {
     if group.size < 2 { continue }
 
     parts = @split(@next_steps(group))
-    rivals = parts.count(part => @is_rival(part))
-    for part in parts {
-      if parts.size > 1 {
-        has_rival = rivals > if @is_rival(part) { 1 } else { 0 }
-        for step in part {
-          fewest[step.from.name] = if has_rival {
-            @to_keep_after(step)
-          } else {
-            @to_keep(step.from)
-          }
-        }
-      }
+    if parts.size > 1 { @tell_apart(parts, edit fewest) }
 
+    for part in parts {
+      // Names that end together without being identical can't be cut.
       if part[0].code is not none {
         groups.push(part.map(step => step.to))
       } else if not are_identical(part.map(step => @names[step.from.name].glyphs[..])) {
@@ -72,9 +63,25 @@ fn Comparison.fewest_to_differ(self) -> List<Int> {
   fewest
 }
 
-// Whether a cut that stops short of these steps could stand for one of their names. That takes
-// something for the mark to replace, unless it can't be seen.
-fn Comparison.is_rival(self, part: [Step]) -> Bool {
+// Records what each name has to keep, now that its group has split into these parts. That includes
+// the step where they differ, if the mark could stand for another part's step.
+fn Comparison.tell_apart(self, parts: [List<Step>], edit fewest: List<Int>) {
+  replaceable = parts.count(part => @could_mark_replace(part))
+  for part in parts {
+    others_replaceable = replaceable - if @could_mark_replace(part) { 1 } else { 0 }
+    for step in part {
+      fewest[step.from.name] = if others_replaceable > 0 {
+        @to_keep_after(step)
+      } else {
+        @to_keep(step.from)
+      }
+    }
+  }
+}
+
+// Whether one of these names goes on with something for the mark to replace. A blank mark needs
+// nothing.
+fn Comparison.could_mark_replace(self, part: [Step]) -> Bool {
   @is_mark_blank
     or part.any(
       step => step.code is not none

@@ -6,13 +6,14 @@ import ./tests/lookalikes { as_seen, letters_of, random_lookalikes, random_short
 
 test "a cut has to reach the first character that differs" {
   names: List<Str> = ["North Carolina", "North Dakota", "Texas"]
-  expect fewest_to_keep(names, :end, "…") == [7, 7, 1]
-  expect fewest_to_keep(names, :start, "…") == [2, 2, 1]
-  expect fewest_to_keep(names, :middle, "…") == [4, 4, 1]
+  expect fewest_to_keep(names, :end, "…", may_wrap: true) == [7, 7, 1]
+  expect fewest_to_keep(names, :start, "…", may_wrap: true) == [2, 2, 1]
+  expect fewest_to_keep(names, :middle, "…", may_wrap: true) == [4, 4, 1]
 }
 
 test "the ellipsis stands for at least one character, and identical names may be cut alike" {
-  expect fewest_to_keep(["Virginia", "Virginia Beach", "Virginia Beach"], :end, "…") == [9, 8, 8]
+  expect fewest_to_keep(["Virginia", "Virginia Beach", "Virginia Beach"], :end, "…", may_wrap: true)
+    == [9, 8, 8]
 }
 
 test "names are compared as they're seen" {
@@ -26,13 +27,17 @@ test "names are compared as they're seen" {
     "Cafe\u{200c}\u{301} N\u{200c}ord",
     "Café\nNord",
   )
-  expect fewest_to_keep([alike, "Café Noir"], :end, "…") == [8, 8]
-  expect fewest_to_keep([alike, "Café Nord"], each(Cut.all), "…") == [1, 1]
+  expect fewest_to_keep([alike, "Café Noir"], :end, "…", may_wrap: true) == [8, 8]
+  expect fewest_to_keep([alike, "Café Nord"], each(Cut.all), "…", may_wrap: true) == [1, 1]
 }
 
 test "a letter differs from the same letter with an accent" {
-  expect fewest_to_keep(["Cafe Nord", "Cafe\u{301} Nord", "Cafe\u{300} Nord"], :end, "…")
-    == [4, 4, 4]
+  expect fewest_to_keep(
+    ["Cafe Nord", "Cafe\u{301} Nord", "Cafe\u{300} Nord"],
+    :end,
+    "…",
+    may_wrap: true,
+  ) == [4, 4, 4]
 }
 
 // How two names compare at the end, if they can't be wrapped and then if they can.
@@ -83,7 +88,7 @@ test "flags differ by their tags" {
 
 test "two names aren't cut alike just because a third is identical to both" {
   names: List<Str> = ["New\nYork", "New York", "New\u{200b}York"]
-  expect fewest_to_keep(names, each(Cut.all), "…")[1..] == [9, 8]
+  expect fewest_to_keep(names, each(Cut.all), "…", may_wrap: true)[1..] == [9, 8]
 }
 
 test "a name that differs where two others match is still told from them there" {
@@ -154,7 +159,7 @@ test "just the cuts that keep too few could stand for a different name" (seed: u
     rng.below(30),
     _ => List.filled_by(rng.below(7), _ => letters[rng.below(3)]).join(""),
   )
-  for i, fewest in fewest_to_keep(names.map(name => name[..]), cut, "…") {
+  for i, fewest in fewest_to_keep(names.map(name => name[..]), cut, "…", may_wrap: true) {
     for kept in 1..names[i].char_count() {
       shortened = Spelling(names[i]).shortened(cut, kept, "…") else panic("there are no spaces")
       expect names.any(other => other != names[i] and could_stand_for(shortened, other))
@@ -165,16 +170,16 @@ test "just the cuts that keep too few could stand for a different name" (seed: u
 
 test "a cut with a blank mark has to go past a name that it would spell" {
   mark = each("", "\u{200b}", "\u{200e}", "\u{ad}", "\u{200d}", "\u{fe0f}")
-  expect fewest_to_keep(["Niger", "Nigerian", "Nigerian"], :end, mark) == [6, 6, 6]
-  expect fewest_to_keep(["Sudan", "South-Sudan"], :start, mark) == [6, 6]
-  expect fewest_to_keep(["Mali", "Manali"], :middle, mark) == [5, 5]
-  expect fewest_to_keep(["Niger", "Nigerian"], :end, each("…", ".", "~")) == [6, 5]
+  expect fewest_to_keep(["Niger", "Nigerian", "Nigerian"], :end, mark, may_wrap: true) == [6, 6, 6]
+  expect fewest_to_keep(["Sudan", "South-Sudan"], :start, mark, may_wrap: true) == [6, 6]
+  expect fewest_to_keep(["Mali", "Manali"], :middle, mark, may_wrap: true) == [5, 5]
+  expect fewest_to_keep(["Niger", "Nigerian"], :end, each("…", ".", "~"), may_wrap: true) == [6, 5]
 }
 
 test "a mark can't finish spelling another name, but may its own" {
-  expect fewest_to_keep(["Cafeteria", "Café"], :end, "\u{301}") == [5, 4]
-  expect fewest_to_keep(["Indiana", "India"], :end, "a") == [5, 6]
-  expect fewest_to_keep(["Indus", "India"], :end, "a") == [4, 4]
+  expect fewest_to_keep(["Cafeteria", "Café"], :end, "\u{301}", may_wrap: true) == [5, 4]
+  expect fewest_to_keep(["Indiana", "India"], :end, "a", may_wrap: true) == [5, 6]
+  expect fewest_to_keep(["Indus", "India"], :end, "a", may_wrap: true) == [4, 4]
 }
 
 fn drawn(text: Str) -> Text { unicode.nfc(text.replace("\u{200e}", "")) }
@@ -190,7 +195,7 @@ test "no cut that's left spells a different name, whatever the mark" (seed: u64,
   )
   spelled = Set.of(names.map(name => drawn(name)))
   for mark in ["", "\u{200e}", "\u{301}", "\u{301}.", "\u{1112}", "\u{1161}", ".", "e"] {
-    for i, fewest in fewest_to_keep(names.map(name => name[..]), cut, mark) {
+    for i, fewest in fewest_to_keep(names.map(name => name[..]), cut, mark, may_wrap: true) {
       spelling = Spelling(names[i])
       for kept in fewest..spelling.length() {
         text = drawn(spelling.shortened(cut, kept, mark) else panic("there are no spaces"))
