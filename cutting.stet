@@ -64,7 +64,7 @@ pub fn Cuts.fitting<E>(
 }
 
 // Records which form a block's lines were made from.
-pub fn Cuts.marked(self, take block: Block, kept: Size) -> Block {
+pub fn Cuts.with_kept(self, take block: Block, kept: Size) -> Block {
   Block { ..block, kept: if kept == @length() { none } else { kept } }
 }
 
@@ -106,7 +106,7 @@ fn Cuts.wrapped_for<E>(self, room: any Room, kept: Size, measure: fn(Str) -> F64
     measure,
   )
   if first is some(block) and room.holds(block.width, block.lines.size) {
-    return @marked(block, kept)
+    return @with_kept(block, kept)
   }
 
   // Each wrapping takes a search, so this skips ahead to the last that has too few lines.
@@ -121,7 +121,7 @@ fn Cuts.wrapped_for<E>(self, room: any Room, kept: Size, measure: fn(Str) -> F64
   }
 
   blocks = @wrappings(form, widest, (width, count) => room.might_hold(width, count), measure)
-  @marked(try blocks.first_where(block => room.holds(block.width, block.lines.size)), kept)
+  @with_kept(try blocks.first_where(block => room.holds(block.width, block.lines.size)), kept)
 }
 
 // No cut fits that keeps this many characters or more. The steps double, since trying each cut of a
@@ -163,7 +163,7 @@ pub fn Cuts.ever_narrower<E>(
         if not is_unbeaten(block.width, block.lines.size, blocks) { continue }
 
         blocks.retain(other => other.width < block.width or other.lines.size < block.lines.size)
-        blocks.push(@marked(block, kept))
+        blocks.push(@with_kept(block, kept))
       }
     }
 

@@ -123,9 +123,11 @@ fn unbeaten(take arrangements: List<Arrangement>) -> List<Arrangement> {
 // If so, any way of going on from `other` would work from here too, and be no deeper.
 fn Arrangement.is_as_good_as(self, other: Arrangement) -> Bool {
   for i, row in @rows {
-    rival = other.rows.get(i) else return false
-    if row.pitch > rival.pitch { return false }
-    if not row.shadows.all(own => rival.shadows.any(shadow => covers(shadow, own))) { return false }
+    theirs = other.rows.get(i) else return false
+    if row.pitch > theirs.pitch { return false }
+    if not row.shadows.all(own => theirs.shadows.any(shadow => covers(shadow, own))) {
+      return false
+    }
   }
 
   true

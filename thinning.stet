@@ -151,8 +151,8 @@ pub fn has_hole(draft: Draft, placements: [Placement], stride: Stride?) -> Bool 
       is_required(draft, other) and any shown in placements { identical(shown, other) }
     }
 
-    invariant every rank, is_marked in is_shown {
-      if is_marked { has_rank(placements, rank) }
+    invariant every rank, has_label in is_shown {
+      if has_label { has_rank(placements, rank) }
     }
 
     is_shown[placement.seat.rank] = true

@@ -42,7 +42,7 @@ pub fn tightest<E>(
       block = wrapped(draft, form, position, wrapping.unwrapped(form, measure), measure)
       bulk = bulk_of(draft, position, block.width, block.lines.size)
       if bulk.is_less_than(to_beat) {
-        best = cuts.marked(block, kept)
+        best = cuts.with_kept(block, kept)
         to_beat = bulk
       } else if to_beat.fit == :nowhere {
         // Any number of longer cuts could look tighter as this did, and still fit nowhere. So from

@@ -28,11 +28,11 @@ fn main() {
   scroll = Axis { ..screen, end: 60.0 * F64(count) }
   check("many names, all wrapped", even_bands(names, 0.0, scroll.end), scroll, count)
 
-  var marked = even_bands(names, 0.0, 10.0 * F64(count))
-  for i, edit category in marked { category.is_required = i % 4 == 0 }
+  var some_required = even_bands(names, 0.0, 10.0 * F64(count))
+  for i, edit category in some_required { category.is_required = i % 4 == 0 }
   check(
     "a quarter of them required",
-    marked,
+    some_required,
     Axis { ..scroll, start: -100.0, depth: 200.0 },
     count / 2,
   )

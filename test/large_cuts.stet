@@ -41,9 +41,9 @@ fn main() {
   ])
 
   below = Axis { start: -100.0, end: left.end + 100.0, depth: 60.0, line_height: 14.0 }
-  var marked = copy endings
-  for i, edit category in marked { category.is_required = i % 10 == 0 }
-  check("many names cut and thinned", marked, below, count / 2, [Remedy.shorten()])
+  var some_required = copy endings
+  for i, edit category in some_required { category.is_required = i % 10 == 0 }
+  check("many names cut and thinned", some_required, below, count / 2, [Remedy.shorten()])
 
   essay = [Category { name: "word ".repeat(count), position: 50_000.0 }]
   wrap_and_cut = [Remedy { ..Remedy.shorten(:middle), max_lines: count }]

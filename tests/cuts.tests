@@ -315,18 +315,18 @@ test "no name is skipped so that another can be longer" (seed: u64) {
       category.name = tightest_blocks(chart, index)[0][0]
     }
 
-    rival = by_hand.arranged() catch Problem(:no_room_for_required) { continue }
-    if rival.remedy == by_hand.remedies[0] {
+    precut = by_hand.arranged() catch Problem(:no_room_for_required) { continue }
+    if precut.remedy == by_hand.remedies[0] {
       layout = chart.arranged()
-      (own, by_rival) = (chart.count_with_text(layout), chart.count_with_text(rival))
-      expect own >= by_rival
-      if rival.labels.size == chart.categories.size {
-        expect layout.labels.size == rival.labels.size
+      (own, theirs) = (chart.count_with_text(layout), chart.count_with_text(precut))
+      expect own >= theirs
+      if precut.labels.size == chart.categories.size {
+        expect layout.labels.size == precut.labels.size
       }
 
       // Plain text wins a tie, since it comes first.
-      if own == by_rival and layout.remedy != Remedy.plain() {
-        expect indexes_with_text(chart, layout) == indexes_with_text(chart, rival)
+      if own == theirs and layout.remedy != Remedy.plain() {
+        expect indexes_with_text(chart, layout) == indexes_with_text(chart, precut)
       }
     }
   }

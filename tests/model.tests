@@ -173,8 +173,8 @@ fn check_no_needless_lines(chart: Chart) {
 pub fn sensible_wrappings(name: Str, remedy: Remedy) -> List<List<Text>> {
   all = every_wrapping(name).filter(lines => lines.size <= most_lines(name, remedy))
   all.filter(lines => all.all(other => {
-    (own, rival) = (width_of(lines), width_of(other))
-    other.size > lines.size or rival > own or (rival == own and other.size == lines.size)
+    (own, theirs) = (width_of(lines), width_of(other))
+    other.size > lines.size or theirs > own or (theirs == own and other.size == lines.size)
   }))
 }
 
