@@ -12,7 +12,7 @@ pub fn score_of(draft: Draft, placements: [Placement]) -> Int {
 // Each name with text is a point. A blank counts for nothing, but showing every name beats all
 // else.
 fn points(with_text: Int, shown: Int, name_count: Size) -> Int {
-  with_text + if shown >= name_count { 1 } else { 0 }
+  with_text + if shown == name_count { 1 } else { 0 }
 }
 
 // The most that strides could score, around some required names.
@@ -46,8 +46,10 @@ pub fn Ceiling.with_longer_steps(self, stride: Stride) -> Int {
   @after_adding(length, length)
 }
 
-fn Ceiling.after_adding(self, with_text: Int, shown: Int) -> Int {
-  points(@required_with_text + with_text, @required + shown, @name_count())
+fn Ceiling.after_adding(self, with_text: Int, length: Int) -> Int {
+  // A name that's both required and on the stride is counted twice.
+  most_shown = min(@required + length, @name_count())
+  points(@required_with_text + with_text, most_shown, @name_count())
 }
 
 fn Ceiling.name_count(self) -> Size { @may_add_text.size }
