@@ -188,9 +188,11 @@ pub fn Draft.stack_rows(edit self, pitches: [F64]) {
 }
 
 // A stride's names take turns among the rows, and one that's left out still uses up its turn.
-pub fn Draft.seat_in_turn(self, stride: Stride, rank: Size) -> Seat {
-  Seat { rank, row: (rank / stride.step) % @rows() }
+pub fn Draft.next_turn(self, stride: Stride, seat: Seat) -> Seat {
+  Seat { rank: seat.rank + stride.step, row: (seat.row + 1) % @rows() }
 }
+
+pub fn first_turn(stride: Stride) -> Seat { Seat { rank: stride.first, row: 0 } }
 
 // Where a name would go in a row.
 pub fn Draft.placement(self, seat: Seat) -> Placement {

@@ -3,7 +3,7 @@
 
 import ./board { Seat }
 import ./cutting { Room }
-import ./draft { Draft }
+import ./draft { Draft, first_turn }
 import ./frame { Bounds, Frame }
 import ./layout { Stride }
 import ./obstacles { Obstacles }
@@ -66,12 +66,15 @@ fn displaced_by_each(draft: Draft, seats: [Seat], stride: Stride?) -> List<Bound
   required = List.filled_by(seats.size, i => i).filter(i => draft.shapes[seats[i].rank].is_required)
   in_the_way = Obstacles(required.map(i => clearance_of(draft, seats[i])))
   shown = Set.of(seats.map(seat => seat.rank))
-  for rank in picked.first..draft.shapes.size by picked.step {
-    if shown.has(rank) { continue }
+  var seat = first_turn(picked)
+  while seat.rank < draft.shapes.size {
+    if not shown.has(seat.rank) {
+      place = clearance_of(draft, seat)
+      i = required[in_the_way.find(place) else panic("only a required name displaces another")]
+      cores[i] = place.core_with(cores[i] else place)
+    }
 
-    place = clearance_of(draft, draft.seat_in_turn(picked, rank))
-    i = required[in_the_way.find(place) else panic("only a required name displaces another")]
-    cores[i] = place.core_with(cores[i] else place)
+    seat = draft.next_turn(picked, seat)
   }
 
   cores

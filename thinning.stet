@@ -1,7 +1,7 @@
 // Skips names by the stride that shows the most with text, around those that are required.
 
 import ./board { Board, Placement, Seat, are_apart, is_legible }
-import ./draft { Draft }
+import ./draft { Draft, first_turn }
 import ./layout { Stride }
 import ./remedy { Count }
 import ./rules { is_on }
@@ -118,23 +118,22 @@ fn add_stride(edit board: Board, draft: Draft, stride: Stride, is_ruled_out: [Bo
   claim if result { is_thinned_by(draft, board.placements, stride) }
 
   required = board.placements.size
-  var rank = stride.first
-  while rank < draft.shapes.size {
-    invariant identical(board.frame, draft.frame) and rank >= 0 and is_on(stride, rank)
-
-    invariant every done in 0..min(rank, draft.shapes.size) {
+  var seat = first_turn(stride)
+  while seat.rank < draft.shapes.size {
+    invariant identical(board.frame, draft.frame) and is_in_turn(draft, stride, seat)
+    invariant every done in 0..min(seat.rank, draft.shapes.size) {
       if is_on(stride, done) and not draft.shapes[done].is_required {
         has_rank(board.placements, done)
           or is_in_the_way(draft, old board.placements, done, row_in(stride, done, draft.rows()))
       }
     }
 
-    if not is_ruled_out[rank] {
-      placement = draft.placement(draft.seat_in_turn(stride, rank))
+    if not is_ruled_out[seat.rank] {
+      placement = draft.placement(seat)
       if board.is_clear(placement.outline, required) and not board.add(placement) { return false }
     }
 
-    rank += stride.step
+    seat = draft.next_turn(stride, seat)
   }
 
   true
@@ -159,11 +158,22 @@ pub fn has_hole(draft: Draft, placements: [Placement], stride: Stride?) -> Bool 
     if draft.shapes[placement.seat.rank].is_required { _ = required.add(placement) }
   }
 
-  for rank in 0..draft.shapes.size {
-    if is_shown[rank] or rank % picked.step != picked.first { continue }
+  var seat = first_turn(picked)
+  while seat.rank < draft.shapes.size {
+    invariant is_in_turn(draft, picked, seat)
+    invariant every done in 0..min(seat.rank, draft.shapes.size) {
+      if is_on(picked, done) {
+        has_rank(placements, done)
+          or is_in_the_way(draft, placements, done, row_in(picked, done, draft.rows()))
+      }
+    }
 
-    place = draft.placement(draft.seat_in_turn(picked, rank))
-    if required.is_clear(place.outline, required.placements.size) { return true }
+    if not is_shown[seat.rank]
+        and required.is_clear(draft.placement(seat).outline, required.placements.size) {
+      return true
+    }
+
+    seat = draft.next_turn(picked, seat)
   }
 
   false
@@ -226,8 +236,12 @@ spec fn has_rank(placements: [Placement], rank: Int) -> Bool {
   any placement in placements { placement.seat.rank == rank }
 }
 
-// Whose turn it is. This is kept apart from `Draft.seat_in_turn`, which it checks.
+// Whose turn it is. This is kept apart from `Draft.next_turn`, which it checks.
 spec fn row_in(stride: Stride, rank: Int, rows: Count) -> Int { (rank / stride.step) % rows }
+
+spec fn is_in_turn(draft: Draft, stride: Stride, seat: Seat) -> Bool {
+  is_on(stride, seat.rank) and seat.row == row_in(stride, seat.rank, draft.rows())
+}
 
 // In this row, the name would come too close to a required one.
 spec fn is_in_the_way(draft: Draft, placements: [Placement], rank: Size, row: Size) -> Bool {
