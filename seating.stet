@@ -23,6 +23,8 @@ pub fn thin<E>(take draft: Draft, measure: fn(Str) -> F64 fails E) -> Thinned? f
 fn thin_by_best_seating<E>(take draft: Draft, measure: fn(Str) -> F64 fails E) -> Thinned? fails E {
   claim if succeeds and result is some(thinned) { thinned.comes_from(old draft) }
 
+  if not has_choice_of_rows(draft) { return thin_in_nearest_rows(draft, measure) }
+
   in_turns = thin_in_turns(draft)
   nearest = thin_in_nearest_rows(draft, measure) else return in_turns
   if in_turns is some(other) and other.score() > nearest.score() { return other }
@@ -33,8 +35,6 @@ fn thin_by_best_seating<E>(take draft: Draft, measure: fn(Str) -> F64 fails E) -
 // of that stride needn't make room for it. One that would have been skipped takes the nearest row.
 fn thin_in_turns(take draft: Draft) -> Thinned? {
   claim if result is some(thinned) { thinned.comes_from(old draft) }
-
-  if not has_choice_of_rows(draft) { return none }
 
   var optional = copy draft
   for edit shape in optional.shapes { shape.is_required = false }
