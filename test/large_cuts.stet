@@ -1,15 +1,9 @@
 // Shortens far more names, and far longer ones, than a real chart has. Each case takes a few
 // seconds when optimized, and one that had become quadratic would take many minutes.
-import axislabels { Axis, Category, Remedy, arrange, even_bands }
+import axislabels { Axis, Category, Remedy, even_bands }
+import ./helpers/timing { check }
 
 const count = 100_000
-
-fn check(title: Str, categories: [Category], axis: Axis, expected: Int, remedies: [Remedy]) {
-  started = Clock.monotonic()
-  shown = arrange(categories, axis, remedies, line => 7.0 * F64(line.size)).labels.size
-  Console.print("{title}: {shown} shown, in {(Clock.monotonic() - started).ms()} ms")
-  if shown != expected { panic("{expected} should have been shown") }
-}
 
 fn main() {
   shared = "Department of Regional Sales and Marketing"

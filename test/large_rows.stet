@@ -1,5 +1,6 @@
 // Shortens, wraps and staggers far more names than a real chart has, which is the slowest mixture.
-import axislabels { Axis, Remedy, arrange, even_bands }
+import axislabels { Axis, Remedy, even_bands }
+import ./helpers/timing { check }
 
 const count = 100_000
 
@@ -8,9 +9,7 @@ fn main() {
   length = 40.0 * F64(count)
   axis = Axis { start: -100.0, end: length + 100.0, depth: 60.0, line_height: 14.0 }
   remedy = Remedy { ..Remedy.shorten(), rows: 2, max_lines: 2 }
-
-  started = Clock.monotonic()
-  layout = arrange(even_bands(names, 0.0, length), axis, [remedy], line => 7.0 * F64(line.size))
-  Console.print("{layout.labels.size} shown, in {(Clock.monotonic() - started).ms()} ms")
-  if layout.labels.size != count { panic("they should all have been shown") }
+  check("many names cut, wrapped and staggered", even_bands(names, 0.0, length), axis, count, [
+    remedy,
+  ])
 }
