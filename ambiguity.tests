@@ -2,7 +2,7 @@ import random
 import unicode
 import ./paragraph { Paragraph }
 import ./remedy { Shortening }
-import ./tests/lookalikes { as_seen, letters_of, random_lookalikes, random_shortening }
+import ./tests/helpers/lookalikes { as_seen, letters_of, random_lookalikes, random_shortening }
 
 test "a cut has to reach the first character that differs" {
   names: List<Str> = ["North Carolina", "North Dakota", "Texas"]

@@ -1,6 +1,6 @@
 // Blank names keep their places, but count for nothing once names have to be skipped.
 import axislabels { Axis, Layout, Remedy, Stride, arrange, even_bands, usual_remedies }
-import ./charts { at, below, indexes, left, requiring, ten_if_seen, texts }
+import ./helpers/charts { at, below, indexes, left, requiring, ten_if_seen, texts }
 
 fn across(end: F64, depth: F64, names: [Text]) -> Layout {
   arrange(even_bands(names, 0.0, end), Axis { ..below, end, depth }, usual_remedies, ten_if_seen)

@@ -1,6 +1,6 @@
 // Remedies that wrap names as well as staggering or tilting them.
 import axislabels { Axis, Remedy, arrange, even_bands }
-import ./charts { at, below, copies, requiring, ten_each, texts }
+import ./helpers/charts { at, below, copies, requiring, ten_each, texts }
 
 test "a row may take more than an equal share of the depth" {
   categories = even_bands(["United Kingdom", "Netherlands", "Peru"], 0.0, 240.0)

@@ -2,11 +2,11 @@
 // here are ASCII, so a byte is a character.
 import axislabels { Axis, Label, Layout, Mark, Problem, Remedy, Shortening, arrange }
 import random
-import ./charts { indexes }
+import ./helpers/charts { indexes }
 import ./model { outline, row_gap, rows_fit, sensible_wrappings, width_of }
-import ./polygons { Corners, along, are_apart, is_inside, least, most, outward, slack }
+import ./helpers/polygons { Corners, along, are_apart, is_inside, least, most, outward, slack }
 import ./rules { check_outlines, check_skipping }
-import ./samples { Chart, most_lines, own_lines, shortened_chart }
+import ./helpers/samples { Chart, most_lines, own_lines, shortened_chart }
 
 // A name's own line break matches a space.
 fn flat(name: Str) -> Text { name.replace("\n", " ") }

@@ -2,9 +2,9 @@
 // measured, since that's the same on every machine.
 import axislabels { Axis, Category, Layout, Remedy, Shortening, Side, arrange }
 import random
-import ./charts { at, below, indexes, ten_each }
-import ./lookalikes { random_shortening }
-import ./samples { pick, random_angle }
+import ./helpers/charts { at, below, indexes, ten_each }
+import ./helpers/lookalikes { random_shortening }
+import ./helpers/samples { pick, random_angle }
 
 // How many times over the names are measured, for the layout that's also returned.
 fn passes(categories: [Category], axis: Axis, remedy: Remedy) -> (Int, Layout) {

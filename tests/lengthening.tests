@@ -1,7 +1,9 @@
 // How much of each shortened name is shown.
 import axislabels { Axis, Cut, Remedy, arrange }
-import ./charts { at, below, down_the_left, left, marks, requiring, shorten, ten_each, texts }
-import ./samples { proportional }
+import ./helpers/charts {
+  at, below, down_the_left, left, marks, requiring, shorten, ten_each, texts,
+}
+import ./helpers/samples { proportional }
 
 test "a name keeps as much as there's depth for" {
   categories = down_the_left(["France", "United Kingdom", "Spain"])

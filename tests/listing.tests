@@ -1,8 +1,8 @@
 // A list of remedies gives what the best of them gives alone.
 import axislabels { Axis, Layout, Problem, Remedy, arrange, usual_remedies }
 import random
-import ./charts { at, below, requiring, ten_each, texts }
-import ./samples { Chart, shortened_chart }
+import ./helpers/charts { at, below, requiring, ten_each, texts }
+import ./helpers/samples { Chart, shortened_chart }
 
 test "a remedy that shows every name alone does so wherever it's listed" {
   categories = [at(55.0, "Construction"), at(70.0, "Q2 2024"), at(100.0, "Health and Social Care")]

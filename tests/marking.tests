@@ -1,6 +1,6 @@
 // The mark that stands for the characters that a cut takes out.
 import axislabels { Axis, Cut, Layout, Mark, Problem, Remedy, Shortening, arrange }
-import ./charts { at, below, down_the_left, left, requiring, shorten, ten_each, texts }
+import ./helpers/charts { at, below, down_the_left, left, requiring, shorten, ten_each, texts }
 
 fn shorten_with(mark: Mark) -> Remedy { Remedy.shorten(:end, 3, mark) }
 

@@ -1,10 +1,10 @@
 // Compares the package's decisions with a slow search, to show that it never gives up too early.
 import axislabels { Axis, Category, Layout, Point, Problem, Remedy, Stride }
 import random
-import ./polygons {
+import ./helpers/polygons {
   Corners, along, are_apart, is_legible, least, most, moved, outward, rectangle, slack,
 }
-import ./samples {
+import ./helpers/samples {
   Chart, crowded_chart, most_lines, own_lines, proportional, random_angle, random_chart,
   sparse_chart,
 }

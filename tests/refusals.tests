@@ -1,5 +1,5 @@
 import axislabels { Axis, Category, Problem, Remedy, arrange }
-import ./charts { at, bands, below, ten_each }
+import ./helpers/charts { at, bands, below, ten_each }
 
 test "an axis that makes no sense is refused" {
   expect arrange(bands(["Ash"]), Axis { ..below, depth: -1.0 }, [], ten_each) fails Problem.bad_axis

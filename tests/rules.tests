@@ -1,9 +1,9 @@
 // Checks the rules of NOTES.md on random charts, from just what a caller gets back.
 import axislabels { Axis, Category, Layout, Problem, arrange }
 import random
-import ./charts { indexes, texts }
-import ./polygons { along, is_legible, most, outward, slack }
-import ./samples {
+import ./helpers/charts { indexes, texts }
+import ./helpers/polygons { along, is_legible, most, outward, slack }
+import ./helpers/samples {
   Chart, crowded_chart, interleaved_chart, most_lines, own_lines, proportional, random_chart,
 }
 

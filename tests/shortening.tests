@@ -1,6 +1,6 @@
 // Which names are shown, and by which remedy, once shortening is permitted.
 import axislabels { Axis, Problem, Remedy, Shortening, arrange }
-import ./charts {
+import ./helpers/charts {
   at, below, down_the_left, indexes, left, marks, requiring, shorten, ten_each, texts,
 }
 

@@ -1,5 +1,5 @@
 import axislabels { Axis, Category, Remedy, Stride, arrange }
-import ./charts { at, bands, below, copies, indexes, ten_each, texts }
+import ./helpers/charts { at, bands, below, copies, indexes, ten_each, texts }
 
 const upright = Remedy.tilt(-90.0)
 

@@ -1,5 +1,5 @@
 import axislabels { Axis, Category, Label, Point, Remedy, arrange }
-import ./charts { bands, below, copies, indexes, ten_each }
+import ./helpers/charts { bands, below, copies, indexes, ten_each }
 
 const angles = [Remedy.tilt(-30.0), Remedy.tilt(-60.0), Remedy.tilt(-90.0)]
 

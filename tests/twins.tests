@@ -1,8 +1,8 @@
 // Different names never get labels that look the same, if either is shortened.
 import axislabels { Remedy, arrange }
 import random
-import ./charts { at, left, ten_if_seen, texts }
-import ./lookalikes { as_seen, letters_of, random_lookalikes, random_shortening }
+import ./helpers/charts { at, left, ten_if_seen, texts }
+import ./helpers/lookalikes { as_seen, letters_of, random_lookalikes, random_shortening }
 
 // The labels of two names, with a + between them.
 fn pair(first: Str, second: Str, depth: F64, remedy: Remedy) -> Text {

@@ -1,5 +1,5 @@
 import axislabels { Axis, Category, Remedy, arrange }
-import ./charts { bands, below, copies, ten_each, texts }
+import ./helpers/charts { bands, below, copies, ten_each, texts }
 
 const islands = bands(["Isle of Man", "St Kilda", "Isle of Wight"])
 
