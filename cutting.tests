@@ -1,8 +1,7 @@
 // The searches here skip most cuts of a long name, so they're compared with trying every one.
 import random { Rng }
 import ./remedy { Cut, Mark }
-
-fn letters(line: Str) -> F64 { F64(line.char_count()) }
+import ./tests/helpers/widths { letters }
 
 fn random_cuts(edit rng: Rng, name: Str) -> Cuts {
   // A line may break in or beside the later ones.

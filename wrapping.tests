@@ -1,7 +1,5 @@
-import random
 import unicode
-
-fn letters(line: Str) -> F64 { F64(line.char_count()) }
+import ./tests/helpers/widths { erratic, letters }
 
 fn own_lines(name: Str) -> Text { unwrapped(name, letters).lines.join("|") }
 
@@ -108,15 +106,6 @@ test "wrapping any text loses nothing but spaces" (text: Text) {
 }
 
 fn visible(text: Str) -> Text { unicode.words(text.replace("\u{200b}", " ")).join("") }
-
-// A longer line can be narrower, as when it loses a hyphen or gains a ligature. This is the
-// extreme.
-fn erratic(line: Str, seed: u64) -> F64 {
-  var state = seed
-  for byte in line.bytes { state = state *% 31 +% u64(byte) }
-  var rng = random.new(state)
-  F64(rng.below(100))
-}
 
 test "wrapping ends with a true width, whatever the lines measure" (seed: u64) {
   wrap_erratically(seed)

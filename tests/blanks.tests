@@ -1,6 +1,6 @@
 // Blank names keep their places, but count for nothing once names have to be skipped.
 import axislabels { Axis, Layout, Remedy, Stride, arrange, even_bands, usual_remedies }
-import ./helpers/charts { at, below, indexes, left, requiring, ten_if_seen, texts }
+import ./helpers/charts { at, below, indexes, left, requiring, ten_if_seen, texts, upright }
 
 fn across(end: F64, depth: F64, names: [Text]) -> Layout {
   arrange(even_bands(names, 0.0, end), Axis { ..below, end, depth }, usual_remedies, ten_if_seen)
@@ -33,7 +33,6 @@ test "blanks before the first name with text keep their places in its stride" {
 
 test "a remedy that shows more text beats one that shows more blanks" {
   names: List<Text> = ["", "Hornbeam", "", "", "", "", "", "", "", ""]
-  upright = Remedy.tilt(-90.0)
   layout =
     arrange(even_bands(names, 0.0, 60.0), Axis { ..below, end: 60.0 }, [upright], ten_if_seen)
   expect layout.remedy == upright and indexes(layout) == [1, 4, 7]

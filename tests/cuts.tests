@@ -7,6 +7,7 @@ import ./model { outline, row_gap, rows_fit, sensible_wrappings, width_of }
 import ./helpers/polygons { Corners, along, are_apart, is_inside, least, most, outward, slack }
 import ./rules { check_outlines, check_skipping }
 import ./helpers/samples { Chart, most_lines, own_lines, shortened_chart }
+import ./helpers/widths { erratic }
 
 // A name's own line break matches a space.
 fn flat(name: Str) -> Text { name.replace("\n", " ") }
@@ -330,14 +331,6 @@ test "no name is skipped so that another can be longer" (seed: u64) {
       }
     }
   }
-}
-
-// A longer line can be narrower, and this is the extreme.
-fn erratic(line: Str, seed: u64) -> F64 {
-  var state = seed
-  for byte in line.bytes { state = state *% 31 +% u64(byte) }
-  var rng = random.new(state)
-  F64(rng.below(100))
 }
 
 test "labels are legible, whatever the names and the mark say and the lines measure" (

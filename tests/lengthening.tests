@@ -1,7 +1,7 @@
 // How much of each shortened name is shown.
 import axislabels { Axis, Cut, Remedy, arrange }
 import ./helpers/charts {
-  at, below, down_the_left, left, marks, requiring, shorten, ten_each, texts,
+  at, below, down_the_left, left, requiring, shorten, shortened_indexes, ten_each, texts,
 }
 import ./helpers/samples { proportional }
 
@@ -9,7 +9,7 @@ test "a name keeps as much as there's depth for" {
   categories = down_the_left(["France", "United Kingdom", "Spain"])
   layout = arrange(categories, left(60.0, 80.0), [shorten], ten_each)
   expect texts(layout) == ["France", "United…", "Spain"] and layout.depth == 70.0
-  expect marks(layout) == [false, true, false]
+  expect shortened_indexes(layout) == [1]
   expect texts(arrange(categories, left(60.0, 90.0), [shorten], ten_each))[1] == "United K…"
 }
 
@@ -32,7 +32,7 @@ test "a shortened name is wrapped like any other" {
     == ["United|Kingdom of…"]
 
   whole = arrange(categories, left(100.0, 160.0), remedies, ten_each)
-  expect texts(whole) == ["United Kingdom|of Great Britain"] and marks(whole) == [false]
+  expect texts(whole) == ["United Kingdom|of Great Britain"] and shortened_indexes(whole) == []
 
   hyphenated = [at(50.0, "Donau\u{ad}dampf\u{ad}schiff\u{ad}fahrt")]
   expect texts(arrange(hyphenated, left(100.0, 70.0), remedies, ten_each)) == ["Donau-|dampfs…"]

@@ -1,14 +1,14 @@
 // A list of remedies gives what the best of them gives alone.
-import axislabels { Axis, Layout, Problem, Remedy, arrange, usual_remedies }
+import axislabels { Axis, Layout, Problem, Remedy, Shortening, arrange, usual_remedies }
 import random
-import ./helpers/charts { at, below, requiring, ten_each, texts }
+import ./helpers/charts { at, below, requiring, ten_each, texts, upright }
 import ./helpers/samples { Chart, shortened_chart }
 
 test "a remedy that shows every name alone does so wherever it's listed" {
   categories = [at(55.0, "Construction"), at(70.0, "Q2 2024"), at(100.0, "Health and Social Care")]
-  upright = Remedy { ..Remedy.shorten(), angle: -90.0 }
-  cutting = Remedy { ..upright, rows: 2, max_lines: 2 }
-  lists: List<List<Remedy>> = [[cutting], usual_remedies + [cutting], [cutting, upright]]
+  in_one_row = Remedy { ..upright, shortening: Shortening {} }
+  cutting = Remedy { ..in_one_row, rows: 2, max_lines: 2 }
+  lists: List<List<Remedy>> = [[cutting], usual_remedies + [cutting], [cutting, in_one_row]]
   layout = arrange(
     requiring(categories, [1]),
     Axis { ..below, end: 150.0, depth: 70.0 },

@@ -1,12 +1,11 @@
 // The mark that stands for the characters that a cut takes out.
 import axislabels { Axis, Cut, Layout, Mark, Problem, Remedy, Shortening, arrange }
-import ./helpers/charts { at, below, down_the_left, left, requiring, shorten, ten_each, texts }
+import ./helpers/charts {
+  at, below, down_the_left, left, requiring, shorten, shortened_indexes, ten_each, ten_if_seen,
+  texts,
+}
 
 fn shorten_with(mark: Mark) -> Remedy { Remedy.shorten(:end, 3, mark) }
-
-fn shortened_indexes(layout: Layout) -> List<Size> {
-  layout.labels.filter(label => label.is_shortened).map(label => label.index)
-}
 
 fn countries(depth: F64, remedy: Remedy) -> Layout {
   categories = down_the_left(["France", "United Kingdom", "Spain"])
@@ -129,21 +128,19 @@ test "a cut with no mark to be seen is never a different name" {
   categories = down_the_left(["Virginia", "Virginia Beach"])
   remedy = shorten_with(each("", "\u{200e}"))
   for depth in [80.0, 90.0] {
-    layout = arrange(categories, left(40.0, depth), [remedy], visible_width)
+    layout = arrange(categories, left(40.0, depth), [remedy], ten_if_seen)
     expect texts(layout) == ["Virginia"] and shortened_indexes(layout) == []
     expect arrange(
       requiring(categories, [1]),
       left(40.0, depth),
       [remedy],
-      visible_width,
+      ten_if_seen,
     ) fails Problem.no_room_for_required
   }
 
-  expect texts(arrange(categories, left(40.0, 100.0), [remedy], visible_width))[1]
+  expect texts(arrange(categories, left(40.0, 100.0), [remedy], ten_if_seen))[1]
     .starts_with("Virginia B")
 }
-
-fn visible_width(line: Str) -> F64 { ten_each(line.replace("\u{200e}", "")) }
 
 test "a later remedy is used if its mark tells the names apart" {
   categories = down_the_left(["Virginia", "Virginia Beach"])

@@ -1,7 +1,5 @@
 import axislabels { Axis, Problem, Remedy, Stride, arrange }
-import ./helpers/charts { at, bands, below, copies, indexes, requiring, ten_each, texts }
-
-const upright = Remedy.tilt(-90.0)
+import ./helpers/charts { at, bands, below, copies, indexes, requiring, ten_each, texts, upright }
 
 test "a required name displaces its neighbors, and the rest keep their stride" {
   layout = arrange(requiring(copies(15, "Elm"), [7]), below, [], ten_each)

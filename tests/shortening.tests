@@ -1,20 +1,20 @@
 // Which names are shown, and by which remedy, once shortening is permitted.
 import axislabels { Axis, Problem, Remedy, Shortening, arrange }
 import ./helpers/charts {
-  at, below, down_the_left, indexes, left, marks, requiring, shorten, ten_each, texts,
+  at, below, down_the_left, indexes, left, requiring, shorten, shortened_indexes, ten_each, texts,
 }
 
 test "a long name is shortened, and its neighbors keep their labels" {
   categories = down_the_left(["France", "United Kingdom", "Spain"])
   layout = arrange(categories, left(60.0, 70.0), [Remedy.shorten(min_kept: 6)], ten_each)
-  expect texts(layout) == ["France", "United…", "Spain"] and marks(layout) == [false, true, false]
+  expect texts(layout) == ["France", "United…", "Spain"] and shortened_indexes(layout) == [1]
 }
 
 test "no name is cut if they can all be shown whole" {
   categories = down_the_left(["France", "United Kingdom", "Spain"])
   layout = arrange(categories, left(60.0, 140.0), [shorten], ten_each)
   expect texts(layout) == ["France", "United Kingdom", "Spain"] and layout.remedy == Remedy.plain()
-  expect marks(layout) == [false, false, false]
+  expect shortened_indexes(layout) == []
 
   wrapping = Remedy { ..shorten, max_lines: 2 }
   wrapped = arrange(categories, left(60.0, 80.0), [wrapping], ten_each)
@@ -69,7 +69,7 @@ test "identical names may be cut alike, and an ellipsis stands for at least one 
   categories = down_the_left(["Virginia", "Virginia Beach", "Virginia Beach"])
   layout = arrange(categories, left(60.0, 90.0), [shorten], ten_each)
   expect texts(layout) == ["Virginia", "Virginia…", "Virginia…"]
-  expect marks(layout) == [false, true, true]
+  expect shortened_indexes(layout) == [1, 2]
   expect texts(arrange(categories, left(60.0, 80.0), [shorten], ten_each)) == ["Virginia"]
 }
 
@@ -115,8 +115,8 @@ test "cuts let a stride show more names" {
 test "a later stride isn't used just because its names could be whole" {
   names = ["Hornbeam", "Alder", "Whitebeam", "Hazel"]
   categories = List.filled_by(4, i => at(100.0 + 8.0 * F64(i), names[i]))
-  upright = Remedy { ..shorten, angle: -90.0 }
-  expect indexes(arrange(categories, Axis { ..below, depth: 50.0 }, [upright], ten_each)) == [0, 2]
+  remedy = Remedy { ..shorten, angle: -90.0 }
+  expect indexes(arrange(categories, Axis { ..below, depth: 50.0 }, [remedy], ten_each)) == [0, 2]
 }
 
 test "cuts are wrapped for unequal rows, if only those hold every name" {

@@ -1,7 +1,5 @@
 import axislabels { Axis, Category, Layout, Remedy, arrange }
-import ./helpers/charts { at, bands, below, copies, ten_each, texts }
-
-const upright = Remedy.tilt(-90.0)
+import ./helpers/charts { at, bands, below, copies, ten_each, texts, upright }
 
 fn heights(layout: Layout) -> List<F64> { layout.labels.map(label => label.anchor.y) }
 

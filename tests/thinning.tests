@@ -1,7 +1,5 @@
 import axislabels { Axis, Category, Remedy, Stride, arrange }
-import ./helpers/charts { at, bands, below, copies, indexes, ten_each, texts }
-
-const upright = Remedy.tilt(-90.0)
+import ./helpers/charts { at, bands, below, copies, indexes, ten_each, texts, upright }
 
 test "with no remedy permitted, names are skipped by an even stride" {
   layout = arrange(copies(10, "Hornbeam"), below, [], ten_each)

@@ -19,6 +19,8 @@ pub fn left(end: F64, depth: F64) -> Axis { Axis { ..below, side: :left, end, de
 // Level text in one line and one row, which is cut at the end and keeps at least 3 characters.
 pub const shorten = Remedy.shorten(:end, 3)
 
+pub const upright = Remedy.tilt(-90.0)
+
 // At 10, 30, 50 and so on.
 pub fn down_the_left(names: [Text]) -> List<Category> {
   axislabels.even_bands(names, 0.0, 20.0 * F64(names.size))
@@ -37,7 +39,9 @@ pub fn indexes(layout: Layout) -> List<Size> { layout.labels.map(label => label.
 // Each label's lines, with a | between them.
 pub fn texts(layout: Layout) -> List<Text> { layout.labels.map(label => label.lines.join("|")) }
 
-pub fn marks(layout: Layout) -> List<Bool> { layout.labels.map(label => label.is_shortened) }
+pub fn shortened_indexes(layout: Layout) -> List<Size> {
+  layout.labels.filter(label => label.is_shortened).map(label => label.index)
+}
 
 pub fn requiring(take categories: List<Category>, required: [Int]) -> List<Category> {
   for index in required { categories[index].is_required = true }
