@@ -3,7 +3,7 @@
 import axislabels { Axis, Label, Layout, Mark, Problem, Remedy, Shortening, arrange }
 import random
 import ./helpers/charts { indexes }
-import ./model { outline, row_gap, rows_fit, sensible_wrappings, width_of }
+import ./helpers/model { outline, row_gap, rows_fit, sensible_wrappings, width_of }
 import ./helpers/polygons { Corners, along, are_apart, is_inside, least, most, outward, slack }
 import ./rules { check_outlines, check_skipping }
 import ./helpers/samples { Chart, most_lines, own_lines, shortened_chart }

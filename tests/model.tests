@@ -1,46 +1,13 @@
 // Compares the package's decisions with a slow search, to show that it never gives up too early.
-import axislabels { Axis, Category, Layout, Point, Problem, Remedy, Stride }
+import axislabels { Axis, Category, Layout, Problem, Remedy, Stride }
 import random
-import ./helpers/polygons {
-  Corners, along, are_apart, is_legible, least, most, moved, outward, rectangle, slack,
+import ./helpers/model {
+  every_wrapping, outline, row_gap, rows_fit, sensible_wrappings, unwrapped, width_of,
 }
+import ./helpers/model_strides { equal_rows, most_names_by_any_stride, required_in_rows }
+import ./helpers/polygons { Corners, are_apart, is_legible, least, most, outward }
 import ./helpers/samples {
-  Chart, crowded_chart, most_lines, own_lines, proportional, random_angle, random_chart,
-  sparse_chart,
-}
-
-pub fn width_of(lines: [Text]) -> F64 {
-  lines.map(proportional).max() else panic("a label has a line")
-}
-
-// Turns the lines, points their near end at the band, and slides them out to `offset`.
-pub fn outline(axis: Axis, position: F64, lines: [Text], angle: F64, offset: F64) -> Corners {
-  corners = rectangle(width_of(lines), F64(lines.size) * axis.line_height, angle)
-  left_end = Point {
-    x: (corners[0].x + corners[3].x) / 2.0,
-    y: (corners[0].y + corners[3].y) / 2.0,
-  }
-
-  lean = outward(axis, Point { x: 0.0, y: 0.0 }) - outward(axis, left_end)
-  pointer = if lean.abs() < 1e-9 { 0.0 } else { lean.sign() * along(axis, left_end) }
-
-  sideways = position - pointer
-  out = offset - least(corners, corner => outward(axis, corner))
-  match axis.side {
-    :bottom => moved(corners, sideways, out)
-    :top => moved(corners, sideways, -out)
-    :left => moved(corners, -out, sideways)
-    :right => moved(corners, out, sideways)
-  }
-}
-
-fn unwrapped(axis: Axis, category: Category, angle: F64, offset: F64) -> Corners {
-  outline(axis, category.position, own_lines(category.name), angle, offset)
-}
-
-pub fn row_gap(axis: Axis, remedy: Remedy) -> F64 {
-  radians = remedy.angle.to_radians()
-  axis.gap * (radians.sin().abs() + radians.cos().abs())
+  Chart, crowded_chart, most_lines, random_angle, random_chart, sparse_chart,
 }
 
 fn shows_all_unwrapped(chart: Chart, remedy: Remedy) -> Bool {
@@ -82,26 +49,6 @@ test "the first remedy that shows every name is the one that's used" (seed: u64)
       expect layout.labels.size < chart.categories.size
     }
   }
-}
-
-fn every_wrapping(name: Str) -> List<List<Text>> {
-  if name.cut('\n') is (above, some(below)) {
-    return every_wrapping(above)
-      .flat_map(upper => every_wrapping(below).map(lower => upper + lower))
-  }
-
-  // The only hyphen in these names is the mark of a cut, which has no space beside it.
-  if name.cut('-') is (front, some(back)) and not front.is_empty() and not back.is_empty() {
-    return every_wrapping("{front}-").flat_map(upper => every_wrapping(back).flat_map(lower => {
-      last = upper.size - 1
-      [upper + lower, upper[..last] + [upper[last] + lower[0]] + lower[1..]]
-    }))
-  }
-
-  (first, rest) = name.cut(' ')
-  others = rest else return [["{name}"]]
-  every_wrapping(others)
-    .flat_map(lines => [["{first}"] + lines, ["{first} {lines[0]}"] + lines[1..]])
 }
 
 // Whether the names after those in `placed` can be wrapped in any way that makes them all fit.
@@ -167,22 +114,6 @@ fn check_no_needless_lines(chart: Chart) {
       if has_room { expect lines.size >= label.lines.size }
     }
   }
-}
-
-// This leaves out a wrapping if another is as narrow in fewer lines, or narrower in as many.
-pub fn sensible_wrappings(name: Str, remedy: Remedy) -> List<List<Text>> {
-  all = every_wrapping(name).filter(lines => lines.size <= most_lines(name, remedy))
-  all.filter(lines => all.all(other => {
-    (own, theirs) = (width_of(lines), width_of(other))
-    other.size > lines.size or theirs > own or (theirs == own and other.size == lines.size)
-  }))
-}
-
-// Each row's outlines are at the axis, so this stacks them to see if they fit.
-pub fn rows_fit(axis: Axis, remedy: Remedy, rows: [List<Corners>]) -> Bool {
-  depths = rows.filter_map(row => row.map(label => most(label, at => outward(axis, at))).max())
-  rows.all(row => is_legible(axis, row))
-    and depths.sum() + F64(depths.size - 1) * row_gap(axis, remedy) <= axis.depth + slack(axis)
 }
 
 // Whether the names after those in `rows` can be wrapped so that all fit, as they take turns.
@@ -255,126 +186,6 @@ test "required names are only refused if no rows and no wrapping would hold them
       expect chart.arranged() fails Problem.no_room_for_required
     }
   }
-}
-
-data Placed { index: Int, row: Int, corners: Corners }
-
-fn all_legible(axis: Axis, shown: [Placed]) -> Bool {
-  is_legible(axis, shown.map(label => label.corners))
-}
-
-// Where the rows begin if they share the depth equally.
-fn equal_rows(chart: Chart, remedy: Remedy) -> List<F64> {
-  rows = min(remedy.rows, max(chart.categories.size, 1))
-  List.filled_by(
-    rows,
-    row => F64(row) * (chart.axis.depth + row_gap(chart.axis, remedy)) / F64(rows),
-  )
-}
-
-// Where they begin if each is a gap beyond these names of the row before.
-fn closed_rows(chart: Chart, remedy: Remedy, shown: [Placed]) -> List<F64> {
-  var offsets: List<F64> = [0.0]
-  for row in 0..equal_rows(chart, remedy).size - 1 {
-    ends = shown
-      .filter(label => label.row == row)
-      .map(label => in_row(chart, remedy, offsets, label.index, row).corners)
-      .map(corners => most(corners, at => outward(chart.axis, at)) + row_gap(chart.axis, remedy))
-    offsets.push(ends.max() else offsets[row])
-  }
-
-  offsets
-}
-
-// An unwrapped name, in the row whose turn it is.
-fn in_row(chart: Chart, remedy: Remedy, offsets: [F64], index: Int, turn: Int) -> Placed {
-  row = turn % offsets.size
-  corners = unwrapped(chart.axis, chart.categories[index], remedy.angle, offsets[row])
-  Placed { index, row, corners }
-}
-
-// Each required name in the nearest row that has room for it, or none if one has no such row. If
-// it's among `turns`, it comes no nearer than it is there.
-fn required_in_rows(
-  chart: Chart,
-  remedy: Remedy,
-  offsets: [F64],
-  turns: [Placed],
-) -> List<Placed>? {
-  var shown = List<Placed>()
-  for index, category in chart.categories {
-    if not category.is_required { continue }
-
-    in_each_row = List.filled_by(offsets.size, row => in_row(chart, remedy, offsets, index, row))
-    nearest = turns.first_where(label => label.index == index)?.row else 0
-    shown.push(
-      try in_each_row[nearest..].first_where(label => all_legible(chart.axis, shown + [label]))
-    )
-  }
-
-  shown
-}
-
-// Every set of names that an even stride could show legibly, with the required names. They're in
-// order of where the stride starts, and then of its step. The required names alone come last.
-fn legible_selections(
-  chart: Chart,
-  remedy: Remedy,
-  offsets: [F64],
-  turns: [Placed],
-) -> List<List<Placed>> {
-  required = required_in_rows(chart, remedy, offsets, turns) else return []
-  count = chart.categories.size
-  var selections = List<List<Placed>>()
-  for first in 0..count {
-    for step in first + 1..=count {
-      var shown = copy required, turn = 0
-      for index in first..count by step {
-        label = in_row(chart, remedy, offsets, index, turn)
-        is_clear = required.all(other => are_apart(chart.axis, other.corners, label.corners))
-        if is_clear and not chart.categories[index].is_required { shown.push(label) }
-        turn += 1
-      }
-
-      if shown.size > required.size { selections.push(shown) }
-    }
-  }
-
-  selections.filter(shown => all_legible(chart.axis, shown)) + [required]
-}
-
-// The first that shows every name, or else the first that shows the most with text.
-fn best_of(chart: Chart, selections: [List<Placed>]) -> List<Placed>? {
-  if selections.first_where(shown => shown.size == chart.categories.size) is some(all) {
-    return all
-  }
-
-  try selections.min_by(shown => -shown.count(label => chart.categories[label.index].name != ""))
-}
-
-// Required names are tried in the nearest rows, and then in those that they'd have if they were
-// optional. Each way has a second try, in the rows that the best of the first would close up to.
-fn selections_tried(chart: Chart, remedy: Remedy) -> List<List<Placed>> {
-  offsets = equal_rows(chart, remedy)
-  var optional = copy chart
-  for edit category in optional.categories { category.is_required = false }
-  free = legible_selections(optional, remedy, offsets, [])
-  if optional == chart { return free }
-
-  var tried = List<List<Placed>>()
-  for turns in [List<Placed>(), best_of(chart, free) else panic("showing no names is legible")] {
-    selections = legible_selections(chart, remedy, offsets, turns)
-    best = best_of(chart, selections) else continue
-    tried += selections + legible_selections(chart, remedy, closed_rows(chart, remedy, best), turns)
-  }
-
-  tried
-}
-
-fn most_names_by_any_stride(chart: Chart) -> List<Int>? {
-  permitted = [Remedy.plain()] + chart.remedies
-  selections = permitted.flat_map(remedy => selections_tried(chart, remedy))
-  (try best_of(chart, selections)).map(label => label.index).sorted()
 }
 
 test "no even stride under any angle shows more names" (seed: u64) {
