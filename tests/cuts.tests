@@ -1,61 +1,15 @@
-// Checks the rules of shortening on random charts, against a slow search of every cut. The names
-// here are ASCII, so a byte is a character.
-import axislabels { Axis, Label, Layout, Mark, Problem, Remedy, Shortening, arrange }
+// Checks the rules of shortening on random charts, against a slow search of every cut.
+import axislabels { Axis, Label, Layout, Mark, Problem, Remedy, arrange }
 import random
 import ./helpers/charts { indexes }
+import ./helpers/checks { check_outlines, check_skipping }
 import ./helpers/model { outline, row_gap, rows_fit, sensible_wrappings, width_of }
-import ./helpers/polygons { Corners, along, are_apart, is_inside, least, most, outward, slack }
-import ./rules { check_outlines, check_skipping }
-import ./helpers/samples { Chart, most_lines, own_lines, shortened_chart }
+import ./helpers/model_cuts { flat, forms_of, longer_forms, tightest_blocks }
+import ./helpers/polygons {
+  Corners, along, are_apart, corners_of, is_inside, most, offset_of, outward, slack,
+}
+import ./helpers/samples { Chart, most_lines, shortened_chart }
 import ./helpers/widths { erratic }
-
-// A name's own line break matches a space.
-fn flat(name: Str) -> Text { name.replace("\n", " ") }
-
-// The cuts of a name that the remedy allows, from the shortest, and then the whole name.
-fn forms_of(chart: Chart, index: Int) -> List<Text> {
-  name = chart.categories[index].name
-  Shortening { cut, min_kept, mark } =
-    chart.remedies[0].shortening else panic("the remedy shortens")
-  var forms = List<Text>()
-  for kept in min_kept..name.size {
-    in_front = match cut {
-      :end => kept
-      :start => 0
-      :middle => (kept + 1) / 2
-    }
-
-    (front, back) = (name.first_bytes(in_front), name.last_bytes(kept - in_front))
-    form = "{front}{mark}{back}"
-    is_ambiguous = chart.categories
-      .map(other => flat(other.name))
-      .any(
-        other => other != flat(name)
-          and other.starts_with(flat(front))
-          and other.ends_with(flat(back))
-          and (other.size > kept or other == flat(form))
-      )
-    if not is_ambiguous and front == front.trim_end() and back == back.trim_start() {
-      forms.push(form)
-    }
-  }
-
-  forms + [name]
-}
-
-// The forms that keep more than the label does.
-fn longer_forms(chart: Chart, label: Label) -> List<Text> {
-  forms = forms_of(chart, label.index)
-  shown = label.lines.join(" ").replace("- ", "-")
-  at = forms.find_where(form => own_lines(form).join(" ") == shown)
-  forms[(at else panic("{label.lines} isn't an allowed cut")) + 1..]
-}
-
-fn corners_of(label: Label) -> Corners { copy label.corners()[..] }
-
-fn offset_of(axis: Axis, label: Label) -> F64 {
-  least(corners_of(label), corner => outward(axis, corner))
-}
 
 // Where other lines would be, at the label's band and in its row.
 fn in_place_of(axis: Axis, label: Label, lines: [Text]) -> Corners {
@@ -236,17 +190,6 @@ test "nothing is cut if the remedy shows the same names whole without shortening
       expect not layout.labels.any(label => label.is_shortened)
     }
   }
-}
-
-// This leaves out a block if any form is as narrow in fewer lines, or narrower in as many.
-fn tightest_blocks(chart: Chart, index: Int) -> List<List<Text>> {
-  all = forms_of(chart, index).flat_map(form => sensible_wrappings(form, chart.remedies[0]))
-  var blocks = List<List<Text>>()
-  for lines in all.sorted_by(lines => (lines.size, width_of(lines))) {
-    if blocks.all(other => width_of(lines) < width_of(other)) { blocks.push(lines) }
-  }
-
-  blocks
 }
 
 // Whether the rest of these names can be cut and wrapped so that all fit, in turn or in any rows.

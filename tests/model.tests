@@ -5,7 +5,7 @@ import ./helpers/model {
   every_wrapping, outline, row_gap, rows_fit, sensible_wrappings, unwrapped, width_of,
 }
 import ./helpers/model_strides { equal_rows, most_names_by_any_stride, required_in_rows }
-import ./helpers/polygons { Corners, are_apart, is_legible, least, most, outward }
+import ./helpers/polygons { Corners, are_apart, corners_of, is_legible, most, offset_of, outward }
 import ./helpers/samples {
   Chart, crowded_chart, most_lines, random_angle, random_chart, sparse_chart,
 }
@@ -104,10 +104,10 @@ fn check_no_needless_lines(chart: Chart) {
   labels = chart.arranged().labels
   for label in labels {
     others = labels.filter(other => other.index != label.index)
-    offset = least(copy label.corners()[..], corner => outward(chart.axis, corner))
+    offset = offset_of(chart.axis, label)
     for lines in every_wrapping(chart.categories[label.index].name) {
       corners = outline(chart.axis, label.anchor.x, lines, 0.0, offset)
-      has_room = is_legible(chart.axis, others.map(other => copy other.corners()[..]) + [corners])
+      has_room = is_legible(chart.axis, others.map(corners_of) + [corners])
         and others.all(
           other => width_of(lines) + chart.axis.gap <= (other.anchor.x - label.anchor.x).abs()
         )
@@ -234,7 +234,7 @@ fn offset_of_row(chart: Chart, layout: Layout, stride: Stride, index: Int) -> F6
   label = try layout.labels.first_where(
     label => not chart.categories[label.index].is_required and (label.index - index) % period == 0
   )
-  least(copy label.corners()[..], corner => outward(chart.axis, corner))
+  offset_of(chart.axis, label)
 }
 
 test "where a name of the stride is missing, a required name is in its place" (seed: u64) {
@@ -253,7 +253,7 @@ test "where a name of the stride is missing, a required name is in its place" (s
       offset = offset_of_row(chart, layout, stride, index) else continue
       expect sensible_wrappings(name, layout.remedy).any(lines => {
         place = outline(chart.axis, position, lines, layout.remedy.angle, offset)
-        required.any(label => not are_apart(chart.axis, copy label.corners()[..], place))
+        required.any(label => not are_apart(chart.axis, corners_of(label), place))
       })
     }
   }

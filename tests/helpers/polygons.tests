@@ -1,5 +1,5 @@
 // Plain geometry on the chart itself, which shares nothing with the package's turned coordinates.
-import axislabels { Axis, Point }
+import axislabels { Axis, Label, Point }
 
 pub type Corners = List<Point>
 
@@ -54,6 +54,13 @@ pub fn outward(axis: Axis, point: Point) -> F64 {
     :left => axis.origin - point.x
     :right => point.x - axis.origin
   }
+}
+
+pub fn corners_of(label: Label) -> Corners { copy label.corners()[..] }
+
+// How far out the label's row begins.
+pub fn offset_of(axis: Axis, label: Label) -> F64 {
+  least(corners_of(label), corner => outward(axis, corner))
 }
 
 // README.md allows outlines to be out by a millionth of a line's height.
