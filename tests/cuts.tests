@@ -3,7 +3,9 @@ import axislabels { Axis, Label, Layout, Mark, Problem, Remedy, arrange }
 import random
 import ./helpers/charts { indexes }
 import ./helpers/checks { check_outlines, check_skipping }
-import ./helpers/model { outline, row_gap, rows_fit, sensible_wrappings, width_of }
+import ./helpers/model {
+  Candidate, Seating, can_seat, outline, row_gap, rows_fit, sensible_wrappings, width_of,
+}
 import ./helpers/model_cuts { flat, forms_of, longer_forms, tightest_blocks }
 import ./helpers/polygons {
   Corners, along, are_apart, corners_of, is_inside, most, offset_of, outward, slack,
@@ -192,30 +194,14 @@ test "nothing is cut if the remedy shows the same names whole without shortening
   }
 }
 
-// Whether the rest of these names can be cut and wrapped so that all fit, in turn or in any rows.
-fn can_seat(chart: Chart, names: [Int], rows: [List<Corners>], is_in_turn: Bool) -> Bool {
-  count = rows.sum(row => row.size)
-  index = names.get(count) else return true
-  remedy = chart.remedies[0]
-  for lines in tightest_blocks(chart, index) {
-    for row in 0..rows.size {
-      if is_in_turn and row != count % rows.size { continue }
+// The names are indexes of the chart's categories.
+fn can_cut_and_seat(chart: Chart, names: [Int], seating: Seating) -> Bool {
+  candidates = names.map(index => Candidate {
+    position: chart.categories[index].position,
+    blocks: tightest_blocks(chart, index),
+  })
 
-      var extended = copy rows
-      extended[row].push(
-        outline(chart.axis, chart.categories[index].position, lines, remedy.angle, 0.0)
-      )
-      if rows_fit(chart.axis, remedy, extended) and can_seat(chart, names, extended, is_in_turn) {
-        return true
-      }
-    }
-  }
-
-  false
-}
-
-fn empty_rows(chart: Chart) -> List<List<Corners>> {
-  List.filled(chart.remedies[0].rows, List<Corners>())
+  can_seat(chart.axis, chart.remedies[0], candidates, seating)
 }
 
 test "a remedy that shortens works whenever allowed cuts make room" (seed: u64) {
@@ -223,7 +209,7 @@ test "a remedy that shortens works whenever allowed cuts make room" (seed: u64) 
   for _ in 0..10 {
     chart = shortened_chart(edit rng, 6)
     names = List.filled_by(chart.categories.size, i => i)
-    if can_seat(chart, names, empty_rows(chart), is_in_turn: true) {
+    if can_cut_and_seat(chart, names, :in_turn) {
       expect chart.arranged().labels.size == names.size
     }
   }
@@ -237,7 +223,7 @@ test "required names are only refused if no allowed cuts would hold them" (seed:
 
     names =
       List.filled_by(chart.categories.size, i => i).filter(i => chart.categories[i].is_required)
-    if can_seat(chart, names, empty_rows(chart), is_in_turn: false) {
+    if can_cut_and_seat(chart, names, :in_any_row) {
       expect chart.arranged().labels.count(label => names.has(label.index)) == names.size
     }
   }

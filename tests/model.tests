@@ -2,7 +2,8 @@
 import axislabels { Axis, Category, Layout, Problem, Remedy, Stride }
 import random
 import ./helpers/model {
-  every_wrapping, outline, row_gap, rows_fit, sensible_wrappings, unwrapped, width_of,
+  Candidate, Seating, can_seat, every_wrapping, outline, row_gap, sensible_wrappings, unwrapped,
+  width_of,
 }
 import ./helpers/model_strides { equal_rows, most_names_by_any_stride, required_in_rows }
 import ./helpers/polygons { Corners, are_apart, corners_of, is_legible, most, offset_of, outward }
@@ -51,15 +52,15 @@ test "the first remedy that shows every name is the one that's used" (seed: u64)
   }
 }
 
-// Whether the names after those in `placed` can be wrapped in any way that makes them all fit.
-fn can_wrap_rest(chart: Chart, remedy: Remedy, placed: [Corners]) -> Bool {
-  category = chart.categories.get(placed.size) else return true
-  every_wrapping(category.name).any(lines => {
-    extended = placed + [outline(chart.axis, category.position, lines, remedy.angle, 0.0)]
-    lines.size <= most_lines(category.name, remedy)
-      and is_legible(chart.axis, extended)
-      and can_wrap_rest(chart, remedy, extended)
+// This tries every wrapping, and not just the sensible ones.
+fn can_wrap_all(chart: Chart, remedy: Remedy) -> Bool {
+  names = chart.categories.map(category => Candidate {
+    position: category.position,
+    blocks: every_wrapping(category.name)
+      .filter(lines => lines.size <= most_lines(category.name, remedy)),
   })
+
+  can_seat(chart.axis, remedy, names, :in_turn)
 }
 
 test "level or upright names are skipped only if no way of wrapping them would do" (seed: u64) {
@@ -71,7 +72,7 @@ test "level or upright names are skipped only if no way of wrapping them would d
     }
 
     chart = Chart { ..random_chart(edit rng, 6), remedies: [remedy] }
-    can_wrap = can_wrap_rest(chart, Remedy.plain(), []) or can_wrap_rest(chart, remedy, [])
+    can_wrap = can_wrap_all(chart, Remedy.plain()) or can_wrap_all(chart, remedy)
     expect (chart.arranged().labels.size == chart.categories.size) == can_wrap
   }
 }
@@ -116,21 +117,13 @@ fn check_no_needless_lines(chart: Chart) {
   }
 }
 
-// Whether the names after those in `rows` can be wrapped so that all fit, as they take turns.
-fn can_fill_rows(chart: Chart, remedy: Remedy, rows: [List<Corners>]) -> Bool {
-  count = rows.sum(row => row.size)
-  category = chart.categories.get(count) else return true
-  sensible_wrappings(category.name, remedy).any(lines => {
-    var extended = copy rows
-    extended[count % rows.size].push(
-      outline(chart.axis, category.position, lines, remedy.angle, 0.0)
-    )
-    rows_fit(chart.axis, remedy, extended) and can_fill_rows(chart, remedy, extended)
+fn can_wrap_and_seat(axis: Axis, remedy: Remedy, categories: [Category], seating: Seating) -> Bool {
+  names = categories.map(category => Candidate {
+    position: category.position,
+    blocks: sensible_wrappings(category.name, remedy),
   })
-}
 
-fn can_show_all(chart: Chart, remedy: Remedy) -> Bool {
-  can_fill_rows(chart, remedy, List.filled(remedy.rows, List<Corners>()))
+  can_seat(axis, remedy, names, seating)
 }
 
 test "a remedy that wraps in rows or at a tilt is only passed over if it can't work" (seed: u64) {
@@ -142,31 +135,14 @@ test "a remedy that wraps in rows or at a tilt is only passed over if it can't w
 
     layout = chart.arranged()
     permitted = [Remedy.plain()] + chart.remedies
-    if permitted.first_where(tried => can_show_all(chart, tried)) is some(first) {
+    if permitted.first_where(
+      tried => can_wrap_and_seat(chart.axis, tried, chart.categories, :in_turn)
+    ) is some(first) {
       check_all_shown_by(first, chart, layout)
     } else if remedy.rows == 1 {
       expect layout.labels.size < chart.categories.size
     }
   }
-}
-
-// Whether the names after those in `rows` can be wrapped so that all fit, each in any row.
-fn can_seat(axis: Axis, remedy: Remedy, names: [Category], rows: [List<Corners>]) -> Bool {
-  category = names.get(rows.sum(row => row.size)) else return true
-  for lines in sensible_wrappings(category.name, remedy) {
-    for row in 0..rows.size {
-      var extended = copy rows
-      extended[row].push(outline(axis, category.position, lines, remedy.angle, 0.0))
-      if rows_fit(axis, remedy, extended) and can_seat(axis, remedy, names, extended) {
-        return true
-      }
-
-      // The other empty rows would do no better.
-      if rows[row].is_empty() { break }
-    }
-  }
-
-  false
 }
 
 test "required names are only refused if no rows and no wrapping would hold them" (seed: u64) {
@@ -177,7 +153,7 @@ test "required names are only refused if no rows and no wrapping would hold them
 
     required = chart.categories.filter(category => category.is_required)
     has_room = ([Remedy.plain()] + chart.remedies).any(
-      remedy => can_seat(chart.axis, remedy, required, List.filled(remedy.rows, List<Corners>()))
+      remedy => can_wrap_and_seat(chart.axis, remedy, required, :in_any_row)
     )
     if has_room {
       shown = chart.arranged().labels.count(label => chart.categories[label.index].is_required)

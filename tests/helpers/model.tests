@@ -73,3 +73,42 @@ pub fn rows_fit(axis: Axis, remedy: Remedy, rows: [List<Corners>]) -> Bool {
   rows.all(row => is_legible(axis, row))
     and depths.sum() + F64(depths.size - 1) * row_gap(axis, remedy) <= axis.depth + slack(axis)
 }
+
+// A name's band, and each of the ways that it may be written.
+pub data Candidate { position: F64, blocks: List<List<Text>> }
+
+pub type Seating = in_turn | in_any_row
+
+// Whether the names can all be written in some way that fits in the remedy's rows.
+pub fn can_seat(axis: Axis, remedy: Remedy, names: [Candidate], seating: Seating) -> Bool {
+  can_seat_rest(axis, remedy, names, seating, List.filled(remedy.rows, List<Corners>()))
+}
+
+// The same, for the names after those that are in `rows`.
+fn can_seat_rest(
+  axis: Axis,
+  remedy: Remedy,
+  names: [Candidate],
+  seating: Seating,
+  rows: [List<Corners>],
+) -> Bool {
+  count = rows.sum(row => row.size)
+  name = names.get(count) else return true
+  for lines in name.blocks {
+    for row in 0..rows.size {
+      if seating == :in_turn and row != count % rows.size { continue }
+
+      var extended = copy rows
+      extended[row].push(outline(axis, name.position, lines, remedy.angle, 0.0))
+      if rows_fit(axis, remedy, extended)
+          and can_seat_rest(axis, remedy, names, seating, extended) {
+        return true
+      }
+
+      // The other empty rows would do no better.
+      if rows[row].is_empty() { break }
+    }
+  }
+
+  false
+}
