@@ -2,7 +2,7 @@
 import axislabels { Axis, Layout, Problem, Remedy, Shortening, arrange, usual_remedies }
 import random
 import ./helpers/charts { at, below, requiring, ten_each, texts, upright }
-import ./helpers/samples { Chart, shortened_chart }
+import ./helpers/samples { Chart, crowded_chart, shortened_chart }
 
 test "a remedy that shows every name alone does so wherever it's listed" {
   categories = [at(55.0, "Construction"), at(70.0, "Q2 2024"), at(100.0, "Health and Social Care")]
@@ -25,14 +25,14 @@ fn layout_by(remedies: [Remedy], chart: Chart) -> Layout? {
 test "a list gives the first remedy that shows every name alone, or else the most text" (
   seed: u64,
 ) {
-  check_lists(seed)
+  check_lists_with_cuts(seed)
 }
 
 test "a rare list, which took a long search to find, gives the best of its remedies" {
-  check_lists(5689878477935124344)
+  check_lists_with_cuts(5689878477935124344)
 }
 
-fn check_lists(seed: u64) {
+fn check_lists_with_cuts(seed: u64) {
   var rng = random.new(seed)
   for _ in 0..5 {
     var chart = shortened_chart(edit rng, 6)
@@ -43,9 +43,26 @@ fn check_lists(seed: u64) {
       chart.remedies.push(remedy)
     }
 
-    alone = chart.remedies.filter_map(remedy => layout_by([remedy], chart))
-    expected = alone.first_where(layout => layout.labels.size == chart.categories.size)
-      else alone.min_by(layout => -chart.count_with_text(layout))
-    expect layout_by(chart.remedies, chart) == expected
+    check_list(chart)
+  }
+}
+
+fn check_list(chart: Chart) {
+  alone = chart.remedies.filter_map(remedy => layout_by([remedy], chart))
+  expected = alone.first_where(layout => layout.labels.size == chart.categories.size)
+    else alone.min_by(layout => -chart.count_with_text(layout))
+  expect layout_by(chart.remedies, chart) == expected
+}
+
+test "a remedy is used if it's the first in the list that shows every name by itself" (seed: u64) {
+  var rng = random.new(seed)
+  for _ in 0..20 {
+    var chart = crowded_chart(edit rng, 7)
+    if rng.below(2) == 0 {
+      for edit category in chart.categories { category.is_required = rng.below(2) == 0 }
+    }
+
+    chart.remedies.append(usual_remedies)
+    check_list(chart)
   }
 }

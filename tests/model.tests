@@ -28,7 +28,7 @@ fn shows_all_unwrapped(chart: Chart, remedy: Remedy) -> Bool {
 }
 
 // The searches here only try rows that lie one beyond another. So an earlier remedy with rows may
-// show every name too, and rules.tests checks that it's used just when it does.
+// show every name too, and listing.tests checks that it's used just when it does.
 fn check_all_shown_by(first: Remedy, chart: Chart, layout: Layout) {
   permitted = [Remedy.plain()] + chart.remedies
   earlier = permitted[..permitted.find(first) else panic("it's a permitted remedy")]

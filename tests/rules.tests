@@ -31,31 +31,6 @@ test "every layout by a combined remedy keeps the rules" (seed: u64) {
   }
 }
 
-test "a remedy is used if it's the first in the list that shows every name by itself" (seed: u64) {
-  var rng = random.new(seed)
-  for _ in 0..20 {
-    var chart = crowded_chart(edit rng, 7)
-    if rng.below(2) == 0 {
-      for edit category in chart.categories { category.is_required = rng.below(2) == 0 }
-    }
-
-    chart.remedies.append(axislabels.usual_remedies)
-    for remedy in chart.remedies {
-      alone = Chart {
-        ..chart,
-        remedies: [remedy],
-      }.arranged() catch Problem(:no_room_for_required) {
-        continue
-      }
-
-      if alone.labels.size == chart.categories.size {
-        expect chart.arranged() == alone
-        break
-      }
-    }
-  }
-}
-
 test "required names that only just fit by themselves are shown among others" (seed: u64) {
   set_time_limit(120s)
   var rng = random.new(seed)
