@@ -20,8 +20,8 @@ data Step { from: Cursor, to: Cursor, gap: Gap, code: Int? }
 
 type Comparison { names: List<Reading>, cut: Cut, is_mark_blank: Bool, may_wrap: Bool }
 
-// Any cut that keeps more is unambiguous too. A count may be too high for the name to be cut at
-// all.
+// Returns how many characters each name's cuts have to keep. Any cut that keeps more is unambiguous
+// too. A count may be too high for the name to be cut at all.
 pub fn fewest_to_keep(names: [Str], cut: Cut, mark: Str, may_wrap: Bool) -> List<Int> {
   var alphabet = Alphabet.new(), readings = List<Reading>()
   for name in names {

@@ -10,7 +10,7 @@ pub data Layout {
   // How far the labels reach outward from the axis's origin.
   depth: F64,
   // The names that are shown are the required ones, and those of this stride that aren't in their
-  // way. It's none if there was no room for any other name.
+  // way. It's none if no stride had room to add a name.
   stride: Stride?,
 }
 

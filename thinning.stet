@@ -1,4 +1,5 @@
-// Skips names by the stride that shows the most with text, around those that are required.
+// Skips names by the stride that shows the most with text, around required ones that have their
+// seats.
 
 import ./board { Board, Placement, Seat, are_apart, is_legible }
 import ./draft { Draft, first_turn }

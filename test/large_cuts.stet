@@ -18,7 +18,7 @@ fn main() {
     Remedy.shorten(:start),
   ])
 
-  // With no mark, each name's cuts are also looked up among the other names.
+  // With no mark, each name is also checked for characters that would join across its cut.
   check("many names with an empty mark", beginnings, left, count, [
     Remedy.shorten(:end, mark: ""),
     Remedy.shorten(:start, mark: ""),

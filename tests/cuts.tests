@@ -153,7 +153,9 @@ test "neighbors along the axis each get up to halfway before either gets more" (
   }
 }
 
-test "shortening changes nothing if every name can be whole, and never leaves fewer" (seed: u64) {
+test "shortening changes nothing if all can be whole, and never leaves fewer with text" (
+  seed: u64,
+) {
   var rng = random.new(seed)
   for _ in 0..20 {
     var chart = shortened_chart(edit rng, 7)

@@ -200,7 +200,7 @@ test "a required name isn't left cut just to displace a name that another stride
   expect texts(layout) == ["wwww|wwww", "…iwi wc"]
 }
 
-test "a required name stays cut if every stride would otherwise show fewer names" {
+test "a required name stays cut if every stride would otherwise show fewer names with text" {
   // Whole, it would be narrower, and would leave an empty place where the first name belongs.
   categories = [
     at(22.0, "wbwwica"),

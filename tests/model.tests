@@ -164,7 +164,7 @@ test "required names are only refused if no rows and no wrapping would hold them
   }
 }
 
-test "no even stride under any angle shows more names" (seed: u64) {
+test "no even stride under any angle shows more names with text" (seed: u64) {
   var rng = random.new(seed)
   for _ in 0..10 {
     var chart = random_chart(edit rng, 16)
@@ -179,7 +179,7 @@ test "no even stride under any angle shows more names" (seed: u64) {
   }
 }
 
-test "no even stride among rows shows more names" (seed: u64) {
+test "no even stride among rows shows more names with text" (seed: u64) {
   var rng = random.new(seed)
   for _ in 0..10 {
     remedy = Remedy { rows: 2 + rng.below(2), angle: random_angle(edit rng) }

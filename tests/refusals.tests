@@ -1,3 +1,4 @@
+// The inputs that make a call fail, other than required names without room.
 import axislabels { Axis, Category, Problem, Remedy, arrange }
 import ./helpers/charts { at, bands, below, ten_each }
 

@@ -1,3 +1,4 @@
+// Required names, and the neighbors that they displace.
 import axislabels { Axis, Problem, Remedy, Stride, arrange }
 import ./helpers/charts { at, bands, below, copies, indexes, requiring, ten_each, texts, upright }
 

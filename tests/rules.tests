@@ -47,7 +47,7 @@ test "required names that only just fit by themselves are shown among others" (s
 }
 
 // Every stride is tried for up to 16 names.
-test "requiring names that are shown anyway never leaves fewer" (seed: u64) {
+test "requiring names that are shown anyway never leaves fewer with text" (seed: u64) {
   var rng = random.new(seed)
   for _ in 0..20 {
     var chart = crowded_chart(edit rng, 16)

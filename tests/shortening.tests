@@ -103,7 +103,7 @@ test "a cut can leave out a name's own line breaks, if there's no depth for them
   expect texts(layout) == ["Net…"]
 }
 
-test "cuts let a stride show more names" {
+test "cuts let a stride show more names with text" {
   names = ["Argentina", "Botswana", "Cambodia", "Dominica", "Ethiopia", "Finland"]
   categories = List.filled_by(6, i => at(50.0 + 26.0 * F64(i), names[i]))
   axis = Axis { ..below, end: 230.0, depth: 10.0 }

@@ -1,3 +1,4 @@
+// Names that take turns among rows.
 import axislabels { Axis, Category, Layout, Remedy, arrange }
 import ./helpers/charts { at, bands, below, copies, ten_each, texts, upright }
 

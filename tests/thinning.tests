@@ -1,3 +1,4 @@
+// Which names are skipped, once no remedy shows them all.
 import axislabels { Axis, Category, Remedy, Stride, arrange }
 import ./helpers/charts { at, bands, below, copies, indexes, ten_each, texts, upright }
 
@@ -12,7 +13,7 @@ test "nothing is skipped if even the last remedy works" {
   expect layout.labels.size == 25 and layout.stride == Stride { first: 0, step: 1 }
 }
 
-test "the remedy that shows the most names is used" {
+test "the remedy that shows the most names with text is used" {
   layout = arrange(copies(26, "Hornbeam"), below, [Remedy.tilt(-30.0), upright], ten_each)
   expect layout.labels.size == 13 and layout.remedy == upright
 }
@@ -68,7 +69,7 @@ test "of names at one position, only one is shown" {
   expect indexes(arrange(categories, below, [upright], ten_each)) == [0]
 }
 
-test "a longer stride is used if it shows more names than a shorter one that starts late" {
+test "a longer stride is used if it shows more with text than a shorter one that starts late" {
   // A step of 3 only works from the middle name, which it would show alone.
   layout = arrange(copies(5, "x".repeat(20)), below, [], ten_each)
   expect indexes(layout) == [0, 4]

@@ -1,3 +1,4 @@
+// Level and tilted names, and where they stand.
 import axislabels { Axis, Category, Label, Point, Remedy, arrange }
 import ./helpers/charts { bands, below, copies, indexes, ten_each }
 

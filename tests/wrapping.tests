@@ -1,3 +1,4 @@
+// Which names are wrapped, and into how many lines.
 import axislabels { Axis, Category, Remedy, arrange }
 import ./helpers/charts { bands, below, copies, ten_each, texts }
 

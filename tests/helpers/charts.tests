@@ -11,7 +11,6 @@ pub fn without_invisibles(text: Str) -> Text {
 
 pub fn ten_if_seen(line: Str) -> F64 { ten_each(without_invisibles(line)) }
 
-// The names share the chart between 100 and 400, which leaves a margin at each end.
 pub const below = Axis { start: 0.0, end: 500.0, depth: 100.0, line_height: 10.0, gap: 2.0 }
 
 pub fn left(end: F64, depth: F64) -> Axis { Axis { ..below, side: :left, end, depth } }
@@ -26,6 +25,7 @@ pub fn down_the_left(names: [Text]) -> List<Category> {
   axislabels.even_bands(names, 0.0, 20.0 * F64(names.size))
 }
 
+// The names share the chart between 100 and 400, which leaves a margin at each end of `below`.
 pub fn bands(names: [Text]) -> List<Category> { axislabels.even_bands(names, 100.0, 400.0) }
 
 pub fn at(position: F64, name: Str) -> Category { Category { name, position } }
