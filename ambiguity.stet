@@ -51,10 +51,10 @@ fn Comparison.fewest_to_differ(self) -> List<Int> {
     if parts.size > 1 { @tell_apart(parts, edit fewest) }
 
     for part in parts {
-      // Names that end together without being identical can't be cut.
       if part[0].code is not none {
         groups.push(part.map(step => step.to))
       } else if not are_identical(part.map(step => @names[step.from.name].glyphs[..])) {
+        // These names have ended without being told apart, so none of them can be cut.
         for step in part { fewest[step.from.name] = @to_keep_after(step) }
       }
     }
